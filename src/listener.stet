@@ -1,0 +1,178 @@
+// How a dignitary takes what the interpreter says. Nothing here ever sees a `Phrase`, so a listener
+// has no way to know what was really said.
+import ./speech { Words }
+
+// A dignitary walks out when either meter gets here.
+pub const breaking_point = 100
+
+// Silence is free for this long, and then costs a point of suspicion at this interval.
+pub const patient_ticks = 90
+const ticks_per_suspicion = 14
+
+pub type Meter = Int where 0 <= it <= breaking_point
+
+// A meter stops at both ends of its scale.
+fn moved(meter: Meter, change: Int) -> Meter {
+  meter + change.clamp(-meter, breaking_point - meter)
+}
+
+pub type Reaction =
+  | neutral
+  | flattered
+  | amused
+  | bored
+  | pleased
+  | charmed
+  | laughing
+  | baffled
+  | offended
+  | mocked
+  | grudging
+  | ambushed
+  | obliging
+  | doubtful
+  | let_down
+  | left_hanging
+  | lost
+
+// Three phrases are enough to set up any ending, and more add nothing.
+type Weight = Int where 0 <= it <= 3
+
+// The part of a sentence that has been heard so far. Praise and jokes are flourishes, which raise
+// the stakes of the ending. Sober words are cushions, which lower them.
+data Buildup { flourishes: Weight = 0, cushions: Weight = 0 }
+
+pub data Mood {
+  temper: Meter = 30,
+  suspicion: Meter = 10,
+  reaction: Reaction = :neutral,
+  // This is none between sentences.
+  buildup: Buildup? = none,
+}
+
+data Effect { reaction: Reaction, temper: Int = 0, suspicion: Int = 0 }
+
+fn effect_of(tone: speech.Tone, buildup: Buildup) -> Effect {
+  Buildup { flourishes, cushions } = buildup
+  is_set_up = flourishes > 0
+  match tone {
+    :praise => Effect { reaction: :flattered }
+    :joke => Effect { reaction: :amused }
+    // Nobody really talks like this.
+    :sober => Effect { reaction: :bored, suspicion: 3 }
+    :compliment => Effect {
+      reaction: if is_set_up { :charmed } else { :pleased },
+      temper: -2 - 4 * flourishes,
+      suspicion: -3 * flourishes,
+    }
+    // No interpreter would invent an insult, so it's a way to buy back trust.
+    :insult => Effect {
+      reaction: if is_set_up { :mocked } else { :offended },
+      temper: 24 + 6 * flourishes - 2 * cushions,
+      suspicion: -20,
+    }
+    :punchline if is_set_up => Effect {
+      reaction: :laughing,
+      temper: -3 * flourishes,
+      suspicion: -5 * flourishes,
+    }
+    :punchline => Effect { reaction: :baffled, suspicion: 8 }
+    :demand(_) => Effect {
+      reaction: if is_set_up { :ambushed } else { :grudging },
+      temper: 18 + 7 * flourishes - 4 * cushions,
+      suspicion: -6,
+    }
+    :request(_) => Effect { reaction: :obliging, temper: 2 }
+    :platitude => Effect {
+      reaction: if is_set_up { :let_down } else { :doubtful },
+      suspicion: 9 + 7 * flourishes - 4 * min(cushions, 2),
+    }
+  }
+}
+
+fn Buildup.after(self, tone: speech.Tone) -> Buildup? {
+  if tone.ends_sentence() { return none }
+  if tone is :sober {
+    Buildup { ..self, cushions: min(@cushions + 1, 3) }
+  } else {
+    Buildup { ..self, flourishes: min(@flourishes + 1, 3) }
+  }
+}
+
+// Anyone can hear that a sentence has lost its end or its beginning.
+const broken_sentence_suspicion = 12
+
+fn Mood.after_words(self, words: Words) -> Mood {
+  is_left_hanging = words.starts_sentence and @buildup is not none
+  is_lost = not words.starts_sentence and @buildup is none
+  buildup = if words.starts_sentence { Buildup {} } else { @buildup else Buildup {} }
+  effect = effect_of(words.tone, buildup)
+  penalty = if is_left_hanging or is_lost { broken_sentence_suspicion } else { 0 }
+  Mood {
+    temper: moved(@temper, effect.temper),
+    suspicion: moved(@suspicion, effect.suspicion + penalty),
+    reaction: if is_left_hanging {
+      :left_hanging
+    } else if is_lost {
+      :lost
+    } else {
+      effect.reaction
+    },
+    buildup: buildup.after(words.tone),
+  }
+}
+
+fn Mood.after_silence(self, ticks: Size) -> Mood {
+  Mood { ..self, suspicion: moved(@suspicion, max(ticks - patient_ticks, 0) / ticks_per_suspicion) }
+}
+
+// Some words, and how many ticks the listener had been kept waiting for them.
+pub data Delivery { words: Words, silence: Size }
+
+// The mood of anyone who has been given these deliveries.
+pub spec fn mood_after(heard: [Delivery]) -> Mood {
+  last = heard.last() else return Mood {}
+  mood_after(heard[..heard.size - 1]).after_silence(last.silence).after_words(last.words)
+}
+
+pub type Listener {
+  pub readonly heard: List<Delivery> = [],
+  // The ticks spent waiting since the last delivery.
+  pub readonly silence: Size = 0,
+  last_mood: Mood = Mood {},
+}
+  claim @last_mood == mood_after(@heard)
+
+pub fn Listener.new() -> Listener { Listener {} }
+
+pub fn Listener.mood(self) -> Mood {
+  claim result == mood_after(@heard).after_silence(@silence)
+
+  @last_mood.after_silence(@silence)
+}
+
+pub fn Listener.is_impatient(self) -> Bool { @silence > patient_ticks }
+
+// Lets a tick pass with nothing to hear.
+pub fn Listener.wait(edit self) {
+  claim @heard == old @heard and @silence == old @silence + 1
+
+  // Silence never makes anyone angrier, or more trusting.
+  claim @mood().temper == (old self).mood().temper
+  claim @mood().suspicion >= (old self).mood().suspicion
+
+  @silence += 1
+}
+
+pub fn Listener.hear(edit self, words: Words) {
+  claim @heard == old @heard + [Delivery { words, silence: old @silence }] and @silence == 0
+
+  // Only an insult or a term can make anyone angrier.
+  claim if words.tone is not :insult and words.term() is none {
+    @mood().temper <= (old self).mood().temper
+  }
+
+  @last_mood = @mood().after_words(words)
+  @heard.push(Delivery { words, silence: @silence })
+  @silence = 0
+}
