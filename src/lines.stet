@@ -1,0 +1,265 @@
+// Everything that the dignitaries can say.
+//
+// A sentence has to read well with either ending, and with just its first one or two openings. No
+// phrase may be wider than `max_width`.
+import ./speech { Side, Topic }
+
+pub const max_width = 34
+
+// A phrase as it's said, and as it's softened.
+pub data Wording { original: Text, softened: Text }
+
+// Apparent praise. Both endings are softened to the same platitude.
+pub data Praise { openings: [Wording; 3], compliment: Text, insult: Text, platitude: Text }
+
+// An ending that states a term, and how the treaty would put it.
+pub data Offer { text: Text, version: Text }
+
+// An apparent joke. Its demand is softened to a request for something less.
+pub data Jest {
+  topic: Topic,
+  openings: [Wording; 3],
+  punchline: Text,
+  demand: Offer,
+  request: Offer,
+}
+
+pub const softened_punchline = "but that is by the way."
+
+pub fn praises_by(speaker: Side) -> [Praise] {
+  match speaker {
+    :margravine => margravine_praises
+    :admiral => admiral_praises
+  }
+}
+
+pub fn jests_by(speaker: Side) -> [Jest] {
+  match speaker {
+    :margravine => margravine_jests
+    :admiral => admiral_jests
+  }
+}
+
+fn say(original: Text, softened: Text) -> Wording { Wording { original, softened } }
+
+const margravine_praises: List<Praise> = [
+  Praise {
+    openings: [
+      say("Your navy is a true marvel,", "You have a navy,"),
+      say("talked of in every port,", "with several boats in it,"),
+      say("studied by our finest scholars,", "some of them quite long,"),
+    ],
+    compliment: "and I envy you every sail.",
+    insult: "for no one knows how it floats.",
+    platitude: "and it is often at sea.",
+  },
+  Praise {
+    openings: [
+      say("I shall never forget your banquet,", "I attended your banquet,"),
+      say("all eleven courses of herring,", "at which there was food,"),
+      say("each bolder than the last,", "served on plates,"),
+    ],
+    compliment: "and I beg you for the recipes.",
+    insult: "though my doctors are hopeful.",
+    platitude: "and then I went home.",
+  },
+  Praise {
+    openings: [
+      say("Your speeches are a gift,", "You have given speeches,"),
+      say("so rich, so deep, so generous,", "of a certain length,"),
+      say("treasured in all my valleys,", "on a number of subjects,"),
+    ],
+    compliment: "and I know three by heart.",
+    insult: "to all who cannot sleep.",
+    platitude: "and I was present.",
+  },
+  Praise {
+    openings: [
+      say("That hat is magnificent,", "You are wearing a hat,"),
+      say("so noble in its bearing,", "with a feather in it,"),
+      say("so wise about the brim,", "and a brim all round,"),
+    ],
+    compliment: "and worthy of the head below.",
+    insult: "a fine roof for an empty house.",
+    platitude: "and it appears to fit.",
+  },
+  Praise {
+    openings: [
+      say("You are just like your father,", "I knew your father,"),
+      say("that legend of the seas,", "who also went to sea,"),
+      say("of whom the sailors still sing,", "on more than one occasion,"),
+    ],
+    compliment: "the bravest man I ever fought.",
+    insult: "who rammed his own lighthouse.",
+    platitude: "and time does pass.",
+  },
+]
+
+const admiral_praises: List<Praise> = [
+  Praise {
+    openings: [
+      say("Your cheese is famous, madam,", "Your country makes cheese,"),
+      say("ripened in royal caves,", "kept in caves,"),
+      say("prized on all my ships,", "and sold by weight,"),
+    ],
+    compliment: "and I wept with joy to taste it.",
+    insult: "for it kills rats at ten paces.",
+    platitude: "and I have seen some.",
+  },
+  Praise {
+    openings: [
+      say("Your singing moved me,", "I heard you sing,"),
+      say("with that soaring final note,", "a number of notes,"),
+      say("held for a full minute,", "one after another,"),
+    ],
+    compliment: "and I hum it on the night watch.",
+    insult: "all the way to another island.",
+    platitude: "and then it was over.",
+  },
+  Praise {
+    openings: [
+      say("Your castle takes my breath away,", "I have seen your castle,"),
+      say("with its forty shining towers,", "which has towers,"),
+      say("and its ancient, storied moat,", "and also a moat,"),
+    ],
+    compliment: "the jewel of the whole north.",
+    insult: "or rather, its drains do.",
+    platitude: "and it is on a hill.",
+  },
+  Praise {
+    openings: [
+      say("Your wisdom is a rare thing,", "You have had ideas,"),
+      say("like a comet in the night,", "from time to time,"),
+      say("a wonder to all who see it,", "as people do,"),
+    ],
+    compliment: "and I steer my course by it.",
+    insult: "last sighted seventy years ago.",
+    platitude: "and they were noted.",
+  },
+  Praise {
+    openings: [
+      say("Your son will go far, madam,", "I have met your son,"),
+      say("a youth of such energy,", "who is young,"),
+      say("so devoted to the trumpet,", "and owns a trumpet,"),
+    ],
+    compliment: "and I'd trust him with my fleet.",
+    insult: "and I will gladly pay his fare.",
+    platitude: "and he has grown.",
+  },
+]
+
+const margravine_jests: List<Jest> = [
+  Jest {
+    topic: :goose,
+    openings: [
+      say("I might just steal your goose,", "I turn to the sacred goose,"),
+      say("tuck her under my arm, ha ha,", "a bird we both respect,"),
+      say("and teach her to yodel,", "and a matter of some weight,"),
+    ],
+    punchline: "but she bites, so keep her!",
+    demand: Offer { text: "so hand her over by Friday.", version: "Vorn gets her by Friday" },
+    request: Offer { text: "so might she visit on Sundays?", version: "She visits on Sundays" },
+  },
+  Jest {
+    topic: :lighthouse,
+    openings: [
+      say("Your lighthouse flirts with me,", "I turn to your lighthouse,"),
+      say("winking all night long, ha ha,", "which faces my window,"),
+      say("till even my goats blush,", "and is very bright,"),
+    ],
+    punchline: "and I fear we are now engaged!",
+    demand: Offer { text: "so put it out at nine each night.", version: "It goes dark at nine" },
+    request: Offer { text: "so might it have a lampshade?", version: "It gets a lampshade" },
+  },
+  Jest {
+    topic: :herring,
+    openings: [
+      say("I could eat your sea empty,", "I turn to the herring,"),
+      say("with a very small fork, ha ha,", "which my people lack,"),
+      say("and a lemon as big as a barn,", "especially in winter,"),
+    ],
+    punchline: "but I am saving room for cake!",
+    demand: Offer { text: "so half the catch is now mine.", version: "Vorn takes half the catch" },
+    request: Offer { text: "so could you spare a barrel?", version: "Vorn gets one barrel" },
+  },
+  Jest {
+    topic: :sea,
+    openings: [
+      say("The sea should be named after me,", "I turn to the name of the sea,"),
+      say("as we are both cold, ha ha,", "which our maps dispute,"),
+      say("and both ringed with wrecks,", "at some cost in ink,"),
+    ],
+    punchline: "but one of me is quite enough!",
+    demand: Offer { text: "so reprint every chart by May.", version: "It is now the Ottilie Sea" },
+    request: Offer { text: "so might one bay bear my name?", version: "One bay is renamed" },
+  },
+  Jest {
+    topic: :goats,
+    openings: [
+      say("My goats dream of going to sea,", "I turn to my goats,"),
+      say("in little sailor hats, ha ha,", "who need transport,"),
+      say("eating the rigging as they go,", "to the summer markets,"),
+    ],
+    punchline: "but they can't tie a knot!",
+    demand: Offer { text: "so I am taking your flagship.", version: "They get the flagship" },
+    request: Offer { text: "so might we borrow a raft?", version: "They borrow a raft" },
+  },
+]
+
+const admiral_jests: List<Jest> = [
+  Jest {
+    topic: :mountain,
+    openings: [
+      say("Your mountain stole my sunset,", "I turn to your mountain,"),
+      say("the great rude lump, ho ho,", "which casts a shadow,"),
+      say("loitering there all day,", "over our best beach,"),
+    ],
+    punchline: "so I have challenged it to a duel!",
+    demand: Offer { text: "so take off the top third.", version: "The top third comes off" },
+    request: Offer { text: "so might you trim its trees?", version: "Its trees are trimmed" },
+  },
+  Jest {
+    topic: :toll,
+    openings: [
+      say("Your bridge toll is piracy,", "I turn to the bridge toll,"),
+      say("and I should know, ho ho,", "which has risen again,"),
+      say("having a parrot to support,", "for the third year,"),
+    ],
+    punchline: "so do come and join my crew!",
+    demand: Offer { text: "so abolish it this very day.", version: "It is abolished" },
+    request: Offer { text: "so might Mondays be half price?", version: "Mondays are half price" },
+  },
+  Jest {
+    topic: :alphorns,
+    openings: [
+      say("Your alphorns woo our whales,", "I turn to your alphorns,"),
+      say("who turn up with flowers, ho ho,", "which carry out to sea,"),
+      say("and sigh in the harbor,", "and confuse the whales,"),
+    ],
+    punchline: "so expect a very large wedding!",
+    demand: Offer { text: "so every horn must be burned.", version: "All of them are burned" },
+    request: Offer { text: "so might they play softly?", version: "They are played softly" },
+  },
+  Jest {
+    topic: :snow,
+    openings: [
+      say("Your snow sneaks into my sea,", "I turn to your snow,"),
+      say("without a passport, ho ho,", "which melts each spring,"),
+      say("and waters down the fish,", "and runs to our coast,"),
+    ],
+    punchline: "so I have arrested a puddle!",
+    demand: Offer { text: "so you owe us a crown a bucket.", version: "Vorn pays by the bucket" },
+    request: Offer { text: "so might you warn us first?", version: "Vorn gives fair warning" },
+  },
+  Jest {
+    topic: :palace,
+    openings: [
+      say("I may move into your palace,", "I turn to your summer palace,"),
+      say("sling up a hammock, ho ho,", "which stands empty,"),
+      say("and sail about in the bath,", "for much of the year,"),
+    ],
+    punchline: "but I get landsick on stairs!",
+    demand: Offer { text: "so have your things out by noon.", version: "The Admiral moves in" },
+    request: Offer { text: "so might I stay one weekend?", version: "He stays one weekend" },
+  },
+]
