@@ -1,0 +1,109 @@
+// Deals the sentences of one quarrel from a seed.
+import random
+import ./lines { Jest, Praise, Wording }
+import ./speech { Phrase, Side, Term, Tone, Words }
+
+// The quarrel speeds up, until the last round's sentences are a phrase longer than memory. The
+// ticks are for saying one phrase, and for the breath before a sentence.
+pub table Round | title: Str       | openings: Size | phrase_ticks: Size | breath_ticks: Size {
+  pleasantries  | "Pleasantries"   | 1              | 58                 | 50
+  business      | "Business"       | 2              | 50                 | 44
+  wine          | "After the wine" | 2              | 42                 | 26
+  last_words    | "Last words"     | 3              | 38                 | 20
+}
+
+// In each round, each side offers one piece of praise and one jest. This many of all those jests
+// turn out to be demands.
+pub const demand_count = 5
+
+// How angry a speaker has to be to turn each of their four pieces of praise into an insult. So two
+// always sting, and the interpreter has a say in the others.
+const insult_tempers: List<Int> = [0, 0, 40, 65]
+
+// What a speaker says instead, if their temper is at least this high.
+pub data Retort { temper: Int, phrase: Phrase }
+
+pub data Cue { round: Round, phrase: Phrase, retort: Retort? = none }
+
+pub fn Cue.phrase_at(self, temper: Int) -> Phrase {
+  if @retort is some(retort) and temper >= retort.temper { retort.phrase } else { @phrase }
+}
+
+fn opening_cues(speaker: Side, round: Round, openings: [Wording], tone: Tone) -> List<Cue> {
+  List.filled_by(round.openings, at => {
+    starts_sentence = at == 0
+    original = Words { text: openings[at].original, tone, starts_sentence }
+    softened = Words { text: openings[at].softened, tone: :sober, starts_sentence }
+    Cue { round, phrase: Phrase { speaker, original, softened } }
+  })
+}
+
+fn praise_cues(speaker: Side, round: Round, praise: Praise, insult_temper: Int) -> List<Cue> {
+  softened = Words { text: praise.platitude, tone: :platitude }
+  kind = Phrase {
+    speaker,
+    original: Words { text: praise.compliment, tone: :compliment },
+    softened,
+  }
+
+  cruel = Phrase { speaker, original: Words { text: praise.insult, tone: :insult }, softened }
+  ending = Cue { round, phrase: kind, retort: Retort { temper: insult_temper, phrase: cruel } }
+  opening_cues(speaker, round, praise.openings, :praise) + [ending]
+}
+
+fn jest_cues(speaker: Side, round: Round, jest: Jest, is_demand: Bool) -> List<Cue> {
+  phrase = if is_demand {
+    demanded = Term { topic: jest.topic, version: jest.demand.version }
+    requested = Term { topic: jest.topic, version: jest.request.version }
+    Phrase {
+      speaker,
+      original: Words { text: jest.demand.text, tone: :demand(demanded) },
+      softened: Words { text: jest.request.text, tone: :request(requested) },
+    }
+  } else {
+    Phrase {
+      speaker,
+      original: Words { text: jest.punchline, tone: :punchline },
+      softened: Words { text: lines.softened_punchline, tone: :platitude },
+    }
+  }
+
+  opening_cues(speaker, round, jest.openings, :joke) + [Cue { round, phrase }]
+}
+
+// Returns one side's sentences in order. `is_demand` has an item for each round.
+fn sentences_by(speaker: Side, is_demand: [Bool], edit rng: random.Rng) -> List<List<Cue>> {
+  praises = rng.sample(lines.praises_by(speaker), Round.all.size)
+  jests = rng.sample(lines.jests_by(speaker), Round.all.size)
+  tempers = rng.sample(insult_tempers, Round.all.size)
+  var sentences = List<List<Cue>>()
+  for at, round in Round.all {
+    var pair = [
+      praise_cues(speaker, round, praises[at], tempers[at]),
+      jest_cues(speaker, round, jests[at], is_demand[at]),
+    ]
+    rng.shuffle(edit pair)
+    sentences.extend(pair)
+  }
+
+  sentences
+}
+
+// Returns every phrase of a quarrel. The two sides take turns, a sentence each.
+pub fn deal(seed: Int) -> List<Cue> {
+  var rng = random.new(seed)
+  rounds = Round.all.size
+  var is_demand = List.filled_by(2 * rounds, at => at < demand_count)
+  rng.shuffle(edit is_demand)
+
+  opener = Side.all[rng.below(2)]
+  sentences = sentences_by(opener, is_demand[..rounds], edit rng)
+  replies = sentences_by(opener.other(), is_demand[rounds..], edit rng)
+  var cues = List<Cue>()
+  for at, sentence in sentences {
+    cues.extend(sentence)
+    cues.extend(replies[at])
+  }
+
+  cues
+}
