@@ -1,0 +1,48 @@
+// Plays a script in time: who has the floor, and how far their phrase has traveled.
+import ./script { Cue, Round }
+import ./speech { Phrase, Side }
+
+pub type Floor {
+  cues: List<Cue>,
+  // How many phrases have reached the interpreter.
+  pub readonly finished: Size = 0,
+  // The phrase that's on its way, if any.
+  pub readonly sliding: Phrase? = none,
+  // How long that phrase, or the breath before it, has lasted.
+  pub readonly ticks: Size = 0,
+  // Whoever began a phrase last.
+  pub readonly speaker: Side? = none,
+}
+  claim @cues.size > 0 and @finished <= @cues.size
+
+pub fn Floor.new(take cues: List<Cue>) -> Floor {
+  require cues.size > 0
+
+  Floor { cues }
+}
+
+pub fn Floor.phrase_count(self) -> Size { @cues.size }
+
+pub fn Floor.is_done(self) -> Bool { @finished == @cues.size }
+
+// The last round lasts until the talks end.
+pub fn Floor.round(self) -> Round { @cues[min(@finished, @cues.size - 1)].round }
+
+// Lets a tick pass, and returns the phrase that has reached the interpreter, if one has. A speaker
+// settles on a phrase as they begin it, by their temper at that moment.
+pub fn Floor.tick(edit self, temper_of: fn(Side) -> Int) -> Phrase? {
+  cue = try @cues.get(@finished)
+  @ticks += 1
+  if @sliding is none {
+    if cue.phrase.original.starts_sentence and @ticks < cue.round.breath_ticks { return none }
+    @sliding = cue.phrase_at(temper_of(cue.phrase.speaker))
+    @speaker = cue.phrase.speaker
+    @ticks = 0
+    return none
+  }
+
+  if @ticks < cue.round.phrase_ticks { return none }
+  @ticks = 0
+  @finished += 1
+  @sliding.take()
+}

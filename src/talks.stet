@@ -1,0 +1,104 @@
+// One quarrel, tick by tick: the speakers, the interpreter and the two listeners.
+import ./floor { Floor }
+import ./interpreter { Choice, Entry, Interpreter }
+import ./listener { Listener, Mood }
+import ./script { Cue }
+import ./speech { Side, Words }
+
+pub type Ending = concluded | stormed_out(Side) | lost_trust(Side)
+
+spec fn delivered(record: [Entry], side: Side) -> [Words] {
+  record.filter_map(entry => entry.delivered_to(side))
+}
+
+spec fn heard_by(dignitary: Listener) -> [Words] { dignitary.heard.map(delivery => delivery.words) }
+
+// Whether a tick is added to a listener's silence just if they waited, and any delivery is marked
+// with that silence.
+spec fn counts_silence(before: Listener, after: Listener, has_waited: Bool) -> Bool {
+  silence = before.silence + if has_waited { 1 } else { 0 }
+  if after.heard == before.heard { return after.silence == silence }
+  after.heard.last() is some(last)
+    and after.heard == before.heard + [last]
+    and last.silence == silence
+    and after.silence == 0
+}
+
+pub type Talks {
+  pub readonly floor: Floor,
+  pub readonly player: Interpreter = Interpreter.new(),
+  margravine: Listener = Listener.new(),
+  admiral: Listener = Listener.new(),
+}
+  // Each side has heard all that was delivered to them, in order, and nothing else.
+  claim heard_by(@margravine) == delivered(@player.record, :margravine)
+  claim heard_by(@admiral) == delivered(@player.record, :admiral)
+  // No phrase goes astray on its way to the interpreter.
+  claim @player.record.size + @player.memory.size == @floor.finished
+
+pub fn Talks.new(take cues: List<Cue>) -> Talks {
+  require cues.size > 0
+
+  Talks { floor: Floor.new(cues) }
+}
+
+pub fn Talks.listener(self, side: Side) -> read Listener {
+  match side {
+    :margravine => @margravine
+    :admiral => @admiral
+  }
+}
+
+pub fn Talks.mood(self, side: Side) -> Mood { @listener(side).mood() }
+
+// Returns how the talks ended, or none if they're still going.
+pub fn Talks.ending(self) -> Ending? {
+  for side in Side.all {
+    mood = @mood(side)
+    if mood.temper == listener.breaking_point { return :stormed_out(side) }
+    if mood.suspicion == listener.breaking_point { return :lost_trust(side) }
+  }
+
+  if @floor.is_done() and @player.memory.is_empty() and @player.busy_ticks == 0 {
+    :concluded
+  } else {
+    none
+  }
+}
+
+pub fn Talks.choose(edit self, choice: Choice) {
+  claim @margravine == old @margravine and @admiral == old @admiral
+
+  if @ending() is none { @player.choose(choice) }
+}
+
+// A listener is kept waiting while the other side has the floor and the interpreter says nothing.
+pub fn Talks.is_waiting(self, side: Side) -> Bool {
+  @floor.speaker == side.other() and @player.busy_ticks == 0
+}
+
+pub fn Talks.tick(edit self) {
+  claim if (old self).ending() is not none { identical(self, old self) }
+
+  // A listener's silence is the time that they've been kept waiting, whatever is being said.
+  claim if (old self).ending() is none {
+    every side: Side {
+      counts_silence((old self).listener(side), @listener(side), (old self).is_waiting(side))
+    }
+  }
+
+  if @ending() is not none { return }
+
+  if @is_waiting(:margravine) { @margravine.wait() }
+  if @is_waiting(:admiral) { @admiral.wait() }
+
+  // The interpreter goes first, so that a key at the last moment still saves its phrase.
+  if @player.tick() is some(entry) {
+    if entry.delivered_to(:margravine) is some(words) { @margravine.hear(words) }
+    if entry.delivered_to(:admiral) is some(words) { @admiral.hear(words) }
+  }
+
+  tempers = (@margravine.mood().temper, @admiral.mood().temper)
+  arrived = @floor.tick(side => if side is :margravine { tempers.0 } else { tempers.1 })
+  if arrived is some(phrase) { @player.receive(phrase) }
+}

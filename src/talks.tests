@@ -1,0 +1,92 @@
+import ./speech { Phrase }
+
+// A key, and how many ticks pass before the next one.
+data Step { choice: Choice, wait: u8 }
+
+fn Talks.run_for(edit self, ticks: Int) {
+  for _ in 0..ticks { @tick() }
+}
+
+// Five minutes, which is about twice the length of a script.
+const ample_ticks = 6000
+
+test "the talks end, and a phrase leaves memory only in its turn" (seed: u8, steps: List<Step>) {
+  cues = script.deal(seed)
+  var game = Talks.new(cues)
+  for step in steps {
+    game.choose(step.choice)
+    game.run_for(step.wait)
+  }
+
+  game.run_for(ample_ticks)
+  expect game.ending() is not none
+  for at, entry in game.player.minutes() {
+    expect entry.phrase == cues[at].phrase or entry.phrase == cues[at].retort?.phrase
+  }
+}
+
+test "an interpreter who does nothing is thrown out" {
+  var game = Talks.new(script.deal(each(0..3)))
+  game.run_for(ample_ticks)
+  expect game.ending() is some(:lost_trust(_))
+  expect game.player.record.size > 0 and game.player.record.all(entry => entry.fate == :forgotten)
+}
+
+// The Admiral says one sentence of two phrases.
+fn one_sentence(ending: speech.Tone) -> List<Cue> {
+  opening = Words { text: "Your cheese is famous,", tone: :praise, starts_sentence: true }
+  softened = Words { text: "and I have seen some.", tone: :platitude }
+  phrases = [
+    Phrase { speaker: :admiral, original: opening, softened: opening },
+    Phrase { speaker: :admiral, original: Words { text: "…", tone: ending }, softened },
+  ]
+  phrases.map(phrase => Cue { round: :pleasantries, phrase })
+}
+
+fn interpreted(ending: speech.Tone, last_choice: Choice, delay: Int = 0) -> Talks {
+  var game = Talks.new(one_sentence(ending))
+  while not game.floor.is_done() { game.tick() }
+  game.run_for(delay)
+  game.choose(:faithful)
+  game.choose(last_choice)
+  game.run_for(ample_ticks)
+  expect game.ending() == :concluded
+  game
+}
+
+test "a listener can't tell an insult from a compliment unless it's passed on" {
+  hidden = each(Choice.soften, Choice.drop)
+  expect interpreted(:insult, hidden).margravine == interpreted(:compliment, hidden).margravine
+  expect interpreted(:insult, :faithful).mood(:margravine).temper
+    > interpreted(:compliment, :faithful).mood(:margravine).temper
+}
+
+test "the same words are trusted less when they come late, and the speaker doesn't mind" {
+  (prompt, late) = (interpreted(:insult, :soften), interpreted(:insult, :soften, delay: 200))
+  expect late.mood(:margravine).suspicion > prompt.mood(:margravine).suspicion
+  expect late.mood(:admiral) == Mood {}
+}
+
+test "a key on the last tick before an overflow saves the phrase" {
+  var game = Talks.new(script.deal(1)), before = copy game
+  while game.player.record.is_empty() {
+    before = copy game
+    game.tick()
+  }
+
+  expect game.player.record[0].fate == :forgotten
+  before.choose(:faithful)
+  before.tick()
+  expect before.player.record.map(entry => entry.fate) == [:chosen(:faithful)]
+}
+
+test "a dignitary who is insulted often enough storms out" {
+  insults = [one_sentence(:insult); 4].flat_map(sentence => sentence)
+  var game = Talks.new(insults)
+  while game.ending() is none {
+    game.choose(:faithful)
+    game.tick()
+  }
+
+  expect game.ending() == :stormed_out(:margravine) and game.player.record.size == 6
+}
