@@ -6,8 +6,8 @@ import ./speech { Words }
 pub const breaking_point = 100
 
 // Silence is free for this long, and then costs a point of suspicion at this interval.
-pub const patient_ticks = 90
-const ticks_per_suspicion = 14
+pub const patient_ticks = 70
+const ticks_per_suspicion = 10
 
 pub type Meter = Int where 0 <= it <= breaking_point
 

@@ -1,0 +1,55 @@
+// Judges talks that have ended.
+import ./listener { Mood, breaking_point }
+import ./speech { Side }
+import ./talks { Talks }
+import ./treaty { Clause }
+
+pub table Verdict | title: Str {
+  walkout         | "The talks collapse"
+  two_treaties    | "Two different treaties"
+  no_treaty       | "A nice chat"
+  partial_treaty  | "A treaty with holes in it"
+  cold_peace      | "A cold peace"
+  lasting_peace   | "A lasting peace"
+}
+
+pub data Outcome { verdict: Verdict, clauses: List<Clause>, agreed: Size, score: Size }
+
+const points_per_term = 100
+const points_per_misunderstanding = 50
+
+// A dignitary leaves as a friend if both meters are under this.
+const cordial_limit = 50
+
+fn is_cordial(mood: Mood) -> Bool {
+  mood.temper < cordial_limit and mood.suspicion < cordial_limit
+}
+
+fn goodwill(mood: Mood) -> Size { 2 * breaking_point - mood.temper - mood.suspicion }
+
+pub fn judge(game: Talks) -> Outcome {
+  require game.ending() is not none
+
+  clauses = treaty.clauses(game.player.minutes())
+  agreed = clauses.count(clause => clause.status() == :agreed)
+  if game.ending() != :concluded {
+    return Outcome { verdict: :walkout, clauses, agreed, score: 0 }
+  }
+
+  misunderstood = clauses.count(clause => clause.status() == :misunderstood)
+  moods = Side.all.map(side => game.mood(side))
+  verdict: Verdict = if misunderstood > 0 {
+    :two_treaties
+  } else if agreed == 0 {
+    :no_treaty
+  } else if agreed < clauses.size {
+    :partial_treaty
+  } else if moods.all(is_cordial) {
+    :lasting_peace
+  } else {
+    :cold_peace
+  }
+
+  points = points_per_term * agreed - points_per_misunderstanding * misunderstood
+  Outcome { verdict, clauses, agreed, score: max(points + moods.sum(goodwill), 0) }
+}
