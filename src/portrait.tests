@@ -1,0 +1,12 @@
+test "every remark and face fits its place" {
+  side = each(Side.all)
+  reaction = each(Reaction.all)
+  expect remark(side, reaction).char_count() <= max_remark_width
+  expect impatient_remark(side).char_count() <= max_remark_width
+  expect face(side, Mood { reaction }, false, false).all(line => line.char_count() <= width)
+}
+
+test "a hot temper shows through flattery" {
+  expect eyes(Mood { reaction: :flattered }, false) == "^ ^"
+  expect eyes(Mood { reaction: :flattered, temper: alarming }, false) == "> <"
+}
