@@ -2,6 +2,7 @@
 import extra/term_ui as ui
 import ./app { App }
 import ./interpreter { Choice }
+import ./report
 import ./stage
 
 const tick = 50ms
@@ -12,7 +13,7 @@ pub fn show(edit app: App) {
   centered(() => {
     match app.screen {
       :playing => playing(edit app)
-      :over(result) => ui.label(result.verdict.title)
+      :over(result) => report.show(app.game, result)
     }
 
     if is_letter_pressed('q', help: "quit") { ui.quit() }

@@ -1,0 +1,133 @@
+// The screen after the talks: the verdict, what each side believes, and both transcripts.
+import extra/term_ui as ui
+import extra/tui { Style }
+import ./interpreter { Entry, Fate }
+import ./lines
+import ./outcome { Outcome, Verdict }
+import ./speech { Side, Term }
+import ./stage
+import ./talks { Ending, Talks }
+import ./treaty { Clause, Status }
+
+const topic_width = 12
+const belief_width = 26
+
+const faint = Style { dim: true }
+
+pub fn show(game: Talks, result: Outcome) {
+  ui.column(height: :fill, gap: 1, padding: (1, 0), () => {
+    ui.column(() => {
+      ui.row(() => {
+        ui.label(result.verdict.title, style: Style { color: color_of(result.verdict), bold: true })
+        ui.spacer()
+        ui.label("{result.agreed.with_noun("term", "terms")} agreed · Score {result.score}")
+      })
+
+      ui.text(epilogue(game, result.verdict))
+    })
+
+    beliefs(result.clauses)
+    transcripts(game.player.minutes())
+  })
+}
+
+table color_of(verdict: Verdict) -> tui.Color {
+  :walkout or :two_treaties                    => :red
+  :no_treaty or :partial_treaty or :cold_peace => :yellow
+  :lasting_peace                               => :green
+}
+
+fn epilogue(game: Talks, verdict: Verdict) -> Text {
+  match verdict {
+    :walkout => match game.ending() {
+      some(:stormed_out(side)) =>
+        "The {side.title} overturns the table and leaves. Nothing is signed."
+      some(:lost_trust(side)) => "The {side.title} has you arrested as a spy. Nothing is signed."
+      some(:concluded) | none => panic("a walkout has someone who walked out")
+    }
+    :two_treaties =>
+      "Both sign, delighted. You have until they compare copies to leave the country."
+    :no_treaty => "Each goes home sure of having won, and the other has heard nothing about it."
+    :partial_treaty => "They sign. Each will be surprised by what the other doesn't do next."
+    :cold_peace => "They sign the same treaty, with separate pens. Nobody stays for dinner."
+    :lasting_peace =>
+      "They sign the same treaty, and go in to dinner arm in arm. Nobody thanks you."
+  }
+}
+
+table status_label(status: Status) -> (Str, Style) {
+  :agreed        => ("✓ agreed", Style { color: :green })
+  :misunderstood => ("≠ differs", Style { color: :red })
+  :unheard       => ("✗ unheard", Style { color: :yellow })
+  :never_raised  => ("not raised", faint)
+}
+
+fn heading(side: Side, text: Str, width: Size) {
+  style = Style { color: stage.color_of(side), underline: true }
+  ui.label(text, style: style, width: :fixed(width))
+}
+
+fn beliefs(clauses: [Clause]) {
+  if clauses.is_empty() {
+    return ui.label("Nobody got as far as a demand.", style: faint)
+  }
+
+  ui.column(() => {
+    ui.row(gap: 1, () => {
+      ui.label("", width: :fixed(topic_width))
+      for side in Side.all { heading(side, "The {side.title} believes", belief_width) }
+    })
+
+    for clause in clauses {
+      ui.row(gap: 1, () => {
+        ui.label(clause.topic.title, width: :fixed(topic_width))
+        belief(clause.margravine)
+        belief(clause.admiral)
+        (text, style) = status_label(clause.status())
+        ui.label(text, style: style)
+      })
+    }
+  })
+}
+
+fn belief(term: Term?) {
+  style = Style { dim: term is none }
+  ui.label(term?.version else "(it never came up)", style: style, width: :fixed(belief_width))
+}
+
+// The mark that stands between a phrase's two versions, and what stands in for a missing one.
+table fate_label(fate: Fate) -> (Str, Str, Style) {
+  :chosen(:faithful) => ("=", "", faint)
+  :chosen(:soften)   => ("≠", "", Style { color: :yellow })
+  :chosen(:drop)     => ("✗", "(dropped)", Style { color: :red })
+  :forgotten         => ("✗", "(forgotten)", Style { color: :red })
+  :still_held        => ("✗", "(too late)", Style { color: :red })
+}
+
+fn transcripts(minutes: [Entry]) {
+  ui.column(height: :fill, () => {
+    ui.row(gap: 5, () => {
+      for side in Side.all {
+        heading(side, "The {side.title}'s transcript", lines.max_width)
+      }
+    })
+
+    ui.scroll_list("transcripts", minutes.size, at => transcript_row(minutes[at]))
+  })
+}
+
+// Both sides of a row are in the color of whoever spoke.
+fn transcript_row(entry: Entry) {
+  (mark, missing, mark_style) = fate_label(entry.fate)
+  ui.row(gap: 2, () => {
+    transcript_cell(:margravine, entry, missing)
+    ui.label(mark, style: mark_style)
+    transcript_cell(:admiral, entry, missing)
+  })
+}
+
+fn transcript_cell(side: Side, entry: Entry, missing: Str) {
+  words = treaty.written_by(side, entry)
+  style = if words is none { faint } else { Style { color: stage.color_of(entry.phrase.speaker) } }
+  ui.label(words?.text else missing, style: style, width: :fixed(lines.max_width))
+}
