@@ -4,11 +4,36 @@ import ./outcome { Outcome }
 import ./script
 import ./talks { Talks }
 
-pub type Screen = playing | over(Outcome)
+// The rules count ticks, so a pace changes nothing but how long the player has to think.
+pub table Pace | tick: Duration {
+  stately      | 80ms
+  brisk        | 50ms
+  heated       | 35ms
+}
 
-pub type App { pub readonly screen: Screen = :playing, pub readonly game: Talks }
+pub type Screen = briefing | playing | paused | over(Outcome)
 
-pub fn App.new(seed: u32) -> App { App { game: Talks.new(script.deal(seed)) } }
+pub type App {
+  pub readonly screen: Screen = :briefing,
+  pub readonly seed: u32,
+  pub readonly game: Talks,
+  pub pace: Pace = :brisk,
+}
+
+pub fn App.new(seed: u32) -> App { App { seed, game: Talks.new(script.deal(seed)) } }
+
+pub fn App.play(edit self) {
+  if @screen is :briefing | :paused { @screen = :playing }
+}
+
+pub fn App.pause(edit self) {
+  if @screen is :playing { @screen = :paused }
+}
+
+// These two go back to the briefing, so that the player can choose another pace.
+pub fn App.retry(edit self) { self = App { ..App.new(@seed), pace: @pace } }
+
+pub fn App.next_quarrel(edit self) { self = App { ..App.new(@seed +% 1), pace: @pace } }
 
 pub fn App.choose(edit self, choice: Choice) {
   if @screen is :playing { @game.choose(choice) }

@@ -1,19 +1,23 @@
 // What each screen shows, and what each key does.
 import extra/term_ui as ui
-import ./app { App }
+import ./app { App, Pace }
+import ./briefing
 import ./interpreter { Choice }
 import ./report
 import ./stage
-
-const tick = 50ms
 
 // This runs again after every key or timer, so change the state only inside a handler, such as
 // `if ui.is_pressed(…)` or `if ui.every(…)`.
 pub fn show(edit app: App) {
   centered(() => {
     match app.screen {
+      :briefing => waiting(edit app, "Quarrel {app.seed}", "begin")
       :playing => playing(edit app)
-      :over(result) => report.show(app.game, result)
+      :paused => waiting(edit app, "Quarrel {app.seed} is paused", "resume")
+      :over(result) => {
+        report.show(app.game, result)
+        replay_keys(edit app)
+      }
     }
 
     if is_letter_pressed('q', help: "quit") { ui.quit() }
@@ -34,12 +38,32 @@ fn is_letter_pressed(letter: Char, help: Str = "") -> Bool {
   ui.is_pressed(:char(letter), help: help) or ui.is_pressed(:char(letter.upper_ascii()))
 }
 
+fn waiting(edit app: App, status: Str, space_help: Str) {
+  briefing.show(status)
+  ui.row(gap: 1, padding: (1, 1), () => {
+    ui.label("Pace (← →)")
+    var selected = Size(Int(app.pace))
+    ui.tabs("pace", Pace.all.map(pace => pace.name), edit selected)
+    app.pace = Pace.all[selected]
+  })
+
+  if ui.is_pressed(:char(' '), help: space_help) { app.play() }
+  if app.screen is :paused { replay_keys(edit app) }
+}
+
 fn playing(edit app: App) {
   // A beat that's missed is skipped, so the talks wait for a program that was suspended.
-  if ui.every("tick", tick) { app.tick() }
+  if ui.every("tick", app.pace.tick) { app.tick() }
   for choice in Choice.all {
     if is_letter_pressed(stage.key_for(choice)) { app.choose(choice) }
   }
 
+  if ui.is_pressed(:char(' '), help: "pause and see the rules") { app.pause() }
   ui.canvas((edit frame) => stage.draw(edit frame, app.game))
+}
+
+// None of these is a key that the player may still be pressing when the talks end.
+fn replay_keys(edit app: App) {
+  if is_letter_pressed('n', help: "new quarrel") { app.next_quarrel() }
+  if is_letter_pressed('r', help: "retry this one") { app.retry() }
 }

@@ -19,14 +19,15 @@ fn Sitting.press(edit self, keys: Str) -> Text {
 }
 
 fn Sitting.wait(edit self, time: Duration) {
-  for _ in 0..time.ms() / 50 {
-    @session.advance(50ms)
+  for _ in 0..time.ms() / @app.pace.tick.ms() {
+    @session.advance(@app.pace.tick)
     _ = @screen()
   }
 }
 
 test "f, s and d go to the phrases in order, in either case" {
   var sitting = Sitting.new()
+  _ = sitting.press(" ")
   sitting.wait(14s)
   _ = sitting.press(each("fsd", "FSD"))
   sitting.wait(2s)
@@ -36,7 +37,7 @@ test "f, s and d go to the phrases in order, in either case" {
 
 test "keys don't hurry the talks" {
   var sitting = Sitting.new()
-  _ = sitting.press("f".repeat(200))
+  _ = sitting.press(" " + "f".repeat(200))
   expect sitting.app.game.floor.ticks == 0
 }
 
@@ -44,4 +45,42 @@ test "q quits" {
   var sitting = Sitting.new()
   _ = sitting.press("q")
   expect sitting.session.has_quit()
+}
+
+test "the briefing fits, and nothing happens until Space" {
+  var sitting = Sitting.new()
+  sitting.wait(10s)
+  shown = sitting.press("f")
+  expect shown.contains("Quarrel 1") and shown.contains("the talks are over.")
+  expect sitting.app.game == App.new(1).game
+  expect sitting.press(" ").contains("Your memory")
+}
+
+test "a pause stops the talks, and hides the phrases" {
+  var sitting = Sitting.new()
+  _ = sitting.press(" ")
+  sitting.wait(6s)
+  expect sitting.screen().contains("My goats")
+  before = copy sitting.app.game
+  expect not sitting.press(" f").contains("My goats")
+  sitting.wait(10s)
+  expect sitting.app.game == before
+  expect sitting.press(" ").contains("My goats")
+}
+
+test "the arrows choose how long a tick lasts" {
+  (keys, tick) = each(("\x1b[D", 80ms), ("", 50ms), ("\x1b[C", 35ms))
+  var sitting = Sitting.new()
+  _ = sitting.press("{keys} ")
+  expect sitting.session.next_timeout() == tick
+}
+
+test "the report outlasts stray keys, and leads to the same quarrel or the next" {
+  (key, seed) = each(("r", u32(1)), ("n", u32(2)))
+  var sitting = Sitting.new()
+  _ = sitting.press("\x1b[C ")
+  sitting.wait(100s)
+  expect sitting.press("fsd ").contains("The talks collapse")
+  expect sitting.press(key).contains("Quarrel {seed}")
+  expect sitting.app.game == App.new(seed).game and sitting.app.pace == :heated
 }

@@ -28,6 +28,8 @@ fn main() {
   :started(child) = exec.start("{program} 1", options) else panic("it didn't start")
   terminal = Exec.stream(child, :input) else panic("it has no terminal")
   var screen = tui.Pane.new(80, 24, 0)
+  wait_for(terminal, edit screen, "Quarrel 1")
+  terminal.add(" ".bytes)
   wait_for(terminal, edit screen, "▸ My goats dream of going to sea,")
   terminal.add("s".bytes)
   wait_for(terminal, edit screen, "To Admiral     I turn to my goats,")

@@ -1,0 +1,50 @@
+// The rules, as they're shown before the talks and during a pause.
+import extra/term_ui as ui
+import extra/tui { Run, Style }
+import ./speech { Side }
+import ./stage
+
+const strong = Style { bold: true }
+
+pub fn show(status: Str) {
+  ui.column(height: :fill, gap: 1, padding: (1, 0), () => {
+    ui.row(() => {
+      ui.label("THREE PHRASES BEHIND", style: strong)
+      ui.spacer()
+      ui.label(status, style: Style { color: :yellow })
+    })
+
+    ui.styled_text([
+      name_of(:margravine),
+      Run { text: " and " },
+      name_of(:admiral),
+      Run { text: " are making peace, in their fashion. You are the interpreter. " },
+      Run { text: "You can hold three phrases, and a fourth pushes out the oldest. " },
+      Run { text: "Each key takes the oldest that has none yet." },
+    ])
+    ui.column(() => {
+      point("f  faithful", "Say just what was said.")
+      point("s  soften", "Say something duller. It's slower, and sounds evasive.")
+      point("d  drop", "Say nothing. It's instant, but broken sentences get noticed.")
+    })
+
+    ui.text("Wait to see how a sentence ends, but not for long. Silence breeds suspicion.")
+    ui.column(() => {
+      point("sincere", "Pass it all on. Praise cools a temper.")
+      point("just a joke", "Pass it all on. Laughter builds trust.")
+      point("INSULT", "Soften it from the start, or the praise gives you away.")
+      point("DEMAND", "Soften the joke, but not the demand itself: a term is agreed")
+      point("", "only if both transcripts have the same version.")
+    })
+
+    ui.text("Get five terms agreed. If Temper or Suspicion reaches 100, the talks are over.")
+  })
+}
+
+fn name_of(side: Side) -> Run {
+  Run { text: side.full_name, style: Style { color: stage.color_of(side) } }
+}
+
+fn point(title: Str, advice: Str) {
+  ui.styled_text([Run { text: "  {title.pad_end(14)}", style: strong }, Run { text: advice }])
+}
