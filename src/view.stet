@@ -6,9 +6,28 @@ import ./interpreter { Choice }
 import ./report
 import ./stage
 
+const min_rows = 24
+
 // This runs again after every key or timer, so change the state only inside a handler, such as
 // `if ui.is_pressed(…)` or `if ui.every(…)`.
 pub fn show(edit app: App) {
+  ui.with_size((columns, rows) => {
+    if columns < stage.columns or rows < min_rows {
+      too_small(columns, rows)
+    } else {
+      current_screen(edit app)
+    }
+  })
+}
+
+// Nothing here calls for a tick, so the talks wait until they can be seen.
+fn too_small(columns: Size, rows: Size) {
+  ui.text("The game needs {stage.columns}×{min_rows}, and this terminal is {columns}×{rows}.")
+  ui.text("Enlarge it to go on, or press q to quit.")
+  if is_letter_pressed('q') { ui.quit() }
+}
+
+fn current_screen(edit app: App) {
   centered(() => {
     match app.screen {
       :briefing => waiting(edit app, "Quarrel {app.seed}", "begin")

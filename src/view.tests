@@ -84,3 +84,35 @@ test "the report outlasts stray keys, and leads to the same quarrel or the next"
   expect sitting.press(key).contains("Quarrel {seed}")
   expect sitting.app.game == App.new(seed).game and sitting.app.pace == :heated
 }
+
+test "the talks wait while the terminal is too small" {
+  var sitting = Sitting.new()
+  _ = sitting.press(" ")
+  sitting.wait(6s)
+  before = copy sitting.app.game
+  sitting.session.resize(each((79, 24), (80, 23)))
+  expect sitting.screen().contains("The game needs 80×24")
+  _ = sitting.press("f")
+  sitting.wait(5s)
+  expect sitting.app.game == before
+
+  sitting.session.resize((200, 60))
+  expect sitting.screen().contains("My goats")
+  sitting.wait(1s)
+  expect sitting.app.game != before
+}
+
+test "any keys at any size leave q working" (choices: List<u8>, columns: u8, rows: u8) {
+  var sitting = Sitting.new()
+  for choice in choices {
+    events = sitting.session.active_events()
+    sitting.session.send_event(events[choice % events.size])
+    sitting.wait(400ms)
+    if sitting.session.has_quit() { return }
+  }
+
+  sitting.session.resize((columns, rows))
+  _ = sitting.screen()
+  _ = sitting.press("q")
+  expect sitting.session.has_quit()
+}
