@@ -75,3 +75,16 @@ pub proof fn nobody_is_bound_unawares(minutes: [Entry], topic: Topic, side: Side
     }
   }
 }
+
+// Nor is an agreement ever missed: a term that both transcripts have, with no rival, is agreed.
+pub proof fn shared_term_is_agreed(minutes: [Entry], term: Term) {
+  require has_just(transcript(:margravine, minutes), term)
+  require has_just(transcript(:admiral, minutes), term)
+  claim clause(minutes, term.topic).status() == :agreed
+}
+
+spec fn has_just(lines: [Words], term: Term) -> Bool {
+  lines.any(words => words.term() == term) and every words in lines {
+    if words.term()?.topic == term.topic { words.term() == term }
+  }
+}
