@@ -12,6 +12,8 @@ import ./treaty { Clause, Status }
 const topic_width = 12
 const belief_width = 26
 
+const scroll_hint = "↑↓ scroll"
+
 const faint = Style { dim: true }
 
 pub fn show(game: Talks, result: Outcome) {
@@ -107,9 +109,9 @@ table fate_label(fate: Fate) -> (Str, Str, Style) {
 fn transcripts(minutes: [Entry]) {
   ui.column(height: :fill, () => {
     ui.row(gap: 5, () => {
-      for side in Side.all {
-        heading(side, "The {side.title}'s transcript", lines.max_width)
-      }
+      heading(:margravine, "The Margravine's transcript", lines.max_width)
+      heading(:admiral, "The Admiral's transcript", lines.max_width - scroll_hint.char_count())
+      ui.label(scroll_hint, style: faint)
     })
 
     ui.scroll_list("transcripts", minutes.size, at => transcript_row(minutes[at]))

@@ -32,6 +32,7 @@ test "a walkout says who left, and the transcripts scroll to its last phrase" {
   shown = report_after(:always(:drop), end_key)
   expect shown[1] == "The Admiral has you arrested as a spy. Nothing is signed."
   expect shown.has("Alphorns (it never came up) All of them are burned ✗ unheard")
+  expect shown.has("The Margravine's transcript The Admiral's transcript ↑↓ scroll")
   expect shown.has("(dropped) ✗ so every horn must be burned.")
   expect shown.last() == "winking all night long, ha ha, ✗ (too late)"
 }
