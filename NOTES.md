@@ -3,6 +3,8 @@
 ## Open questions about the spec
 - Does a listener have to accept a term? The spec only says that both transcripts must contain the
   same version. Here that's also enough: a dignitary who hears a demand and stays has accepted it.
+- The spec doesn't say what "timed keys" are. Here a key may be pressed at any moment, but a delivery
+  takes time to say, and the next one waits for it.
 
 ## Rules that must always hold
 1. A listener reacts only to the words that I delivered, and to how long I kept them waiting. What
@@ -10,7 +12,30 @@
 2. Phrases leave my memory in the order they were said, and none is skipped or passed on twice.
 3. I hold three phrases. I forget one only when a fourth arrives, and it's always the oldest.
 4. A term is agreed only if both transcripts contain the same version of it.
-5. Each phrase gets the key that I pressed for it, even if I was still speaking.
+5. A key that I press for a phrase never lands on a later one, even if I was still speaking.
 6. An opening never gives its ending away, and waiting for the ending plays better than guessing or
    leaning on one key.
 7. The talks always come to an end, even if I do nothing.
+
+## Other rules that a player would notice
+Times are for the brisk pace. The stately and heated paces stretch or shrink them all alike.
+- A quarrel has four rounds of four sentences, each round faster than the last. In the last, a
+  sentence has four phrases, so its first must be dealt with before its ending is labeled.
+- Five of the eight jests are demands, each on its own topic. Softening one delivers a lesser term.
+- Each side's four pieces of praise include two insults, a third if their temper is 40 or more when
+  they reach its ending, and a fourth at 65. So a number repeats a quarrel's openings, but how it's
+  played can change the endings.
+- A faithful phrase takes 1.1 s to say, and a softened one 2 s. It's heard as it begins.
+- A key does nothing if every phrase in memory already has one. Capitals work too.
+- A listener waits while the other side has the floor and the interpreter says nothing. After 3.5 s
+  of that since they last heard anything, suspicion rises by 2 a second.
+- Faithful praise or joking raises the stakes of an ending, and softened openings lower them, at a
+  small cost in suspicion. A sentence with no beginning or no end costs more.
+- An insult that's passed on lowers suspicion, since no interpreter would invent it.
+- A transcript has its owner's real words, and whatever was delivered to them. A phrase that's still
+  sliding at a walkout is in neither.
+- The score is 100 for each agreed term, less 50 for each misunderstood one, plus what's left of the
+  four meters. It's never negative, and it's 0 after a walkout, when nothing is signed.
+- A lasting peace needs all five terms, with every meter under 50.
+- The talks wait during a pause, while the program is suspended and while the terminal is too small.
+- A new quarrel is the one with the next number. Nothing is saved.
