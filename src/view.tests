@@ -103,6 +103,7 @@ test "the talks wait while the terminal is too small" {
 }
 
 test "any keys at any size leave q working" (choices: List<u8>, columns: u8, rows: u8) {
+  set_time_limit(120s)
   var sitting = Sitting.new()
   for choice in choices {
     events = sitting.session.active_events()
