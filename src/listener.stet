@@ -123,6 +123,9 @@ fn Mood.after_words(self, words: Words) -> Mood {
 }
 
 fn Mood.after_silence(self, ticks: Size) -> Mood {
+  // At the brisk pace, 3.5 s are free, and then suspicion rises by 2 a second.
+  claim result == Mood { ..self, suspicion: min(@suspicion + max(ticks - 70, 0) / 10, 100) }
+
   Mood { ..self, suspicion: moved(@suspicion, max(ticks - patient_ticks, 0) / ticks_per_suspicion) }
 }
 
@@ -133,6 +136,11 @@ pub data Delivery { words: Words, silence: Size }
 pub spec fn mood_after(heard: [Delivery]) -> Mood {
   last = heard.last() else return Mood {}
   mood_after(heard[..heard.size - 1]).after_silence(last.silence).after_words(last.words)
+}
+
+// The same, once they've been kept waiting for the next one.
+pub spec fn mood_while_waiting(heard: [Delivery], silence: Size) -> Mood {
+  mood_after(heard).after_silence(silence)
 }
 
 pub type Listener {
@@ -146,7 +154,7 @@ pub type Listener {
 pub fn Listener.new() -> Listener { Listener {} }
 
 pub fn Listener.mood(self) -> Mood {
-  claim result == mood_after(@heard).after_silence(@silence)
+  claim result == mood_while_waiting(@heard, @silence)
 
   @last_mood.after_silence(@silence)
 }

@@ -1,7 +1,7 @@
 // One quarrel, tick by tick: the speakers, the interpreter and the two listeners.
 import ./floor { Floor }
 import ./interpreter { Choice, Entry, Interpreter }
-import ./listener { Listener, Mood }
+import ./listener { Listener, Mood, mood_while_waiting }
 import ./script { Cue }
 import ./speech { Side, Words }
 
@@ -43,16 +43,38 @@ pub fn Talks.new(take cues: List<Cue>) -> Talks {
 }
 
 pub fn Talks.listener(self, side: Side) -> read Listener {
+  claim result == if side is :margravine { @margravine } else { @admiral }
+  claim heard_by(result) == delivered(@player.record, side)
+
   match side {
     :margravine => @margravine
     :admiral => @admiral
   }
 }
 
-pub fn Talks.mood(self, side: Side) -> Mood { @listener(side).mood() }
+// The screen, the walkout and the verdict all read this.
+pub fn Talks.mood(self, side: Side) -> Mood {
+  claim result == mood_while_waiting(@listener(side).heard, @listener(side).silence)
+
+  @listener(side).mood()
+}
+
+spec fn has_had_enough(mood: Mood) -> Bool { mood.temper >= 100 or mood.suspicion >= 100 }
 
 // Returns how the talks ended, or none if they're still going.
 pub fn Talks.ending(self) -> Ending? {
+  // Someone walks out just if one of their own meters is full.
+  claim if result is some(:stormed_out(side)) { @mood(side).temper == 100 }
+  claim if result is some(:lost_trust(side)) { @mood(side).suspicion == 100 }
+  claim (result is some(:stormed_out(_) | :lost_trust(_)))
+    == (has_had_enough(@mood(:margravine)) or has_had_enough(@mood(:admiral)))
+
+  // Otherwise the talks last until every phrase has been dealt with, and the last has been said.
+  claim if result is none | some(:concluded) {
+    (result == :concluded)
+      == (@player.record.size == @floor.phrase_count() and @player.busy_ticks == 0)
+  }
+
   for side in Side.all {
     mood = @mood(side)
     if mood.temper == listener.breaking_point { return :stormed_out(side) }

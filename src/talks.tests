@@ -90,3 +90,24 @@ test "a dignitary who is insulted often enough storms out" {
 
   expect game.ending() == :stormed_out(:margravine) and game.player.record.size == 6
 }
+
+// The Admiral says three sentences, so that the first is pushed out of memory.
+fn after_forgetting(ending: speech.Tone) -> Talks {
+  var game = Talks.new([ending, :compliment, :compliment].flat_map(tone => one_sentence(tone)))
+  while game.player.record.size < 2 { game.tick() }
+  expect game.player.record.all(entry => entry.fate == :forgotten)
+  game
+}
+
+test "an insult that was forgotten never upsets anyone, then or later" {
+  var cruel = after_forgetting(:insult), kind = after_forgetting(:compliment)
+  while kind.ending() is none {
+    for side in Side.all { expect cruel.mood(side) == kind.mood(side) }
+    cruel.choose(:faithful)
+    kind.choose(:faithful)
+    cruel.tick()
+    kind.tick()
+  }
+
+  expect cruel.ending() == :concluded and kind.ending() == :concluded
+}
