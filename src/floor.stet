@@ -21,6 +21,24 @@ pub fn Floor.new(take cues: List<Cue>) -> Floor {
   Floor { cues }
 }
 
+// Only claims can look ahead in the script.
+pub spec fn Floor.script(self) -> [Cue] { @cues }
+
+// Whether two floors are at the same point of scripts that have the same speakers and pauses. The
+// words may be quite different.
+pub spec fn Floor.is_in_step_with(self, other: Floor) -> Bool {
+  @finished == other.finished
+    and @ticks == other.ticks
+    and @speaker == other.speaker
+    and (@sliding is none) == (other.sliding is none)
+    and @cues.size == other.cues.size
+    and every at, cue in @cues {
+      cue.round == other.cues[at].round
+        and cue.phrase.speaker == other.cues[at].phrase.speaker
+        and cue.phrase.original.starts_sentence == other.cues[at].phrase.original.starts_sentence
+    }
+}
+
 pub fn Floor.phrase_count(self) -> Size { @cues.size }
 
 pub fn Floor.is_done(self) -> Bool { @finished == @cues.size }

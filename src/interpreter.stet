@@ -49,6 +49,7 @@ pub spec fn Interpreter.received(self) -> [Phrase] { @record.map(entry => entry.
 // Takes in a phrase, and forgets the oldest if there's no room.
 pub fn Interpreter.receive(edit self, take phrase: Phrase) {
   claim @received() == (old self).received() + [old phrase]
+  claim @busy_ticks == old @busy_ticks
   claim if (old @memory).size < 3 {
     @memory == old @memory + [old phrase] and @record == old @record and @choices == old @choices
   } else {
@@ -70,7 +71,7 @@ pub fn Interpreter.receive(edit self, take phrase: Phrase) {
 pub fn Interpreter.undecided(self) -> read Phrase? { @memory.get(@choices.size) }
 
 pub fn Interpreter.choose(edit self, choice: Choice) {
-  claim @record == old @record and @memory == old @memory
+  claim @record == old @record and @memory == old @memory and @busy_ticks == old @busy_ticks
   claim @choices == old @choices + if (old @choices).size < @memory.size { [choice] } else { [] }
 
   if @choices.size < @memory.size { @choices.push(choice) }
@@ -89,6 +90,13 @@ pub fn Interpreter.tick(edit self) -> Entry? {
       and @choices == (old @choices)[1..]
   } else {
     @record == old @record and @memory == old @memory and @choices == old @choices
+  }
+
+  // At the brisk pace a faithful phrase takes 1.1 s and a softened one 2 s, whatever it says.
+  claim @busy_ticks == match result?.fate {
+    some(:chosen(:faithful)) => 22
+    some(:chosen(:soften)) => 40
+    else => max(old @busy_ticks - 1, 0)
   }
 
   if @busy_ticks > 0 { @busy_ticks -= 1 }

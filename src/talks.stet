@@ -1,4 +1,6 @@
 // One quarrel, tick by tick: the speakers, the interpreter and the two listeners.
+part lemmas/talks
+
 import ./floor { Floor }
 import ./interpreter { Choice, Entry, Interpreter }
 import ./listener { Listener, Mood, mood_while_waiting }
@@ -96,6 +98,8 @@ pub fn Talks.choose(edit self, choice: Choice) {
 
 // A listener is kept waiting while the other side has the floor and the interpreter says nothing.
 pub fn Talks.is_waiting(self, side: Side) -> Bool {
+  claim result == (@floor.speaker is some(speaker) and speaker != side and @player.busy_ticks == 0)
+
   @floor.speaker == side.other() and @player.busy_ticks == 0
 }
 

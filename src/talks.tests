@@ -111,3 +111,20 @@ test "an insult that was forgotten never upsets anyone, then or later" {
 
   expect cruel.ending() == :concluded and kind.ending() == :concluded
 }
+
+// Only the last round is fast enough for a phrase to be forgotten in the middle of a delivery.
+test "nobody waits while the interpreter speaks, even if an insult was just forgotten" {
+  cues = one_sentence(:insult) + [one_sentence(:compliment)[1]; 3]
+  var game = Talks.new(cues.map(cue => Cue { ..cue, round: :last_words }))
+  while game.floor.finished < 3 { game.tick() }
+  game.run_for(script.Round.last_words.phrase_ticks)
+  game.choose(:soften)
+  game.run_for(Choice.soften.speaking_ticks)
+  expect game.player.record.map(entry => entry.fate) == [:chosen(:soften), :forgotten]
+  expect game.player.record[1].phrase.original.tone == :insult and game.player.busy_ticks == 1
+
+  game.tick()
+  expect game.margravine.silence == 0
+  game.tick()
+  expect game.margravine.silence == 1 and game.admiral.silence == 0
+}

@@ -1,0 +1,30 @@
+// Rules that compare two quarrels. The game never calls these: they're here to be proved.
+part of talks
+
+// Whether two quarrels have had the same rhythm, the same keys, and for this side, the same
+// deliveries. What was really said, and is still to be said, may be quite different.
+spec fn are_alike_to(side: Side, one: Talks, other: Talks) -> Bool {
+  one.floor.is_in_step_with(other.floor)
+    and one.player.record.size == other.player.record.size
+    and one.player.choices == other.player.choices
+    and one.player.busy_ticks == other.player.busy_ticks
+    and one.listener(side) == other.listener(side)
+}
+
+// What was dropped, forgotten or softened away never shows. Quarrels that are alike to a listener
+// stay so, with the same mood, until that listener is given different words or either one ends.
+pub fn hidden_words_never_show(side: Side, edit one: Talks, edit other: Talks, key: Choice?) {
+  proved require are_alike_to(side, one, other)
+  proved require one.ending() is none and other.ending() is none
+  claim if delivered(one.player.record, side) == delivered(other.player.record, side) {
+    are_alike_to(side, one, other) and one.mood(side) == other.mood(side)
+  }
+
+  if key is some(choice) {
+    one.choose(choice)
+    other.choose(choice)
+  } else {
+    one.tick()
+    other.tick()
+  }
+}
