@@ -14,6 +14,7 @@ pub type Floor {
   pub readonly speaker: Side? = none,
 }
   claim @cues.size > 0 and @finished <= @cues.size
+  claim if @sliding is not none { @finished < @cues.size }
 
 pub fn Floor.new(take cues: List<Cue>) -> Floor {
   require cues.size > 0

@@ -26,6 +26,12 @@ pub data Retort { temper: Int, phrase: Phrase }
 pub data Cue { round: Round, phrase: Phrase, retort: Retort? = none }
 
 pub fn Cue.phrase_at(self, temper: Int) -> Phrase {
+  claim if @retort is some(retort) and retort.temper <= temper {
+    result == retort.phrase
+  } else {
+    result == @phrase
+  }
+
   if @retort is some(retort) and temper >= retort.temper { retort.phrase } else { @phrase }
 }
 

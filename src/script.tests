@@ -17,11 +17,13 @@ test "five different topics are demanded" (seed: Int) {
 }
 
 test "angrier speakers insult more" (seed: Int) {
-  insults = [0, 39, 40, 65].map(temper => {
-    phrases(seed, temper).count(phrase => phrase.original.tone == :insult)
-  })
+  for side in Side.all {
+    insults = [0, 39, 40, 64, 65, 100].map(temper => {
+      phrases(seed, temper).count(said => said.speaker == side and said.original.tone == :insult)
+    })
 
-  expect insults == [4, 4, 6, 8]
+    expect insults == [2, 2, 3, 3, 4, 4]
+  }
 }
 
 test "no opening gives its ending away" {

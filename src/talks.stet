@@ -113,6 +113,12 @@ pub fn Talks.tick(edit self) {
     }
   }
 
+  // A speaker settles on a phrase as they begin it, by their own temper, and then sticks to it.
+  claim if @floor.sliding is some(phrase) {
+    cue = @floor.script()[@floor.finished]
+    phrase == ((old @floor).sliding else cue.phrase_at(@mood(cue.phrase.speaker).temper))
+  }
+
   if @ending() is not none { return }
 
   if @is_waiting(:margravine) { @margravine.wait() }

@@ -128,3 +128,33 @@ test "nobody waits while the interpreter speaks, even if an insult was just forg
   game.tick()
   expect game.margravine.silence == 1 and game.admiral.silence == 0
 }
+
+// Returns this side's kind or cruel ending, once the Admiral has insulted the Margravine.
+fn ending_after_insult(speaker: Side) -> speech.Tone {
+  kind = Phrase { ..one_sentence(:compliment)[1].phrase, speaker }
+  cruel = Phrase { ..one_sentence(:insult)[1].phrase, speaker }
+  opening = Cue {
+    round: :pleasantries,
+    phrase: Phrase { ..one_sentence(:insult)[0].phrase, speaker },
+  }
+
+  reply = Cue {
+    round: :pleasantries,
+    phrase: kind,
+    retort: script.Retort { temper: 40, phrase: cruel },
+  }
+
+  var game = Talks.new(one_sentence(:insult) + [opening, reply])
+  while not game.floor.is_done() {
+    game.choose(:faithful)
+    game.tick()
+  }
+
+  expect game.mood(:admiral).temper < 40 <= game.mood(:margravine).temper
+  game.player.minutes()[3].phrase.original.tone
+}
+
+test "a speaker chooses an ending by their own temper, and not the other side's" {
+  expect ending_after_insult(:margravine) == :insult
+  expect ending_after_insult(:admiral) == :compliment
+}
