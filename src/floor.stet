@@ -14,7 +14,7 @@ pub type Floor {
   pub readonly speaker: Side? = none,
 }
   claim @cues.size > 0 and @finished <= @cues.size
-  claim if @sliding is not none { @finished < @cues.size }
+  claim if @sliding is some(phrase) { @finished < @cues.size and @cues[@finished].allows(phrase) }
 
 pub fn Floor.new(take cues: List<Cue>) -> Floor {
   require cues.size > 0

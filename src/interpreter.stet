@@ -68,7 +68,11 @@ pub fn Interpreter.receive(edit self, take phrase: Phrase) {
 }
 
 // Returns the phrase that the next key is for: the oldest that has none yet.
-pub fn Interpreter.undecided(self) -> read Phrase? { @memory.get(@choices.size) }
+pub fn Interpreter.undecided(self) -> read Phrase? {
+  claim result == @memory[@choices.size..].first()
+
+  @memory.get(@choices.size)
+}
 
 pub fn Interpreter.choose(edit self, choice: Choice) {
   claim @record == old @record and @memory == old @memory and @busy_ticks == old @busy_ticks

@@ -25,6 +25,10 @@ pub data Retort { temper: Int, phrase: Phrase }
 
 pub data Cue { round: Round, phrase: Phrase, retort: Retort? = none }
 
+pub spec fn Cue.allows(self, phrase: Phrase) -> Bool {
+  phrase == @phrase or phrase == @retort?.phrase
+}
+
 pub fn Cue.phrase_at(self, temper: Int) -> Phrase {
   claim if @retort is some(retort) and retort.temper <= temper {
     result == retort.phrase

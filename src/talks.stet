@@ -2,10 +2,10 @@
 part lemmas/talks
 
 import ./floor { Floor }
-import ./interpreter { Choice, Entry, Interpreter }
+import ./interpreter { Choice, Entry, Fate, Interpreter }
 import ./listener { Listener, Mood, mood_while_waiting }
 import ./script { Cue }
-import ./speech { Side, Words }
+import ./speech { Phrase, Side, Words }
 
 pub type Ending = concluded | stormed_out(Side) | lost_trust(Side)
 
@@ -35,11 +35,14 @@ pub type Talks {
   // Each side has heard all that was delivered to them, in order, and nothing else.
   claim heard_by(@margravine) == delivered(@player.record, :margravine)
   claim heard_by(@admiral) == delivered(@player.record, :admiral)
-  // No phrase goes astray on its way to the interpreter.
+  // The interpreter has had the script's phrases in order, with none skipped or repeated.
   claim @player.record.size + @player.memory.size == @floor.finished
+  claim every at, phrase in @player.received() { @floor.script()[at].allows(phrase) }
 
 pub fn Talks.new(take cues: List<Cue>) -> Talks {
   require cues.size > 0
+  claim result.floor.script() == old cues and result.floor.finished == 0
+  claim every side: Side { result.listener(side).silence == 0 }
 
   Talks { floor: Floor.new(cues) }
 }
@@ -91,7 +94,15 @@ pub fn Talks.ending(self) -> Ending? {
 }
 
 pub fn Talks.choose(edit self, choice: Choice) {
-  claim @margravine == old @margravine and @admiral == old @admiral
+  claim @margravine == old @margravine and @admiral == old @admiral and @floor == old @floor
+  claim @player.record == (old @player).record and @player.memory == (old @player).memory
+  claim @player.choices
+    == (old @player).choices
+      + if (old self).ending() is none and (old @player).undecided() is not none {
+        [choice]
+      } else {
+        []
+      }
 
   if @ending() is none { @player.choose(choice) }
 }
@@ -101,6 +112,21 @@ pub fn Talks.is_waiting(self, side: Side) -> Bool {
   claim result == (@floor.speaker is some(speaker) and speaker != side and @player.busy_ticks == 0)
 
   @floor.speaker == side.other() and @player.busy_ticks == 0
+}
+
+// The phrase that has stopped sliding between two moments, if one has.
+spec fn arrivals(before: Floor, after: Floor) -> [Phrase] {
+  if before.sliding is some(phrase) and after.sliding is none { [phrase] } else { [] }
+}
+
+// What becomes of the oldest phrase in this tick, or none if it stays. Its key comes first, so that
+// one at the last moment still saves it.
+spec fn fate_due(player: Interpreter, arrived: [Phrase]) -> Fate? {
+  if player.choices.first() is some(choice) and (choice == :drop or player.busy_ticks <= 1) {
+    return :chosen(choice)
+  }
+
+  if player.memory.size + arrived.size > 3 { :forgotten } else { none }
 }
 
 pub fn Talks.tick(edit self) {
@@ -117,6 +143,18 @@ pub fn Talks.tick(edit self) {
   claim if @floor.sliding is some(phrase) {
     cue = @floor.script()[@floor.finished]
     phrase == ((old @floor).sliding else cue.phrase_at(@mood(cue.phrase.speaker).temper))
+  }
+
+  // A phrase enters memory just as it stops sliding. The oldest leaves if it's due to, along with
+  // its key, and nothing else does.
+  claim @floor.script() == (old @floor).script()
+  claim @player.received() == (old @player).received() + arrivals(old @floor, @floor)
+  claim if (old self).ending() is none
+      and fate_due(old @player, arrivals(old @floor, @floor)) is some(fate) {
+    @player.record == (old @player).record + [Entry { phrase: (old @player).memory[0], fate }]
+      and @player.choices == (old @player).choices[min(1, (old @player).choices.size)..]
+  } else {
+    @player.record == (old @player).record and @player.choices == (old @player).choices
   }
 
   if @ending() is not none { return }

@@ -1,5 +1,3 @@
-import ./speech { Phrase }
-
 // A key, and how many ticks pass before the next one.
 data Step { choice: Choice, wait: u8 }
 
