@@ -118,5 +118,10 @@ pub fn Interpreter.tick(edit self) -> Entry? {
 
 // Returns every phrase so far with its fate, in the order they were said.
 pub fn Interpreter.minutes(self) -> List<Entry> {
+  claim result.map(entry => entry.phrase) == @received()
+  claim every at, entry in result {
+    entry.fate == if at < @record.size { @record[at].fate } else { :still_held }
+  }
+
   @record + @memory.map(phrase => Entry { phrase, fate: :still_held })
 }

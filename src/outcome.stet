@@ -29,6 +29,17 @@ fn goodwill(mood: Mood) -> Size { 2 * breaking_point - mood.temper - mood.suspic
 
 pub fn judge(game: Talks) -> Outcome {
   require game.ending() is not none
+  claim result.clauses == treaty.clauses(game.player.minutes())
+  claim result.agreed == result.clauses.count(clause => clause.status() == :agreed)
+
+  // Whatever is shown as agreed is in both transcripts, in the same version.
+  claim every clause in result.clauses {
+    if clause.status() == :agreed {
+      clause.margravine is some(term) and clause.admiral == term and every side: Side {
+        treaty.transcript(side, game.player.minutes()).any(words => words.term() == term)
+      }
+    }
+  }
 
   clauses = treaty.clauses(game.player.minutes())
   agreed = clauses.count(clause => clause.status() == :agreed)

@@ -49,6 +49,10 @@ pub table Tone.ends_sentence(self) -> Bool {
 pub data Words { text: Text, tone: Tone, starts_sentence: Bool = false }
 
 pub fn Words.term(self) -> Term? {
+  claim every term: Term {
+    (result == term) == (@tone == :demand(term) or @tone == :request(term))
+  }
+
   if @tone is :demand(term) | :request(term) { term } else { none }
 }
 

@@ -5,20 +5,36 @@ import ./speech { Side, Term, Topic, Words }
 // Returns what a side's clerk wrote down for a phrase: their own dignitary's real words, and for
 // the other's, whatever was delivered.
 pub fn written_by(side: Side, entry: Entry) -> Words? {
+  claim result
+    == if side == entry.phrase.speaker or entry.fate == :chosen(:faithful) {
+      some(entry.phrase.original)
+    } else if entry.fate == :chosen(:soften) {
+      some(entry.phrase.softened)
+    } else {
+      none
+    }
+
   if side == entry.phrase.speaker { entry.phrase.original } else { entry.delivered_to(side) }
 }
 
 pub fn transcript(side: Side, minutes: [Entry]) -> List<Words> {
+  claim result == minutes.filter_map(entry => written_by(side, entry))
+
   minutes.filter_map(entry => written_by(side, entry))
+}
+
+// Whether this is the last term on a topic in a transcript, or none if there's no such term.
+spec fn is_latest(lines: [Words], topic: Topic, found: Term?) -> Bool {
+  term = found else return every words in lines { words.term()?.topic != topic }
+  term.topic == topic and any at, words in lines {
+    words.term() == term
+      and every later in at + 1..lines.size { lines[later].term()?.topic != topic }
+  }
 }
 
 // Returns the version of a topic that the owner of a transcript believes in, which is the latest.
 fn belief(lines: [Words], topic: Topic) -> Term? {
-  claim if result is some(term) {
-    term.topic == topic and lines.any(words => words.term() == term)
-  } else {
-    every words in lines { words.term()?.topic != topic }
-  }
+  claim is_latest(lines, topic, result)
 
   lines.last_where(words => words.term()?.topic == topic)?.term()
 }
@@ -27,6 +43,10 @@ fn belief(lines: [Words], topic: Topic) -> Term? {
 pub data Clause { topic: Topic, margravine: Term?, admiral: Term? }
 
 pub fn clause(minutes: [Entry], topic: Topic) -> Clause {
+  claim result.topic == topic
+  claim is_latest(transcript(:margravine, minutes), topic, result.margravine)
+  claim is_latest(transcript(:admiral, minutes), topic, result.admiral)
+
   Clause {
     topic,
     margravine: belief(transcript(:margravine, minutes), topic),
@@ -37,6 +57,10 @@ pub fn clause(minutes: [Entry], topic: Topic) -> Clause {
 pub type Status = agreed | misunderstood | unheard | never_raised
 
 pub fn Clause.status(self) -> Status {
+  claim (result == :agreed) == (@margravine is not none and @margravine == @admiral)
+  claim (result == :unheard) == ((@margravine is none) != (@admiral is none))
+  claim (result == :never_raised) == (@margravine is none and @admiral is none)
+
   match (@margravine, @admiral) {
     (some(hers), some(his)) => if hers == his { :agreed } else { :misunderstood }
     (some(_), none) | (none, some(_)) => :unheard
@@ -46,6 +70,17 @@ pub fn Clause.status(self) -> Status {
 
 // Returns a clause for each topic that either side believes was settled.
 pub fn clauses(minutes: [Entry]) -> List<Clause> {
+  claim every each in result { each == clause(minutes, each.topic) }
+
+  // No topic is left out, made up or counted twice.
+  claim every topic: Topic {
+    result.any(each => each.topic == topic) == (clause(minutes, topic).status() != :never_raised)
+  }
+
+  claim every at in 0..result.size {
+    every later in at + 1..result.size { result[at].topic != result[later].topic }
+  }
+
   Topic.all.map(topic => clause(minutes, topic)).filter(each => each.status() != :never_raised)
 }
 
