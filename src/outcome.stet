@@ -1,6 +1,6 @@
 // Judges talks that have ended.
 import ./listener { Mood, breaking_point }
-import ./speech { Side }
+import ./speech { Side, Topic }
 import ./talks { Talks }
 import ./treaty { Clause }
 
@@ -27,6 +27,22 @@ fn is_cordial(mood: Mood) -> Bool {
 
 fn goodwill(mood: Mood) -> Size { 2 * breaking_point - mood.temper - mood.suspicion }
 
+// The verdict on talks that nobody walked out of.
+spec fn verdict_for(clauses: [Clause], hers: Mood, his: Mood) -> Verdict {
+  if clauses.any(clause => clause.status() == :misunderstood) { return :two_treaties }
+  if clauses.all(clause => clause.status() != :agreed) { return :no_treaty }
+  if clauses.any(clause => clause.status() == :unheard) { return :partial_treaty }
+  highest = max(max(hers.temper, hers.suspicion), max(his.temper, his.suspicion))
+  if highest < 50 { :lasting_peace } else { :cold_peace }
+}
+
+// Their score. The numbers are the ones in NOTES.md, so that a slip in a constant is caught.
+spec fn score_for(clauses: [Clause], hers: Mood, his: Mood) -> Int {
+  earned = 100 * clauses.count(clause => clause.status() == :agreed)
+  lost = 50 * clauses.count(clause => clause.status() == :misunderstood)
+  max(earned - lost + 400 - hers.temper - hers.suspicion - his.temper - his.suspicion, 0)
+}
+
 pub fn judge(game: Talks) -> Outcome {
   require game.ending() is not none
   claim result.clauses == treaty.clauses(game.player.minutes())
@@ -41,6 +57,21 @@ pub fn judge(game: Talks) -> Outcome {
     }
   }
 
+  claim if game.ending() == :concluded {
+    result.verdict == verdict_for(result.clauses, game.mood(:margravine), game.mood(:admiral))
+      and result.score == score_for(result.clauses, game.mood(:margravine), game.mood(:admiral))
+  } else {
+    result.verdict == :walkout and result.score == 0
+  }
+
+  // Nobody is told that they've made peace while the two sides believe different things.
+  claim if result.verdict is :cold_peace | :lasting_peace {
+    every topic: Topic {
+      found = treaty.clause(game.player.minutes(), topic)
+      found.margravine == found.admiral
+    }
+  }
+
   clauses = treaty.clauses(game.player.minutes())
   agreed = clauses.count(clause => clause.status() == :agreed)
   if game.ending() != :concluded {
@@ -49,6 +80,14 @@ pub fn judge(game: Talks) -> Outcome {
 
   misunderstood = clauses.count(clause => clause.status() == :misunderstood)
   moods = Side.all.map(side => game.mood(side))
+
+  // The code counts the clauses where `verdict_for` searches them.
+  prove (misunderstood > 0) == clauses.any(clause => clause.status() == :misunderstood)
+  prove (agreed == 0) == clauses.all(clause => clause.status() != :agreed)
+  prove if misunderstood == 0 {
+    (agreed < clauses.size) == clauses.any(clause => clause.status() == :unheard)
+  }
+
   verdict: Verdict = if misunderstood > 0 {
     :two_treaties
   } else if agreed == 0 {

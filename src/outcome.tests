@@ -2,6 +2,7 @@
 import ./interpreter { Choice }
 import ./players { Strategy, play }
 import ./script
+import ./speech { Phrase, Term, Words }
 
 const seeds = 20
 
@@ -54,23 +55,56 @@ test "dropping every demand leaves no treaty" {
   expect result.verdict == :no_treaty and result.agreed == 0
 }
 
-test "dropping one demand leaves a hole" {
-  var game = Talks.new(script.deal(0)), has_dropped = false
+// Plays patiently, but uses this key for the first demand.
+fn after_one_slip(slip: Choice) -> Talks {
+  var game = Talks.new(script.deal(0)), has_slipped = false
   while game.ending() is none {
-    if Strategy.patient(if has_dropped { :faithful } else { :drop }).key(game) is some(choice) {
-      has_dropped = has_dropped or choice == :drop
+    if Strategy.patient(if has_slipped { :faithful } else { slip }).key(game) is some(choice) {
+      has_slipped = has_slipped or game.player.undecided()?.original.tone is some(:demand(_))
       game.choose(choice)
     }
 
     game.tick()
   }
 
+  game
+}
+
+fn meter_total(game: Talks) -> Int {
+  Side.all.sum(side => game.mood(side).temper + game.mood(side).suspicion)
+}
+
+test "dropping one demand leaves a hole" {
+  game = after_one_slip(:drop)
   expect judge(game).verdict == :partial_treaty and judge(game).agreed == 4
+  expect judge(game).score == 400 + 400 - meter_total(game)
+}
+
+test "softening one demand makes two treaties, and costs 50" {
+  game = after_one_slip(:soften)
+  expect judge(game).verdict == :two_treaties and judge(game).agreed == 4
+  expect judge(game).score == 400 - 50 + 400 - meter_total(game)
+}
+
+test "suspicion alone makes a peace cold, from 50" {
+  speaker = each(Side.all)
+  (suspicion, verdict) = each((49, Verdict.lasting_peace), (50, Verdict.cold_peace))
+  term = Term { topic: :goose, version: "Hand her over" }
+  words = Words { text: "Give me the goose.", tone: :demand(term), starts_sentence: true }
+  phrase = Phrase { speaker, original: words, softened: words }
+  var game = Talks.new([script.Cue { round: :business, phrase }])
+
+  // Hearing the demand wins back 6.
+  while game.mood(speaker.other()).suspicion < suspicion + 6 { game.tick() }
+  game.choose(:faithful)
+  while game.ending() is none { game.tick() }
+  mood = game.mood(speaker.other())
+  expect mood.temper < 50 and mood.suspicion == suspicion
+  expect judge(game).verdict == verdict
 }
 
 test "the score is the terms and the goodwill that's left, or nothing after a walkout" {
   game = play(0, :patient(:faithful))
-  meters = Side.all.sum(side => game.mood(side).temper + game.mood(side).suspicion)
-  expect judge(game).score == 500 + 400 - meters
+  expect judge(game).score == 500 + 400 - meter_total(game)
   expect judge(play(0, :always(:faithful))).score == 0
 }
