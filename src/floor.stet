@@ -15,6 +15,10 @@ pub type Floor {
 }
   claim @cues.size > 0 and @finished <= @cues.size
   claim if @sliding is some(phrase) { @finished < @cues.size and @cues[@finished].allows(phrase) }
+  claim if @sliding is not none or @finished > 0 { @speaker is not none }
+  claim if @cues.get(@finished) is some(cue) {
+    @ticks < if @sliding is none { cue.round.breath_ticks } else { cue.round.phrase_ticks }
+  }
 
 pub fn Floor.new(take cues: List<Cue>) -> Floor {
   require cues.size > 0
@@ -40,6 +44,16 @@ pub spec fn Floor.is_in_step_with(self, other: Floor) -> Bool {
     }
 }
 
+// The most ticks that the rest of the script can take.
+pub spec fn Floor.ticks_left(self) -> Int {
+  claim result >= 0
+
+  cue = @cues.get(@finished) else return 0
+  breath = if @sliding is none { cue.round.breath_ticks } else { 0 }
+  later = @cues[@finished + 1..].sum(next => next.round.breath_ticks + next.round.phrase_ticks)
+  breath + cue.round.phrase_ticks - @ticks + later
+}
+
 pub fn Floor.phrase_count(self) -> Size { @cues.size }
 
 pub fn Floor.is_done(self) -> Bool { @finished == @cues.size }
@@ -50,6 +64,12 @@ pub fn Floor.round(self) -> Round { @cues[min(@finished, @cues.size - 1)].round 
 // Lets a tick pass, and returns the phrase that has reached the interpreter, if one has. A speaker
 // settles on a phrase as they begin it, by their temper at that moment.
 pub fn Floor.tick(edit self, temper_of: fn(Side) -> Int) -> Phrase? {
+  claim if (old self).is_done() {
+    self == old self
+  } else {
+    @ticks_left() < (old self).ticks_left()
+  }
+
   cue = try @cues.get(@finished)
   @ticks += 1
   if @sliding is none {

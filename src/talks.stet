@@ -93,7 +93,25 @@ pub fn Talks.ending(self) -> Ending? {
   }
 }
 
+// Even a listener who began with no suspicion walks out after this much silence.
+const unbearable_ticks = 1070
+
+// The most ticks that the talks can still last. Keys leave it alone and every tick lowers it, so
+// the talks always end. It's generous: each phrase may be held back until a listener's patience has
+// all but run out, and then take 40 ticks to say.
+spec fn Talks.ticks_left(self) -> Int {
+  claim result >= 0
+
+  phrases_left = @floor.phrase_count() - @player.record.size
+  @floor.ticks_left()
+    + @player.busy_ticks
+    + max(unbearable_ticks - @margravine.silence, 0)
+    + max(unbearable_ticks - @admiral.silence, 0)
+    + phrases_left * (unbearable_ticks + 41)
+}
+
 pub fn Talks.choose(edit self, choice: Choice) {
+  claim @ticks_left() == (old self).ticks_left()
   claim @margravine == old @margravine and @admiral == old @admiral and @floor == old @floor
   claim @player.record == (old @player).record and @player.memory == (old @player).memory
   claim @player.choices
@@ -131,6 +149,9 @@ spec fn fate_due(player: Interpreter, arrived: [Phrase]) -> Fate? {
 
 pub fn Talks.tick(edit self) {
   claim if (old self).ending() is not none { identical(self, old self) }
+  claim if (old self).ending() is none { @ticks_left() < (old self).ticks_left() }
+  claim never panics
+  claim terminates
 
   // A listener's silence is the time that they've been kept waiting, whatever is being said.
   claim if (old self).ending() is none {
