@@ -19,14 +19,21 @@ pub type App {
   pub readonly game: Talks,
   pub pace: Pace = :brisk,
 }
+  // The report shows just when the talks have ended, and it's the judgment of these very talks.
+  claim (@screen is :over(_)) == (@game.ending() is not none)
+  claim if @screen is :over(shown) { shown == outcome.judge(@game) }
 
 pub fn App.new(seed: u32) -> App { App { seed, game: Talks.new(script.deal(seed)) } }
 
 pub fn App.play(edit self) {
+  claim @game == old @game
+
   if @screen is :briefing | :paused { @screen = :playing }
 }
 
 pub fn App.pause(edit self) {
+  claim @game == old @game and @screen is not :playing
+
   if @screen is :playing { @screen = :paused }
 }
 
@@ -36,10 +43,14 @@ pub fn App.retry(edit self) { self = App { ..App.new(@seed), pace: @pace } }
 pub fn App.next_quarrel(edit self) { self = App { ..App.new(@seed +% 1), pace: @pace } }
 
 pub fn App.choose(edit self, choice: Choice) {
+  claim if old @screen is not :playing { self == old self }
+
   if @screen is :playing { @game.choose(choice) }
 }
 
 pub fn App.tick(edit self) {
+  claim if old @screen is not :playing { self == old self }
+
   if @screen is not :playing { return }
   @game.tick()
   if @game.ending() is not none { @screen = :over(outcome.judge(@game)) }

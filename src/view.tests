@@ -35,6 +35,37 @@ test "f, s and d go to the phrases in order, in either case" {
     == [:chosen(:faithful), :chosen(:soften), :chosen(:drop)]
 }
 
+test "keys that come in one burst keep their order, and one too many is ignored" {
+  (first, second, third) = (each(Choice.all), each(Choice.all), each(Choice.all))
+  var sitting = Sitting.new()
+  _ = sitting.press(" ")
+  while sitting.app.game.player.memory.size < 3 { sitting.app.tick() }
+  keys = ["f", "s", "d"]
+  _ = sitting.press("{keys[Int(first)]}{keys[Int(second)]}{keys[Int(third)]}f")
+  expect sitting.app.game.player.choices == [first, second, third]
+}
+
+test "the talks don't catch up on the time that the program was suspended" {
+  var sitting = Sitting.new(), expected = App.new(1).game
+  _ = sitting.press(" ")
+  sitting.session.advance(10m)
+  _ = sitting.screen()
+  expected.tick()
+  expect sitting.app.game == expected
+}
+
+test "n and r start over from a pause, but do nothing during the talks" {
+  (key, seed) = each(("r", u32(1)), ("n", u32(2)))
+  var sitting = Sitting.new()
+  _ = sitting.press(" ")
+  sitting.wait(1s)
+  before = copy sitting.app
+  _ = sitting.press(key)
+  expect sitting.app == before
+  _ = sitting.press(" {key}")
+  expect sitting.app == App.new(seed)
+}
+
 test "keys don't hurry the talks" {
   var sitting = Sitting.new()
   _ = sitting.press(" " + "f".repeat(200))
