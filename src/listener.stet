@@ -90,6 +90,39 @@ fn effect_of(tone: speech.Tone, buildup: Buildup) -> Effect {
   }
 }
 
+// Each flourish raises the stakes of an ending.
+pub proof fn flourishes_raise_the_stakes(
+  tone: speech.Tone,
+  fewer: Weight,
+  more: Weight,
+  cushions: Weight,
+) {
+  require fewer < more
+
+  spec low = effect_of(tone, Buildup { flourishes: fewer, cushions })
+  spec high = effect_of(tone, Buildup { flourishes: more, cushions })
+  claim if tone is :insult | :demand(_) { high.temper > low.temper }
+  claim if tone is :platitude { high.suspicion > low.suspicion }
+  claim if tone is :compliment | :punchline {
+    high.temper < low.temper and high.suspicion < low.suspicion
+  }
+}
+
+// Each cushion takes some of the sting out of one.
+pub proof fn cushions_lower_the_stakes(
+  tone: speech.Tone,
+  fewer: Weight,
+  more: Weight,
+  flourishes: Weight,
+) {
+  require fewer < more
+
+  spec bare = effect_of(tone, Buildup { flourishes, cushions: fewer })
+  spec padded = effect_of(tone, Buildup { flourishes, cushions: more })
+  claim padded.temper <= bare.temper and padded.suspicion <= bare.suspicion
+  claim if tone is :insult | :demand(_) { padded.temper < bare.temper }
+}
+
 fn Buildup.after(self, tone: speech.Tone) -> Buildup? {
   if tone.ends_sentence() { return none }
   if tone is :sober {
@@ -178,6 +211,12 @@ pub fn Listener.hear(edit self, words: Words) {
   // Only an insult or a term can make anyone angrier.
   claim if words.tone is not :insult and words.term() is none {
     @mood().temper <= (old self).mood().temper
+  }
+
+  // An insult always wins back some trust, and a softened opening always costs some.
+  claim if words.tone is :insult { @mood().suspicion <= max((old self).mood().suspicion - 1, 0) }
+  claim if words.tone is :sober {
+    @mood().suspicion >= min((old self).mood().suspicion + 1, 100)
   }
 
   @last_mood = @mood().after_words(words)

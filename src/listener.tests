@@ -30,6 +30,37 @@ test "a demand stings more after a joke, and a punchline needs one" {
   expect hearing([:sober, :punchline]).reaction == :baffled
 }
 
+// Returns how far a sentence moves temper and suspicion, from the middle of both meters.
+fn shift(tones: List<Tone>) -> (Int, Int) {
+  var mood = Mood { temper: 50, suspicion: 50 }
+  for at, tone in tones {
+    mood = mood.after_words(Words { text: "…", tone, starts_sentence: at == 0 })
+  }
+
+  (mood.temper - 50, mood.suspicion - 50)
+}
+
+const request: Tone = :request(Term { topic: :goose, version: "She visits" })
+
+// These are the numbers that the game was balanced with, so change them here too when you tune it.
+test shift {
+  [:praise, :compliment]                   => (-6, -3)
+  [:praise, :praise, :praise, :compliment] => (-14, -9)
+  [:sober, :compliment]                    => (-2, 3)
+  [:praise, :insult]                       => (30, -20)
+  [:praise, :praise, :praise, :insult]     => (42, -20)
+  [:sober, :sober, :sober, :insult]        => (18, -11)
+  [:joke, :joke, :punchline]               => (-6, -10)
+  [:sober, :punchline]                     => (0, 11)
+  [:joke, :joke, demand]                   => (32, -6)
+  [:sober, :joke, demand]                  => (21, -3)
+  [:sober, :sober, :sober, demand]         => (6, 3)
+  [:joke, request]                         => (2, 0)
+  [:praise, :praise, :platitude]           => (0, 23)
+  [:sober, :platitude]                     => (0, 8)
+  [:sober, :sober, :sober, :platitude]     => (0, 10)
+}
+
 test "an insult wins back trust" {
   expect hearing([:sober, :insult]).suspicion < Mood {}.suspicion
 }
@@ -53,7 +84,10 @@ test "a short silence is free, and a long one is remembered" {
   for _ in 0..patient_ticks { dignitary.wait() }
   expect dignitary.mood() == Mood {} and not dignitary.is_impatient()
 
-  for _ in 0..5 * ticks_per_suspicion { dignitary.wait() }
+  dignitary.wait()
+  expect dignitary.is_impatient()
+
+  for _ in 1..5 * ticks_per_suspicion { dignitary.wait() }
   expect dignitary.mood().suspicion == 15 and dignitary.is_impatient()
 
   dignitary.hear_sentence([:praise])
