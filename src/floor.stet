@@ -15,7 +15,8 @@ pub type Floor {
 }
   claim @cues.size > 0 and @finished <= @cues.size
   claim if @sliding is some(phrase) { @finished < @cues.size and @cues[@finished].allows(phrase) }
-  claim if @sliding is not none or @finished > 0 { @speaker is not none }
+  claim if @sliding is not none { @speaker == @cues[@finished].phrase.speaker }
+  claim if @finished > 0 { @speaker is not none }
   claim if @cues.get(@finished) is some(cue) {
     @ticks < if @sliding is none { cue.round.breath_ticks } else { cue.round.phrase_ticks }
   }
@@ -68,6 +69,18 @@ pub fn Floor.tick(edit self, temper_of: fn(Side) -> Int) -> Phrase? {
     self == old self
   } else {
     @ticks_left() < (old self).ticks_left()
+  }
+
+  // Between phrases, the floor stays with whoever spoke last.
+  claim if @sliding is none { @speaker == old @speaker }
+
+  // A phrase slides for its round's time, and only a sentence has a breath before it.
+  claim if @cues.get(old @finished) is some(cue) {
+    breath = if cue.phrase.original.starts_sentence { cue.round.breath_ticks } else { 1 }
+    duration = if old @sliding is none { breath } else { cue.round.phrase_ticks }
+    is_over = old @ticks + 1 >= duration
+    is_over == ((@sliding is none) != (old @sliding is none))
+      and @ticks == if is_over { 0 } else { old @ticks + 1 }
   }
 
   cue = try @cues.get(@finished)

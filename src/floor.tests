@@ -22,3 +22,14 @@ test "a speaker takes a breath before a sentence, but not inside it" {
 test "the timing doesn't give away what's said" {
   expect arrivals(1, 0).map(((now, _)) => now) == arrivals(2, 100).map(((now, _)) => now)
 }
+
+test "the round is that of the phrase on its way, and the last one lasts" {
+  cues = script.deal(3)
+  var stage = Floor.new(cues)
+  for cue in cues {
+    expect stage.round() == cue.round
+    while stage.tick(_ => 0) is none {}
+  }
+
+  expect stage.is_done() and stage.round() == :last_words
+}

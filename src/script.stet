@@ -117,3 +117,26 @@ pub fn deal(seed: Int) -> List<Cue> {
 
   cues
 }
+
+// Until its ending, a jest is the same whether or not it's a demand, and so is praise however
+// easily its speaker is angered. Nothing in an opening depends on the speaker's temper either.
+pub proof fn openings_hide_their_endings(
+  speaker: Side,
+  round: Round,
+  jest: Jest,
+  praise: Praise,
+  low: Int,
+  high: Int,
+) {
+  spec demand = jest_cues(speaker, round, jest, true)
+  spec joke = jest_cues(speaker, round, jest, false)
+  spec touchy = praise_cues(speaker, round, praise, low)
+  spec calm = praise_cues(speaker, round, praise, high)
+  claim [demand, joke, touchy, calm].all(sentence => sentence.size == round.openings + 1)
+  claim every at in 0..round.openings {
+    demand[at] == joke[at]
+      and touchy[at] == calm[at]
+      and demand[at].retort is none
+      and calm[at].retort is none
+  }
+}

@@ -40,4 +40,79 @@ test "no opening gives its ending away" {
   expect endings.size == 20 and endings.all((_, seen) => seen.size == 2)
 }
 
+// Each sentence, as its cues.
+fn sentences(seed: Int) -> List<List<Cue>> {
+  var found = List<List<Cue>>()
+  for cue in deal(seed) {
+    if cue.phrase.original.starts_sentence { found.push([]) }
+    found[found.size - 1].push(cue)
+  }
+
+  found
+}
+
+test "nor does a sentence's place in the quarrel" {
+  var endings = [Set<Text>(); 16]
+  for seed in 0..100 {
+    for at, sentence in sentences(seed) {
+      endings[at].add(match sentence[sentence.size - 1].phrase_at(30).original.tone {
+        :compliment => "compliment"
+        :insult => "insult"
+        :punchline => "punchline"
+        :demand(_) => "demand"
+        else => panic("no dignitary ends a sentence like that")
+      })
+    }
+  }
+
+  expect endings.all(seen => seen.size == 4)
+}
+
+test "four rounds have four sentences each, and only the last round's overflow memory" (seed: Int) {
+  dealt = sentences(seed)
+  expect dealt.map(sentence => sentence.size) == [2, 2, 2, 2, 3, 3, 3, 3, 3, 3, 3, 3, 4, 4, 4, 4]
+  for at, sentence in dealt { expect sentence.all(cue => cue.round == Round.all[at / 4]) }
+}
+
+test "each round is faster than the last" {
+  at = each(1..Round.all.size)
+  expect Round.all[at].phrase_ticks < Round.all[at - 1].phrase_ticks
+  expect Round.all[at].breath_ticks < Round.all[at - 1].breath_ticks
+}
+
+// Every phrase that's written for a speaker: its text and tone as it's said, and as it's softened.
+fn written_for(speaker: Side) -> List<(Text, Tone, Text, Tone)> {
+  var written = List<(Text, Tone, Text, Tone)>()
+  for praise in lines.praises_by(speaker) {
+    for line in praise.openings {
+      written.push((line.original, :praise, line.softened, :sober))
+    }
+
+    written.push((praise.compliment, :compliment, praise.platitude, :platitude))
+    written.push((praise.insult, :insult, praise.platitude, :platitude))
+  }
+
+  for jest in lines.jests_by(speaker) {
+    for line in jest.openings { written.push((line.original, :joke, line.softened, :sober)) }
+    written.push((jest.punchline, :punchline, lines.softened_punchline, :platitude))
+    demanded = Term { topic: jest.topic, version: jest.demand.version }
+    requested = Term { topic: jest.topic, version: jest.request.version }
+    written.push((jest.demand.text, :demand(demanded), jest.request.text, :request(requested)))
+  }
+
+  written
+}
+
+test "a phrase has the tone that its words were written for, softened or not" (
+  seed: Int,
+  temper: u8,
+) {
+  written = Side.all.map(speaker => written_for(speaker))
+  for phrase in phrases(seed, temper) {
+    Phrase { speaker, original, softened } = phrase
+    expect written[Int(speaker)].has((original.text, original.tone, softened.text, softened.tone))
+    expect softened.starts_sentence == original.starts_sentence
+  }
+}
+
 test "a seed repeats its quarrel" { expect deal(7) == deal(7) and deal(7) != deal(8) }
