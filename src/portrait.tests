@@ -10,3 +10,9 @@ test "a hot temper shows through flattery" {
   expect eyes(Mood { reaction: :flattered }, false) == "^ ^"
   expect eyes(Mood { reaction: :flattered, temper: alarming }, false) == "> <"
 }
+
+test "each dignitary has their own remarks" {
+  reaction = each(Reaction.all)
+  expect remark(:margravine, reaction) != remark(:admiral, reaction)
+  expect remark(:admiral, :charmed) == "Splendid woman!"
+}

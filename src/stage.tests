@@ -1,4 +1,5 @@
-import ./script
+import ./players { Strategy, has_reacted }
+import ./script { Cue }
 
 // This quarrel opens with a jest from the Margravine.
 const seed = 1
@@ -68,4 +69,99 @@ test "there's a warning before a phrase is forgotten, and a notice after" {
 test "a bar is only empty or full at its ends" {
   filled = [0, 1, 99, 100].map(level => bar(level, 100, 12, faint)[0].text.char_count())
   expect filled == [0, 1, 11, 12]
+}
+
+// Returns the words in one side's half of a row.
+fn half_row(shown: Text, row: Int, side: Side) -> Text {
+  cells = shown.lines()[row].pad_end(columns).char_list()
+  var half = ""
+  for cell in if side is :margravine { cells[10..40] } else { cells[40..70] } {
+    half.push_char(cell)
+  }
+
+  half.trim_chars(" ")
+    .words()
+    .filter(word => not word.contains("█") and not word.contains("░"))
+    .join(" ")
+}
+
+fn expect_dignitaries(game: Talks, shown: Text) {
+  for side in Side.all {
+    mood = game.mood(side)
+    expect half_row(shown, dignitary_row, side) == side.title
+    expect half_row(shown, dignitary_row + 1, side) == "Temper {mood.temper}"
+    expect half_row(shown, dignitary_row + 2, side) == "Suspicion {mood.suspicion}"
+    is_impatient = game.is_waiting(side) and game.listener(side).silence > 70
+    expect half_row(shown, dignitary_row + 3, side)
+      == if is_impatient {
+        portrait.impatient_remark(side)
+      } else {
+        portrait.remark(side, mood.reaction)
+      }
+  }
+}
+
+fn expect_memory(game: Talks, shown: Text) {
+  for slot, phrase in game.player.memory {
+    row = shown.lines()[memory_row + 1 + slot]
+    expect row.contains(phrase.original.text)
+    expect row.contains("▸") == (slot == game.player.choices.size)
+    expect row.contains("INSULT") == (phrase.original.tone is :insult)
+    expect row.contains("DEMAND") == (phrase.original.tone is :demand(_))
+    expect row.contains("sincere") == (phrase.original.tone is :compliment)
+    expect row.contains("just a joke") == (phrase.original.tone is :punchline)
+  }
+
+  expect shown.contains("Memory full")
+    == (game.player.memory.size == 3 and game.floor.sliding is not none)
+  if game.player.undecided() is some(next) {
+    expect shown.contains("faithful   {next.original.text}")
+    expect shown.contains("soften     {next.softened.text}")
+  }
+}
+
+test "all through a quarrel, the screen shows the real meters, memory and deliveries" {
+  strategy = each(Strategy.patient(:faithful), Strategy.always(:faithful), Strategy.always(:drop))
+  var game = Talks.new(script.deal(seed)), now = 0, latest = ""
+  while game.ending() is none {
+    if has_reacted(game) and strategy.key(game) is some(choice) { game.choose(choice) }
+    before = copy game
+    game.tick()
+    for side in Side.all {
+      if game.listener(side).heard.get(before.listener(side).heard.size) is some(delivery) {
+        latest = "To {side.title.pad_end(12)}{delivery.words.text}"
+      }
+    }
+
+    // Drawing is slow, and a phrase takes at least 38 ticks to arrive.
+    now += 1
+    if now % 17 != 0 { continue }
+    shown = picture(game)
+    expect_dignitaries(game, shown)
+    expect_memory(game, shown)
+    expect shown.contains(latest)
+  }
+}
+
+test "no face, meter or remark shows what was dropped, forgotten or softened away" {
+  key: Choice? = each(none, some(Choice.drop), some(Choice.soften))
+  cues = script.deal(seed)
+  var kind = Talks.new(cues.map(cue => Cue { round: cue.round, phrase: cue.phrase }))
+  var cruel = Talks.new(cues.map(cue => Cue { round: cue.round, phrase: cue.phrase_at(100) }))
+  while kind.ending() is none {
+    if key is some(choice) {
+      kind.choose(choice)
+      cruel.choose(choice)
+    }
+
+    for _ in 0..17 {
+      kind.tick()
+      cruel.tick()
+    }
+
+    expect picture(kind).lines()[..lane_row] == picture(cruel).lines()[..lane_row]
+  }
+
+  expect cruel.ending() == kind.ending()
+  expect cruel.player.record.any(entry => entry.phrase.original.tone is :insult)
 }
