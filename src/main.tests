@@ -35,3 +35,15 @@ test "it says so if there's no terminal" {
   Terminal.attached = false
   expect main() == 1 and Log.lines.any(line => line.contains("can't use the terminal"))
 }
+
+test "a number on the command line picks that quarrel" {
+  run_as_written()
+  Env.arguments = ["4242"]
+  Stdin.after(1s, "q")
+  expect main() == 0 and Stdout.out.contains("4242")
+}
+
+test "anything else there is refused, before the terminal is taken over" {
+  Env.arguments = [each("goose", "-1", "4294967296")]
+  expect main() == 2 and Stdout.out.is_empty()
+}

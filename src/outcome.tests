@@ -1,6 +1,6 @@
 // Whole quarrels, played by scripted interpreters. These keep the game balanced.
 import ./interpreter { Choice }
-import ./players { Strategy, play }
+import ./players { Strategy, after_one_slip, play }
 import ./script
 import ./speech { Phrase, Term, Words }
 
@@ -53,21 +53,6 @@ test "a topic is agreed just if its demand was passed on faithfully" (
 test "dropping every demand leaves no treaty" {
   result = judge(play(0, :patient(:drop)))
   expect result.verdict == :no_treaty and result.agreed == 0
-}
-
-// Plays patiently, but uses this key for the first demand.
-fn after_one_slip(slip: Choice) -> Talks {
-  var game = Talks.new(script.deal(0)), has_slipped = false
-  while game.ending() is none {
-    if Strategy.patient(if has_slipped { :faithful } else { slip }).key(game) is some(choice) {
-      has_slipped = has_slipped or game.player.undecided()?.original.tone is some(:demand(_))
-      game.choose(choice)
-    }
-
-    game.tick()
-  }
-
-  game
 }
 
 fn meter_total(game: Talks) -> Int {

@@ -57,3 +57,18 @@ pub fn play(seed: Int, strategy: Strategy) -> Talks {
 
   game
 }
+
+// Plays patiently, but uses this key for the first demand.
+pub fn after_one_slip(slip: Choice) -> Talks {
+  var game = Talks.new(script.deal(0)), has_slipped = false
+  while game.ending() is none {
+    if Strategy.patient(if has_slipped { :faithful } else { slip }).key(game) is some(choice) {
+      has_slipped = has_slipped or game.player.undecided()?.original.tone is some(:demand(_))
+      game.choose(choice)
+    }
+
+    game.tick()
+  }
+
+  game
+}

@@ -1,14 +1,18 @@
-import ./players { Strategy, play }
+import ./players { Strategy, after_one_slip, play }
+import ./script
 
 // Returns the report's lines, with each run of spaces made into one.
-fn report_after(strategy: Strategy, keys: Str = "") -> List<Text> {
-  game = play(1, strategy)
+fn report_on(game: Talks, rows: Int, keys: Str = "") -> List<Text> {
   result = outcome.judge(game)
-  var session = ui.Session.new((80, 23))
+  var session = ui.Session.new((80, rows))
   _ = session.render((edit provider) => with ui.View = edit provider { show(game, result) })
   session.send_keys(keys)
   frame = session.render((edit provider) => with ui.View = edit provider { show(game, result) })
   frame.text().lines().map(line => line.replace("┃", "").words().list().join(" "))
+}
+
+fn report_after(strategy: Strategy, keys: Str = "") -> List<Text> {
+  report_on(play(1, strategy), 23, keys)
 }
 
 const end_key = "\x1b[F"
@@ -41,5 +45,70 @@ test "every topic and version fits its column" {
   for jest in lines.jests_by(each(Side.all)) {
     expect jest.topic.title.char_count() <= topic_width
     expect [jest.demand, jest.request].all(offer => offer.version.char_count() <= belief_width)
+  }
+}
+
+fn left_alone() -> Talks {
+  var game = Talks.new(script.deal(1))
+  while game.ending() is none { game.tick() }
+  game
+}
+
+// A quarrel for each way that the talks can end, with the start of its title and of its epilogue.
+fn every_ending() -> List<(Talks, Text, Text)> {
+  (insulted, ignored) = (play(1, :always(:faithful)), left_alone())
+  expect insulted.mood(:margravine).temper == 100 and ignored.mood(:admiral).suspicion == 100
+  [
+    (insulted, "The talks collapse", "The Margravine overturns the table"),
+    (ignored, "The talks collapse", "The Admiral has you arrested"),
+    (after_one_slip(:soften), "Two different treaties", "Both sign, delighted."),
+    (play(0, :patient(:drop)), "A nice chat", "Each goes home sure of having won"),
+    (after_one_slip(:drop), "A treaty with holes in it", "They sign. Each will be surprised"),
+    (play(1, :hasty(:soften)), "A cold peace", "They sign the same treaty, with separate pens."),
+    (play(1, :patient(:faithful)), "A lasting peace", "They sign the same treaty, and go in"),
+  ]
+}
+
+// Returns a row's two columns, given what the speaker has and what the listener has.
+fn columns_for(speaker: Side, said: Str, heard: Str) -> (Text, Text) {
+  if speaker is :margravine { (said, heard) } else { (heard, said) }
+}
+
+fn expected_transcript_row(entry: Entry) -> Text {
+  (mark, heard): (Str, Str) = match entry.fate {
+    :chosen(:faithful) => ("=", entry.phrase.original.text)
+    :chosen(:soften) => ("≠", entry.phrase.softened.text)
+    :chosen(:drop) => ("✗", "(dropped)")
+    :forgotten => ("✗", "(forgotten)")
+    :still_held => ("✗", "(too late)")
+  }
+
+  (hers, his) = columns_for(entry.phrase.speaker, entry.phrase.original.text, heard)
+  "{hers} {mark} {his}"
+}
+
+fn expected_belief_row(entry: Entry) -> Text? {
+  demanded = try entry.phrase.original.term()
+  requested = try entry.phrase.softened.term()
+  (status, heard): (Str, Str) = match entry.fate {
+    :chosen(:faithful) => ("✓ agreed", demanded.version)
+    :chosen(:soften) => ("≠ differs", requested.version)
+    :chosen(:drop) | :forgotten | :still_held => ("✗ unheard", "(it never came up)")
+  }
+
+  (hers, his) = columns_for(entry.phrase.speaker, demanded.version, heard)
+  "{demanded.topic.title} {hers} {his} {status}"
+}
+
+test "however the talks end, the report has the verdict, the score, every term and every phrase" {
+  for (game, title, epilogue_start) in every_ending() {
+    shown = report_on(game, 70).filter(line => not line.is_empty())
+    minutes = game.player.minutes()
+    terms = minutes.filter_map(entry => expected_belief_row(entry))
+    agreed = terms.count(row => row.ends_with("✓ agreed")).with_noun("term", "terms")
+    expect shown[0] == "{title} {agreed} agreed · Score {outcome.judge(game).score}"
+    expect shown[1].starts_with(epilogue_start)
+    expect shown[3..3 + terms.size].sorted() == terms.sorted()
+    expect shown[4 + terms.size..] == minutes.map(entry => expected_transcript_row(entry))
   }
 }
