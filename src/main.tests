@@ -47,3 +47,10 @@ test "anything else there is refused, before the terminal is taken over" {
   Env.arguments = [each("goose", "-1", "4294967296")]
   expect main() == 2 and Stdout.out.is_empty()
 }
+
+test "with no number, the quarrel is picked at random" {
+  run_as_written()
+  Random.below.answer_next(31337)
+  Stdin.after(1s, "q")
+  expect main() == 0 and Stdout.out.contains("31337")
+}

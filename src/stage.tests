@@ -49,6 +49,19 @@ test "an ending is labeled only when it has arrived" {
   expect picture(game).contains("DEMAND")
 }
 
+test "a sliding phrase looks the same whatever its tone" {
+  cue = script.deal(seed)[0]
+  lanes = [Tone.joke, :insult, :compliment].map(tone => {
+    phrase = Phrase { ..cue.phrase, original: speech.Words { ..cue.phrase.original, tone } }
+    var game = Talks.new([Cue { ..cue, phrase }]), frame = Frame.new((columns, rows))
+    while game.floor.sliding is none { game.tick() }
+    draw(edit frame, game)
+    frame.runs()
+  })
+
+  expect lanes[0] == lanes[1] and lanes[0] == lanes[2]
+}
+
 test "the keys show what they would say for the next phrase that has none" {
   var game = after_phrases(2)
   expect picture(game).contains("soften     I turn to my goats,")
