@@ -45,6 +45,19 @@ pub spec fn Floor.is_in_step_with(self, other: Floor) -> Bool {
     }
 }
 
+// A phrase slides for its round's time, and only a sentence has a breath before it. Between
+// phrases, the floor stays with whoever spoke last.
+pub spec fn Floor.is_a_tick_after(self, before: Floor) -> Bool {
+  cue = before.cues.get(before.finished) else return self == before
+  was_sliding = before.sliding is not none
+  breath = if cue.phrase.original.starts_sentence { cue.round.breath_ticks } else { 1 }
+  is_over = before.ticks + 1 >= if was_sliding { cue.round.phrase_ticks } else { breath }
+  (@sliding is not none) == (was_sliding != is_over)
+    and @ticks == (if is_over { 0 } else { before.ticks + 1 })
+    and @finished == before.finished + (if was_sliding and is_over { 1 } else { 0 })
+    and (@sliding is not none or @speaker == before.speaker)
+}
+
 // The most ticks that the rest of the script can take.
 pub spec fn Floor.ticks_left(self) -> Int {
   claim result >= 0
@@ -71,17 +84,7 @@ pub fn Floor.tick(edit self, temper_of: fn(Side) -> Int) -> Phrase? {
     @ticks_left() < (old self).ticks_left()
   }
 
-  // Between phrases, the floor stays with whoever spoke last.
-  claim if @sliding is none { @speaker == old @speaker }
-
-  // A phrase slides for its round's time, and only a sentence has a breath before it.
-  claim if @cues.get(old @finished) is some(cue) {
-    breath = if cue.phrase.original.starts_sentence { cue.round.breath_ticks } else { 1 }
-    duration = if old @sliding is none { breath } else { cue.round.phrase_ticks }
-    is_over = old @ticks + 1 >= duration
-    is_over == ((@sliding is none) != (old @sliding is none))
-      and @ticks == if is_over { 0 } else { old @ticks + 1 }
-  }
+  claim @is_a_tick_after(old self)
 
   cue = try @cues.get(@finished)
   @ticks += 1

@@ -81,6 +81,16 @@ pub fn Interpreter.choose(edit self, choice: Choice) {
   if @choices.size < @memory.size { @choices.push(choice) }
 }
 
+// How long the interpreter is still speaking after a tick in which a phrase met this fate, or none
+// did. At the brisk pace a faithful phrase takes 1.1 s and a softened one 2 s, whatever it says.
+pub spec fn busy_ticks_after(before: Size, fate: Fate?) -> Int {
+  match fate {
+    some(:chosen(:faithful)) => 22
+    some(:chosen(:soften)) => 40
+    else => max(before - 1, 0)
+  }
+}
+
 // Lets a tick pass, and acts on the oldest phrase if it has a key. A delivery waits for the one
 // before it to end, but a drop doesn't. Returns the new entry in the record, if there is one.
 pub fn Interpreter.tick(edit self) -> Entry? {
@@ -96,12 +106,7 @@ pub fn Interpreter.tick(edit self) -> Entry? {
     @record == old @record and @memory == old @memory and @choices == old @choices
   }
 
-  // At the brisk pace a faithful phrase takes 1.1 s and a softened one 2 s, whatever it says.
-  claim @busy_ticks == match result?.fate {
-    some(:chosen(:faithful)) => 22
-    some(:chosen(:soften)) => 40
-    else => max(old @busy_ticks - 1, 0)
-  }
+  claim @busy_ticks == busy_ticks_after(old @busy_ticks, result?.fate)
 
   if @busy_ticks > 0 { @busy_ticks -= 1 }
   choice = try @choices.first()

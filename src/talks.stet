@@ -2,7 +2,7 @@
 part lemmas/talks
 
 import ./floor { Floor }
-import ./interpreter { Choice, Entry, Fate, Interpreter }
+import ./interpreter { Choice, Entry, Fate, Interpreter, busy_ticks_after }
 import ./listener { Listener, Mood, mood_while_waiting }
 import ./script { Cue }
 import ./speech { Phrase, Side, Words }
@@ -152,6 +152,13 @@ pub fn Talks.tick(edit self) {
   claim if (old self).ending() is none { @ticks_left() < (old self).ticks_left() }
   claim never panics
   claim terminates
+
+  // Just one tick passes, for the speaker and for the interpreter.
+  claim if (old self).ending() is none {
+    @floor.is_a_tick_after(old @floor)
+      and @player.busy_ticks
+        == busy_ticks_after((old @player).busy_ticks, fate_due(old @player, []))
+  }
 
   // A listener's silence is the time that they've been kept waiting, whatever is being said.
   claim if (old self).ending() is none {

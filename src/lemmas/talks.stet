@@ -1,4 +1,4 @@
-// Rules that compare two quarrels. The game never calls these: they're here to be proved.
+// A rule that compares two quarrels. The game never calls this: it's here to be proved.
 part of talks
 
 // Whether two quarrels have had the same rhythm, the same keys, and for this side, the same
@@ -26,5 +26,16 @@ pub fn hidden_words_never_show(side: Side, edit one: Talks, edit other: Talks, k
   } else {
     one.tick()
     other.tick()
+
+    // Whatever was said, the rhythm stays the same, and so the listener has waited just as long.
+    prove fate_due((old one).player, []) == fate_due((old other).player, [])
+    prove one.floor.is_in_step_with(other.floor)
+    prove one.player.record.size == other.player.record.size
+    prove one.player.choices == other.player.choices
+    prove one.player.busy_ticks == other.player.busy_ticks
+    prove (old one).is_waiting(side) == (old other).is_waiting(side)
+    prove if heard_by(one.listener(side)) == heard_by(other.listener(side)) {
+      one.listener(side) == other.listener(side)
+    }
   }
 }
