@@ -45,6 +45,7 @@ spec fn score_for(clauses: [Clause], hers: Mood, his: Mood) -> Int {
 
 pub fn judge(game: Talks) -> Outcome {
   require game.ending() is not none
+  claim never panics
   claim result.clauses == treaty.clauses(game.player.minutes())
   claim result.agreed == result.clauses.count(clause => clause.status() == :agreed)
 
