@@ -5,6 +5,9 @@
   same version. Here that's also enough: a dignitary who hears a demand and stays has accepted it.
 - The spec doesn't say what "timed keys" are. Here a key may be pressed at any moment, but a delivery
   takes time to say, and the next one waits for it.
+- Should a key that comes just after its phrase was forgotten be ignored? The game can't tell which
+  phrase was meant, so here it goes to the oldest that's still held and has none. Rule 5 holds from
+  the moment that a key is pressed.
 
 ## Rules that must always hold
 1. A listener reacts only to the words that I delivered, and to how long I kept them waiting. What

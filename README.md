@@ -29,27 +29,66 @@ You can press ahead: each key goes to the oldest phrase that has none yet. A phr
 until you begin to say it.
 
 ## What's proved
-- Memory never holds more than three phrases. They leave in the order they came, one at a time. One
-  is forgotten only when a fourth arrives, and it's the oldest.
+These hold for any script and any keys. The proofs count ticks, and stop at the state that the
+screens are given.
+
+**Memory**
+- It never holds more than three phrases. They come in the script's order, and leave in that order,
+  with none skipped or repeated. One is forgotten only when a fourth arrives, and it's the oldest.
 - A choice goes to the oldest phrase that has none. It's carried out or forgotten with that phrase,
   and never slips onto another.
-- Each listener has heard just what was delivered to them, in order. Their temper and suspicion
-  depend only on those words, and on how long they were kept waiting. Silence never makes anyone
-  angrier or more trusting, and only an insult or a term makes anyone angrier.
-- A term is agreed only if both transcripts contain the same version, and it always is if they have
-  that version and no other. Nobody is held to a term unless they said it or it was delivered to them.
+
+**Listeners and speakers**
+- Each listener has heard just what was delivered to them, in order. The temper and suspicion that
+  the screen, the walkout and the verdict read depend only on those words, and on how long they were
+  kept waiting. They wait just while the other side has the floor and the interpreter says nothing.
+- What was dropped, forgotten or softened away never shows. If two quarrels have the same rhythm and
+  keys, and a listener is given the same words in both, then that listener's mood is the same in both
+  for as long as both last.
+- Silence never makes anyone angrier. It's free for 70 ticks, and then costs a point of suspicion
+  every 10. Only an insult or a term makes anyone angrier. An insult always wins back some trust and
+  a softened opening always costs some, as far as the meter goes.
+- A speaker chooses an ending by their own temper, as they begin it.
+- Someone walks out just when one of their own meters reaches 100.
+
+**The treaty**
+- A term in the outcome is agreed only if both transcripts contain the same version, and it always
+  is if they have that version and no other. Nobody is held to a term unless they said it or it was
+  delivered to them.
+- The transcripts are made from every phrase that reached the interpreter. The outcome lists each
+  topic that's in either one, once, with each side's latest version.
+- Unless someone walked out, one misunderstood term makes two different treaties. A peace needs both
+  sides to believe the same on every topic, and a lasting one needs every meter under 50. The score
+  is as NOTES.md gives it.
+
+**Time**
+- The talks always end if the ticks keep coming, whatever is or isn't pressed. No tick of the talks
+  panics or hangs.
+- A phrase slides for its round's time. A faithful one takes 22 ticks to say, and a softened one 40.
+- Ticks and choices do nothing in the briefing or a pause. The report is up just when the talks have
+  ended, and its outcome is the judgment of those talks.
 
 ## What's only tested
-- How much each thing moves a meter, when a listener counts as waiting, and the script and its timing.
-- That the talks end, that no opening gives its ending away, and that waiting beats guessing or
-  leaning on one key. Scripted players check the last on twenty quarrels.
-- Gathering the phrases for the report, the verdict and the score.
-- The screens and the keys. test/run.stet types into the built program.
+- How far some words move a meter. It's proved that praise and jokes raise the effect of an ending
+  and that softened openings lower it, but counting them, the cost of a broken sentence and the
+  numbers themselves are only tested.
+- The script that's dealt: its rounds, its insults, and its five demands on five topics. So that a
+  peace has five terms is only tested.
+- That no opening gives its ending away. It's proved that a sentence is built with the same opening
+  for either ending. That the deal gives no hint is tested on a hundred quarrels.
+- That waiting beats guessing or leaning on one key. Scripted players check it on twenty quarrels.
+- That the screens show the meters, memory, terms and transcripts that they're given, and that no
+  face, meter or remark shows what wasn't delivered.
+- That keys reach the talks in order, and that the clock ticks at the chosen pace and waits for a
+  suspended program or a small terminal. test/run.stet types into the built program.
+
+None of the game's rules relies on a check at run time.
 
 ## The code
 | In src/ | What it has |
 |-|-|
 | speech, lines, script, floor | What's said, how a quarrel is dealt, and when each phrase arrives |
 | interpreter, listener, talks | The memory, the reactions, and the tick that joins them |
+| lemmas/talks | The proof that compares two quarrels |
 | treaty, outcome | The transcripts, what's agreed and the verdict |
 | app, view, briefing, stage, portrait, report, main | The screens, the keys and the terminal |
