@@ -41,6 +41,15 @@ test "a walkout says who left, and the transcripts scroll to its last phrase" {
   expect shown.last() == "winking all night long, ha ha, ✗ (too late)"
 }
 
+test "the demand that someone walks out on isn't shown as agreed" {
+  shown = report_on(play(5, :always(:faithful)), 23, end_key)
+  expect shown[1] == "The Admiral overturns the table and leaves. Nothing is signed."
+  expect shown.last() == "so put it out at nine each night. = so put it out at nine each night."
+  expect shown[0] == "The talks collapse 3 terms agreed · Score 0"
+  expect shown.has("Lighthouse It goes dark at nine (walked out on it) ✗ refused")
+  expect shown.has("Goat ferry They get the flagship They get the flagship ✓ agreed")
+}
+
 test "every topic and version fits its column" {
   for jest in lines.jests_by(each(Side.all)) {
     expect jest.topic.title.char_count() <= topic_width
