@@ -43,6 +43,13 @@ spec fn score_for(clauses: [Clause], hers: Mood, his: Mood) -> Int {
   max(earned - lost + 400 - hers.temper - hers.suspicion - his.temper - his.suspicion, 0)
 }
 
+// Whether the talks ended with this side's meter full, just as they heard a term on this topic.
+spec fn has_left_over(game: Talks, side: Side, topic: Topic) -> Bool {
+  (game.mood(side).temper == 100 or game.mood(side).suspicion == 100)
+    and game.listener(side).silence == 0
+    and game.listener(side).heard.last()?.words.term()?.topic == topic
+}
+
 pub fn judge(game: Talks) -> Outcome {
   require game.ending() is not none
   claim never panics
@@ -56,6 +63,15 @@ pub fn judge(game: Talks) -> Outcome {
         treaty.transcript(side, game.player.minutes()).any(words => words.term() == term)
       }
     }
+  }
+
+  // A term is agreed just if both sides have the same version, and neither walked out on it.
+  claim every clause in result.clauses {
+    (clause.status() == :agreed)
+      == (clause.margravine is not none
+        and clause.margravine == clause.admiral
+        and not has_left_over(game, :margravine, clause.topic)
+        and not has_left_over(game, :admiral, clause.topic))
   }
 
   claim if game.ending() == :concluded {
