@@ -2,7 +2,8 @@
 
 ## Open questions about the spec
 - Does a listener have to accept a term? The spec only says that both transcripts must contain the
-  same version. Here that's also enough: a dignitary who hears a demand and stays has accepted it.
+  same version. Here a dignitary who hears a demand and stays has accepted it, and one who walks out
+  as they hear it has refused it. Earlier terms are still listed as agreed, though nothing is signed.
 - The spec doesn't say what "timed keys" are. Here a key may be pressed at any moment, but a delivery
   takes time to say, and the next one waits for it.
 - Should a key that comes just after its phrase was forgotten be ignored? The game can't tell which

@@ -53,8 +53,8 @@ screens are given.
 
 **The treaty**
 - A term in the outcome is agreed only if both transcripts contain the same version, and it always
-  is if they have that version and no other. Nobody is held to a term unless they said it or it was
-  delivered to them.
+  is if they have that version and no other, unless someone walked out as they heard it. Then it
+  never is. Nobody is held to a term unless they said it or it was delivered to them.
 - The transcripts are made from every phrase that reached the interpreter. The outcome lists each
   topic that's in either one, once, with each side's latest version.
 - Unless someone walked out, one misunderstood term makes two different treaties. A peace needs both

@@ -2,7 +2,7 @@
 import ./listener { Mood, breaking_point }
 import ./speech { Side, Topic }
 import ./talks { Talks }
-import ./treaty { Clause }
+import ./treaty { Clause, Refusal }
 
 pub table Verdict | title: Str {
   walkout         | "The talks collapse"
@@ -50,10 +50,28 @@ spec fn has_left_over(game: Talks, side: Side, topic: Topic) -> Bool {
     and game.listener(side).heard.last()?.words.term()?.topic == topic
 }
 
+// Returns the terms that were walked out on. Someone who stays for a term has accepted it, even if
+// the silence after it drives them away.
+fn refusals(game: Talks) -> List<Refusal> {
+  claim every side: Side {
+    every topic: Topic {
+      result.has(Refusal { side, topic }) == has_left_over(game, side, topic)
+    }
+  }
+
+  Side.all.filter_map(side => {
+    mood = game.mood(side)
+    dignitary = game.listener(side)
+    if max(mood.temper, mood.suspicion) < breaking_point or dignitary.silence > 0 { return none }
+    term = try dignitary.heard.last()?.words.term()
+    Refusal { side, topic: term.topic }
+  })
+}
+
 pub fn judge(game: Talks) -> Outcome {
   require game.ending() is not none
   claim never panics
-  claim result.clauses == treaty.clauses(game.player.minutes())
+  claim result.clauses == treaty.clauses(game.player.minutes(), refusals(game))
   claim result.agreed == result.clauses.count(clause => clause.status() == :agreed)
 
   // Whatever is shown as agreed is in both transcripts, in the same version.
@@ -84,12 +102,12 @@ pub fn judge(game: Talks) -> Outcome {
   // Nobody is told that they've made peace while the two sides believe different things.
   claim if result.verdict is :cold_peace | :lasting_peace {
     every topic: Topic {
-      found = treaty.clause(game.player.minutes(), topic)
+      found = treaty.clause(game.player.minutes(), refusals(game), topic)
       found.margravine == found.admiral
     }
   }
 
-  clauses = treaty.clauses(game.player.minutes())
+  clauses = treaty.clauses(game.player.minutes(), refusals(game))
   agreed = clauses.count(clause => clause.status() == :agreed)
   if game.ending() != :concluded {
     return Outcome { verdict: :walkout, clauses, agreed, score: 0 }

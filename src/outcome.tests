@@ -1,5 +1,5 @@
 // Whole quarrels, played by scripted interpreters. These keep the game balanced.
-import ./interpreter { Choice }
+import ./interpreter { Choice, Entry }
 import ./players { Strategy, after_one_slip, play }
 import ./script
 import ./speech { Phrase, Term, Words }
@@ -30,7 +30,15 @@ test "no one key makes a treaty" {
   expect outcomes(:always(:soften)).all(result => result.verdict == :two_treaties)
 }
 
-test "a topic is agreed just if its demand was passed on faithfully" (
+// Whether this phrase was still being said when its listener left.
+fn is_last_straw(game: Talks, entry: Entry) -> Bool {
+  mood = game.mood(entry.phrase.speaker.other())
+  (mood.temper == 100 or mood.suspicion == 100)
+    and game.player.busy_ticks > 0
+    and game.player.record.last_where(said => said.fate is :chosen(:faithful | :soften)) == entry
+}
+
+test "a topic is agreed just if its demand was passed on faithfully, and the listener stayed" (
   seed: u8,
   strategy: Strategy,
 ) {
@@ -41,6 +49,7 @@ test "a topic is agreed just if its demand was passed on faithfully" (
   for entry in demands {
     topic = entry.phrase.original.term()?.topic
     expected: treaty.Status = match entry.fate {
+      _ if is_last_straw(game, entry) => :refused
       :chosen(:faithful) => :agreed
       :chosen(:soften) => :misunderstood
       :chosen(:drop) | :forgotten | :still_held => :unheard
@@ -48,6 +57,18 @@ test "a topic is agreed just if its demand was passed on faithfully" (
 
     expect result.clauses.any(clause => clause.topic == topic and clause.status() == expected)
   }
+}
+
+test "a term stands if its listener only leaves in the silence after it" {
+  var game = Talks.new(script.deal(1).filter(cue => cue.phrase.speaker == :margravine))
+  while game.ending() is none {
+    if game.player.record.size < 2 { game.choose(:faithful) }
+    game.tick()
+  }
+
+  expect game.ending() == :lost_trust(:admiral)
+  expect game.listener(:admiral).heard.last()?.words.term()?.topic == :goats
+  expect judge(game).clauses.any(clause => clause.topic == :goats and clause.status() == :agreed)
 }
 
 test "dropping every demand leaves no treaty" {

@@ -60,6 +60,7 @@ fn epilogue(game: Talks, verdict: Verdict) -> Text {
 table status_label(status: Status) -> (Str, Style) {
   :agreed        => ("✓ agreed", Style { color: :green })
   :misunderstood => ("≠ differs", Style { color: :red })
+  :refused       => ("✗ refused", Style { color: :red })
   :unheard       => ("✗ unheard", Style { color: :yellow })
   :never_raised  => ("not raised", faint)
 }
@@ -83,8 +84,8 @@ fn beliefs(clauses: [Clause]) {
     for clause in clauses {
       ui.row(gap: 1, () => {
         ui.label(clause.topic.title, width: :fixed(topic_width))
-        belief(clause.margravine)
-        belief(clause.admiral)
+        belief(clause.margravine, has_refused: clause.refused_by == :margravine)
+        belief(clause.admiral, has_refused: clause.refused_by == :admiral)
         (text, style) = status_label(clause.status())
         ui.label(text, style: style)
       })
@@ -92,9 +93,15 @@ fn beliefs(clauses: [Clause]) {
   })
 }
 
-fn belief(term: Term?) {
-  style = Style { dim: term is none }
-  ui.label(term?.version else "(it never came up)", style: style, width: :fixed(belief_width))
+fn belief(term: Term?, has_refused: Bool) {
+  text: Str = if has_refused {
+    "(walked out on it)"
+  } else {
+    term?.version else "(it never came up)"
+  }
+
+  style = Style { dim: has_refused or term is none }
+  ui.label(text, style: style, width: :fixed(belief_width))
 }
 
 // The mark that stands between a phrase's two versions, and what stands in for a missing one.

@@ -39,11 +39,17 @@ fn belief(lines: [Words], topic: Topic) -> Term? {
   lines.last_where(words => words.term()?.topic == topic)?.term()
 }
 
-// What each side believes about a topic. It's none if their transcript has no term on it.
-pub data Clause { topic: Topic, margravine: Term?, admiral: Term? }
+// A side heard a term on this topic, and walked out on it.
+pub data Refusal { side: Side, topic: Topic }
 
-pub fn clause(minutes: [Entry], topic: Topic) -> Clause {
+// Each side's version of a topic, which is none if their transcript has no term on it. They believe
+// that it was agreed, unless they refused it.
+pub data Clause { topic: Topic, margravine: Term?, admiral: Term?, refused_by: Side? = none }
+
+pub fn clause(minutes: [Entry], refusals: [Refusal], topic: Topic) -> Clause {
   claim result.topic == topic
+  claim (result.refused_by is none) == refusals.all(refusal => refusal.topic != topic)
+  claim if result.refused_by is some(side) { refusals.has(Refusal { side, topic }) }
   claim is_latest(transcript(:margravine, minutes), topic, result.margravine)
   claim is_latest(transcript(:admiral, minutes), topic, result.admiral)
 
@@ -51,42 +57,50 @@ pub fn clause(minutes: [Entry], topic: Topic) -> Clause {
     topic,
     margravine: belief(transcript(:margravine, minutes), topic),
     admiral: belief(transcript(:admiral, minutes), topic),
+    refused_by: refusals.first_where(refusal => refusal.topic == topic)?.side,
   }
 }
 
-pub type Status = agreed | misunderstood | unheard | never_raised
+pub type Status = agreed | misunderstood | refused | unheard | never_raised
 
 pub fn Clause.status(self) -> Status {
-  claim (result == :agreed) == (@margravine is not none and @margravine == @admiral)
+  claim (result == :agreed)
+    == (@margravine is not none and @margravine == @admiral and @refused_by is none)
+  claim (result == :refused)
+    == (@margravine is not none and @admiral is not none and @refused_by is not none)
   claim (result == :unheard) == ((@margravine is none) != (@admiral is none))
   claim (result == :never_raised) == (@margravine is none and @admiral is none)
 
   match (@margravine, @admiral) {
+    (some(_), some(_)) if @refused_by is not none => :refused
     (some(hers), some(his)) => if hers == his { :agreed } else { :misunderstood }
     (some(_), none) | (none, some(_)) => :unheard
     (none, none) => :never_raised
   }
 }
 
-// Returns a clause for each topic that either side believes was settled.
-pub fn clauses(minutes: [Entry]) -> List<Clause> {
-  claim every each in result { each == clause(minutes, each.topic) }
+// Returns a clause for each topic that's in either transcript.
+pub fn clauses(minutes: [Entry], refusals: [Refusal]) -> List<Clause> {
+  claim every each in result { each == clause(minutes, refusals, each.topic) }
 
   // No topic is left out, made up or counted twice.
   claim every topic: Topic {
-    result.any(each => each.topic == topic) == (clause(minutes, topic).status() != :never_raised)
+    result.any(each => each.topic == topic)
+      == (clause(minutes, refusals, topic).status() != :never_raised)
   }
 
   claim every at in 0..result.size {
     every later in at + 1..result.size { result[at].topic != result[later].topic }
   }
 
-  Topic.all.map(topic => clause(minutes, topic)).filter(each => each.status() != :never_raised)
+  Topic.all
+    .map(topic => clause(minutes, refusals, topic))
+    .filter(each => each.status() != :never_raised)
 }
 
 // A term is agreed only if both transcripts contain the same version.
-pub proof fn agreed_in_both_transcripts(minutes: [Entry], topic: Topic) {
-  spec found = clause(minutes, topic)
+pub proof fn agreed_in_both_transcripts(minutes: [Entry], refusals: [Refusal], topic: Topic) {
+  spec found = clause(minutes, refusals, topic)
   claim if found.status() == :agreed {
     found.margravine is some(term)
       and term.topic == topic
@@ -97,8 +111,13 @@ pub proof fn agreed_in_both_transcripts(minutes: [Entry], topic: Topic) {
 }
 
 // Nobody is held to a term unless they really said it, or it was delivered to them.
-pub proof fn nobody_is_bound_unawares(minutes: [Entry], topic: Topic, side: Side) {
-  spec found = clause(minutes, topic)
+pub proof fn nobody_is_bound_unawares(
+  minutes: [Entry],
+  refusals: [Refusal],
+  topic: Topic,
+  side: Side,
+) {
+  spec found = clause(minutes, refusals, topic)
   claim if found.status() == :agreed {
     any entry in minutes {
       if entry.phrase.speaker == side {
@@ -111,11 +130,13 @@ pub proof fn nobody_is_bound_unawares(minutes: [Entry], topic: Topic, side: Side
   }
 }
 
-// Nor is an agreement ever missed: a term that both transcripts have, with no rival, is agreed.
-pub proof fn shared_term_is_agreed(minutes: [Entry], term: Term) {
+// Nor is an agreement ever missed: a term that both transcripts have, with no rival, is agreed
+// unless someone walked out on it.
+pub proof fn shared_term_is_agreed(minutes: [Entry], refusals: [Refusal], term: Term) {
+  require refusals.all(refusal => refusal.topic != term.topic)
   require has_just(transcript(:margravine, minutes), term)
   require has_just(transcript(:admiral, minutes), term)
-  claim clause(minutes, term.topic).status() == :agreed
+  claim clause(minutes, refusals, term.topic).status() == :agreed
 }
 
 spec fn has_just(lines: [Words], term: Term) -> Bool {
