@@ -78,6 +78,22 @@ test "a key on the last tick before an overflow saves the phrase" {
   expect before.player.record.map(entry => entry.fate) == [:chosen(:faithful)]
 }
 
+test "a key that just misses its phrase doesn't push the later keys onto the wrong ones" {
+  // One sentence of the last round, which is three openings and a demand.
+  cues = script.deal(1)
+  end = cues.find_last_where(cue => cue.phrase.original.term() is not none) else panic("no demand")
+  var game = Talks.new(copy cues[end - 3..=end])
+  expect game.floor.round() == :last_words
+
+  // The player reads the demand as it slides, but their first key comes two ticks too late.
+  while game.player.record.is_empty() { game.tick() }
+  game.run_for(2)
+  for key in [Choice.soften, :soften, :soften, :faithful] { game.choose(key) }
+  game.run_for(ample_ticks)
+  expect game.player.record.map(entry => entry.fate)
+    == [:forgotten, :chosen(:soften), :chosen(:soften), :chosen(:faithful)]
+}
+
 test "a dignitary who is insulted often enough storms out" {
   insults = [one_sentence(:insult); 4].flat_map(sentence => sentence)
   var game = Talks.new(insults)
