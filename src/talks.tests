@@ -94,6 +94,51 @@ test "a key that just misses its phrase doesn't push the later keys onto the wro
     == [:forgotten, :chosen(:soften), :chosen(:soften), :chosen(:faithful)]
 }
 
+// A player lets some phrases go by, and looks at the screen at about the time that the next one
+// arrives. Their keys reach the game `lag` ticks later, which is at most 0.3 s at the brisk pace.
+data Glance { phrases: Few, wait: Wait, lag: Lag, keys: [Choice; 3], key_count: Few }
+
+type Few = Int where 0 <= it <= 3
+type Wait = Int where 0 <= it <= 16
+type Lag = Int where 0 <= it <= 6
+
+fn Talks.run_to(edit self, glance: Glance) {
+  next = @floor.finished + glance.phrases
+  while @ending() is none and not @floor.is_done() {
+    is_close = @floor.sliding is not none and @floor.ticks >= @floor.round().phrase_ticks - 8
+    if @floor.finished >= next and is_close { break }
+    @tick()
+  }
+
+  @run_for(glance.wait)
+}
+
+test "each key lands on the phrase that the player saw, or on none" (
+  seed: u8,
+  glances: List<Glance>,
+) {
+  var game = Talks.new(script.deal(seed))
+  for glance in glances {
+    game.run_to(glance)
+    seen = game.player
+    first = seen.record.size + seen.choices.size
+    open = if seen.undecided() is none { 0 } else { seen.memory.size - seen.choices.size }
+    keys = glance.keys[..min(glance.key_count, open)]
+
+    game.run_for(glance.lag)
+    if game.ending() is not none { return }
+    for key in keys { game.choose(key) }
+
+    // Each phrase that's still held has its own key, and no later one has any.
+    gone = game.player.record.size
+    for at, key in keys {
+      if first + at >= gone { expect game.player.choices.get(first + at - gone) == key }
+    }
+
+    expect game.player.choices.size == max(first + keys.size - gone, 0)
+  }
+}
+
 test "a dignitary who is insulted often enough storms out" {
   insults = [one_sentence(:insult); 4].flat_map(sentence => sentence)
   var game = Talks.new(insults)
