@@ -6,9 +6,9 @@
   as they hear it has refused it. Earlier terms are still listed as agreed, though nothing is signed.
 - The spec doesn't say what "timed keys" are. Here a key may be pressed at any moment, but a delivery
   takes time to say, and the next one waits for it.
-- Should a key that comes just after its phrase was forgotten be ignored? The game can't tell which
-  phrase was meant, so here it goes to the oldest that's still held and has none. Rule 5 holds from
-  the moment that a key is pressed.
+- How late can a key be, and still count as meant for a phrase that was just forgotten? Here it's
+  0.3 s. Any later, it goes to the next phrase. A longer time would forgive slower players, but would
+  hold up those who let a phrase go on purpose.
 
 ## Rules that must always hold
 1. A listener reacts only to the words that I delivered, and to how long I kept them waiting. What
@@ -16,7 +16,8 @@
 2. Phrases leave my memory in the order they were said, and none is skipped or passed on twice.
 3. I hold three phrases. I forget one only when a fourth arrives, and it's always the oldest.
 4. A term is agreed only if both transcripts contain the same version of it.
-5. A key that I press for a phrase never lands on a later one, even if I was still speaking.
+5. A key that I press for a phrase never lands on a later one, even if I was still speaking, or if
+   the phrase was forgotten a moment (0.3 s) before.
 6. An opening never gives its ending away, and waiting for the ending plays better than guessing or
    leaning on one key.
 7. The talks always come to an end, even if I do nothing.
@@ -30,6 +31,8 @@ Times are for the brisk pace. The stately and heated paces stretch or shrink the
   they reach its ending, and a fourth at 65. So a number repeats a quarrel's openings, but how it's
   played can change the endings.
 - A faithful phrase takes 1.1 s to say, and a softened one 2 s. It's heard as it begins.
+- When a phrase is forgotten without a key, no phrase is marked for 0.3 s. The first key in that time
+  is lost with the phrase, and the ones after it count.
 - A key does nothing if every phrase in memory already has one. Capitals work too.
 - A listener waits while the other side has the floor and the interpreter says nothing. After 3.5 s
   of that since they last heard anything, suspicion rises by 2 a second.

@@ -36,7 +36,8 @@ screens are given.
 - It never holds more than three phrases. They come in the script's order, and leave in that order,
   with none skipped or repeated. One is forgotten only when a fourth arrives, and it's the oldest.
 - A choice goes to the oldest phrase that has none. It's carried out or forgotten with that phrase,
-  and never slips onto another.
+  and never slips onto another. A phrase that's forgotten without one takes the first that comes
+  in the next 6 ticks.
 
 **Listeners and speakers**
 - Each listener has heard just what was delivered to them, in order. The temper and suspicion that

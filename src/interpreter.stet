@@ -3,6 +3,10 @@ import ./speech { Phrase, Side, Words }
 
 pub const capacity = 3
 
+// A player needs about this long to see that a phrase has been forgotten, so a key that comes any
+// sooner was meant for that phrase.
+const grace_ticks = 6
+
 // Finding gentler words takes longer than repeating the real ones.
 pub table Choice | speaking_ticks: Size {
   faithful       | 22
@@ -38,6 +42,8 @@ pub type Interpreter {
   pub readonly choices: List<Choice> = [],
   // How much longer the last delivery takes to say.
   pub readonly busy_ticks: Size = 0,
+  // How much longer the next key is taken to be for the phrase that was just forgotten.
+  pub readonly late_ticks: Size = 0,
 }
   claim @choices.size <= @memory.size <= 3
 
@@ -59,26 +65,35 @@ pub fn Interpreter.receive(edit self, take phrase: Phrase) {
       and @choices == (old @choices)[min(1, (old @choices).size)..]
   }
 
+  claim @late_ticks
+    == if (old @memory).size == 3 and (old @choices).is_empty() { 6 } else { old @late_ticks }
+
   if @memory.size == capacity {
     @record.push(Entry { phrase: @memory.remove(0), fate: :forgotten })
-    if not @choices.is_empty() { _ = @choices.remove(0) }
+    if @choices.is_empty() { @late_ticks = grace_ticks } else { _ = @choices.remove(0) }
   }
 
   @memory.push(phrase)
 }
 
-// Returns the phrase that the next key is for: the oldest that has none yet.
+// Returns the phrase that the next key is for: the oldest that has none yet. It's none while that
+// key would be lost with a forgotten phrase.
 pub fn Interpreter.undecided(self) -> read Phrase? {
-  claim result == @memory[@choices.size..].first()
+  claim if @late_ticks > 0 { result is none } else { result == @memory[@choices.size..].first() }
 
+  if @late_ticks > 0 { return none }
   @memory.get(@choices.size)
 }
 
 pub fn Interpreter.choose(edit self, choice: Choice) {
   claim @record == old @record and @memory == old @memory and @busy_ticks == old @busy_ticks
-  claim @choices == old @choices + if (old @choices).size < @memory.size { [choice] } else { [] }
+  claim @choices == old @choices + if (old self).undecided() is none { [] } else { [choice] }
+  claim @late_ticks == 0
 
-  if @choices.size < @memory.size { @choices.push(choice) }
+  if @undecided() is not none { @choices.push(choice) }
+
+  // A forgotten phrase takes just one key, so the rest of a burst land where they were meant to.
+  @late_ticks = 0
 }
 
 // How long the interpreter is still speaking after a tick in which a phrase met this fate, or none
@@ -107,7 +122,9 @@ pub fn Interpreter.tick(edit self) -> Entry? {
   }
 
   claim @busy_ticks == busy_ticks_after(old @busy_ticks, result?.fate)
+  claim @late_ticks == max(old @late_ticks - 1, 0)
 
+  if @late_ticks > 0 { @late_ticks -= 1 }
   if @busy_ticks > 0 { @busy_ticks -= 1 }
   choice = try @choices.first()
   if choice != :drop {

@@ -151,7 +151,7 @@ fn draw_memory(edit frame: Frame, game: Talks) {
 
 fn draw_slot(edit frame: Frame, row: Int, player: Interpreter, slot: Size) {
   phrase = player.memory.get(slot) else return frame.put(phrase_column, row, "·", faint)
-  is_next = slot == player.choices.size
+  is_next = slot == player.choices.size and player.undecided() is not none
   if player.choices.get(slot) is some(choice) {
     frame.put(box_column + 2, row, "✓ {choice.name}", faint)
   } else if is_next {

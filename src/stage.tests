@@ -79,6 +79,16 @@ test "there's a warning before a phrase is forgotten, and a notice after" {
   expect picture(after_phrases(4)).contains("You forgot     {opening}")
 }
 
+test "no phrase is marked while a key would be lost with the one that was forgotten" {
+  var game = after_phrases(4)
+  for _ in 0..6 {
+    expect not picture(game).contains("▸") and not picture(game).contains("(say nothing)")
+    game.tick()
+  }
+
+  expect picture(game).contains("▸ so I am taking your flagship.")
+}
+
 test "a bar is only empty or full at its ends" {
   filled = [0, 1, 99, 100].map(level => bar(level, 100, 12, faint)[0].text.char_count())
   expect filled == [0, 1, 11, 12]
@@ -118,7 +128,7 @@ fn expect_memory(game: Talks, shown: Text) {
   for slot, phrase in game.player.memory {
     row = shown.lines()[memory_row + 1 + slot]
     expect row.contains(phrase.original.text)
-    expect row.contains("▸") == (slot == game.player.choices.size)
+    expect row.contains("▸") == (slot == game.player.choices.size and game.player.late_ticks == 0)
     expect row.contains("INSULT") == (phrase.original.tone is :insult)
     expect row.contains("DEMAND") == (phrase.original.tone is :demand(_))
     expect row.contains("sincere") == (phrase.original.tone is :compliment)

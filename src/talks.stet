@@ -122,6 +122,9 @@ pub fn Talks.choose(edit self, choice: Choice) {
         []
       }
 
+  // At most one key is lost with a forgotten phrase.
+  claim if (old self).ending() is none { @player.late_ticks == 0 }
+
   if @ending() is none { @player.choose(choice) }
 }
 
@@ -183,6 +186,12 @@ pub fn Talks.tick(edit self) {
       and @player.choices == (old @player).choices[min(1, (old @player).choices.size)..]
   } else {
     @player.record == (old @player).record and @player.choices == (old @player).choices
+  }
+
+  // A phrase that's forgotten without a key takes the next one, if that comes within 6 ticks.
+  claim if (old self).ending() is none {
+    is_missed = (old @player).choices.is_empty() and @player.record != (old @player).record
+    @player.late_ticks == if is_missed { 6 } else { max((old @player).late_ticks - 1, 0) }
   }
 
   if @ending() is not none { return }

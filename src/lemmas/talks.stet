@@ -8,6 +8,7 @@ spec fn are_alike_to(side: Side, one: Talks, other: Talks) -> Bool {
     and one.player.record.size == other.player.record.size
     and one.player.choices == other.player.choices
     and one.player.busy_ticks == other.player.busy_ticks
+    and one.player.late_ticks == other.player.late_ticks
     and one.listener(side) == other.listener(side)
 }
 
