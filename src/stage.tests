@@ -79,6 +79,15 @@ test "there's a warning before a phrase is forgotten, and a notice after" {
   expect picture(after_phrases(4)).contains("You forgot     {opening}")
 }
 
+test "the notice of a forgotten phrase outlasts the next delivery" {
+  var game = after_phrases(4)
+  game.choose(:soften)
+  game.choose(:faithful)
+  game.tick()
+  expect picture(game).contains("To Admiral     so I am taking your flagship.")
+  expect picture(game).contains("You forgot     {opening}")
+}
+
 test "no phrase is marked while a key would be lost with the one that was forgotten" {
   var game = after_phrases(4)
   for _ in 0..6 {
