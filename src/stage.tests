@@ -88,6 +88,36 @@ test "the notice of a forgotten phrase outlasts the next delivery" {
   expect picture(game).contains("You forgot     {opening}")
 }
 
+// Some keys, and how many ticks pass before them.
+data Burst { wait: u8, keys: [Choice?; 4] }
+
+test "whatever is pressed, a forgotten phrase is named for long enough to read" (
+  quarrel: u8,
+  bursts: List<Burst>,
+) {
+  var game = Talks.new(script.deal(quarrel)), lost: Text? = none, age = 0
+  for burst in bursts {
+    for _ in 0..burst.wait {
+      if game.ending() is not none { return }
+      gone = game.player.record.size
+      game.tick()
+      age += 1
+      if game.player.record.get(gone) is some(entry) and entry.fate is :forgotten {
+        (lost, age) = (entry.phrase.original.text, 0)
+      }
+
+      // Drawing is slow, so look just three times, the last after 1.5 s at the brisk pace.
+      if lost is some(text) and age is 0 | 15 | 30 {
+        expect picture(game).contains("You forgot     {text}")
+      }
+    }
+
+    for key in burst.keys {
+      if key is some(choice) { game.choose(choice) }
+    }
+  }
+}
+
 test "no phrase is marked while a key would be lost with the one that was forgotten" {
   var game = after_phrases(4)
   for _ in 0..6 {
