@@ -33,6 +33,7 @@ Times are for the brisk pace. The stately and heated paces stretch or shrink the
 - A faithful phrase takes 1.1 s to say, and a softened one 2 s. It's heard as it begins.
 - When a phrase is forgotten without a key, no phrase is marked for 0.3 s. The first key in that time
   is lost with the phrase, and the ones after it count.
+- A forgotten phrase is named on the screen until the next phrase arrives.
 - A key does nothing if every phrase in memory already has one. Capitals work too.
 - A listener waits while the other side has the floor and the interpreter says nothing. After 3.5 s
   of that since they last heard anything, suspicion rises by 2 a second.

@@ -2,7 +2,7 @@
 // interpreter's memory, and below that, what each key would do.
 import extra/tui { Color, Frame, Run, Style }
 import ./floor { Floor }
-import ./interpreter { Choice, Interpreter, capacity }
+import ./interpreter { Choice, Entry, Interpreter, capacity }
 import ./listener { Meter, breaking_point }
 import ./portrait
 import ./speech { Phrase, Side, Tone }
@@ -188,18 +188,29 @@ fn draw_keys(edit frame: Frame, next: read Phrase?) {
   }
 }
 
+// Returns the phrase that the newest one pushed out of memory, or else one that was just dropped.
+// So a forgotten phrase is shown until another arrives, however soon the next key is acted on.
+fn just_lost(player: Interpreter) -> read Entry? {
+  newest = player.record.size + player.memory.size - 1
+  if player.record.get(newest - capacity) is some(entry) and entry.fate is :forgotten {
+    return entry
+  }
+
+  last = try player.record.last()
+  if last.fate is :chosen(:drop) { last } else { none }
+}
+
 // Shows what the interpreter is saying, and the phrase that was just lost, if one was.
 fn draw_booth(edit frame: Frame, player: Interpreter) {
-  last = player.record.last() else return
-  if last.fate is :forgotten | :chosen(:drop) {
-    (verb, style) = if last.fate is :forgotten {
+  if just_lost(player) is some(lost) {
+    (verb, style) = if lost.fate is :forgotten {
       ("You forgot", alarm)
     } else {
       ("You dropped", faint)
     }
 
     frame.put(box_column + 2, booth_row + 1, verb, style)
-    frame.put(phrase_column, booth_row + 1, last.phrase.original.text, Style {
+    frame.put(phrase_column, booth_row + 1, lost.phrase.original.text, Style {
       ..style,
       strike: true,
     })

@@ -88,6 +88,18 @@ test "the notice of a forgotten phrase outlasts the next delivery" {
   expect picture(game).contains("You forgot     {opening}")
 }
 
+test "a notice goes once it's stale, and a dropped phrase has its own" {
+  var game = after_phrases(4)
+  game.choose(:drop)
+  game.choose(:drop)
+  while game.floor.finished == 4 { game.tick() }
+  expect not picture(game).contains("You forgot")
+  expect picture(game).contains("You dropped    so I am taking your flagship.")
+  game.choose(:faithful)
+  game.tick()
+  expect not picture(game).contains("You dropped")
+}
+
 // Some keys, and how many ticks pass before them.
 data Burst { wait: u8, keys: [Choice?; 4] }
 
