@@ -66,8 +66,9 @@ screens are given.
 - The talks always end if the ticks keep coming, whatever is or isn't pressed. No tick of the talks
   panics or hangs.
 - A phrase slides for its round's time. A faithful one takes 22 ticks to say, and a softened one 40.
-- Ticks and choices do nothing in the briefing or a pause. The report is up just when the talks have
-  ended, and its outcome is the judgment of those talks.
+- In play, each tick and each choice reaches the talks once, as it is. They do nothing in the briefing
+  or a pause, and talks that haven't ended can always be resumed. The report is up just when the
+  talks have ended, and its outcome is the judgment of those talks.
 
 ## What's only tested
 - How far some words move a meter. It's proved that praise and jokes raise the effect of an ending
@@ -80,7 +81,7 @@ screens are given.
 - That waiting beats guessing or leaning on one key. Scripted players check it on twenty quarrels.
 - That the screens show the meters, memory, terms and transcripts that they're given, and that no
   face, meter or remark shows what wasn't delivered.
-- That keys reach the talks in order, and that the clock ticks at the chosen pace and waits for a
+- That each key makes its choice, in order, and that the clock ticks at the chosen pace and waits for a
   suspended program or a small terminal. test/run.stet types into the built program.
 
 None of the game's rules relies on a check at run time.

@@ -27,12 +27,14 @@ pub fn App.new(seed: u32) -> App { App { seed, game: Talks.new(script.deal(seed)
 
 pub fn App.play(edit self) {
   claim @game == old @game
+  claim (@screen is :playing) == (@game.ending() is none)
 
   if @screen is :briefing | :paused { @screen = :playing }
 }
 
 pub fn App.pause(edit self) {
   claim @game == old @game and @screen is not :playing
+  claim if old @screen is :playing { @screen is :paused } else { @screen == old @screen }
 
   if @screen is :playing { @screen = :paused }
 }
@@ -42,14 +44,33 @@ pub fn App.retry(edit self) { self = App { ..App.new(@seed), pace: @pace } }
 
 pub fn App.next_quarrel(edit self) { self = App { ..App.new(@seed +% 1), pace: @pace } }
 
+// The talks after just one choice, and after just one tick.
+spec fn after_choice(game: Talks, choice: Choice) -> Talks {
+  var next = game
+  next.choose(choice)
+  next
+}
+
+spec fn after_tick(game: Talks) -> Talks {
+  var next = game
+  next.tick()
+  next
+}
+
 pub fn App.choose(edit self, choice: Choice) {
   claim if old @screen is not :playing { self == old self }
+  claim if old @screen is :playing {
+    @game == after_choice(old @game, choice) and @screen is :playing
+  }
 
   if @screen is :playing { @game.choose(choice) }
 }
 
 pub fn App.tick(edit self) {
   claim if old @screen is not :playing { self == old self }
+  claim if old @screen is :playing {
+    @game == after_tick(old @game) and @screen is :playing | :over(_)
+  }
 
   if @screen is not :playing { return }
   @game.tick()
