@@ -38,11 +38,7 @@ pub spec fn Floor.is_in_step_with(self, other: Floor) -> Bool {
     and @speaker == other.speaker
     and (@sliding is none) == (other.sliding is none)
     and @cues.size == other.cues.size
-    and every at, cue in @cues {
-      cue.round == other.cues[at].round
-        and cue.phrase.speaker == other.cues[at].phrase.speaker
-        and cue.phrase.original.starts_sentence == other.cues[at].phrase.original.starts_sentence
-    }
+    and every at, cue in @cues { cue.is_timed_like(other.cues[at]) }
 }
 
 // A phrase slides for its round's time, and only a sentence has a breath before it. Between

@@ -29,6 +29,13 @@ pub spec fn Cue.allows(self, phrase: Phrase) -> Bool {
   phrase == @phrase or phrase == @retort?.phrase
 }
 
+// Whether two cues have the same speaker, length and pause, whatever their words.
+pub spec fn Cue.is_timed_like(self, other: Cue) -> Bool {
+  @round == other.round
+    and @phrase.speaker == other.phrase.speaker
+    and @phrase.original.starts_sentence == other.phrase.original.starts_sentence
+}
+
 pub fn Cue.phrase_at(self, temper: Int) -> Phrase {
   claim if @retort is some(retort) and retort.temper <= temper {
     result == retort.phrase

@@ -12,6 +12,13 @@ spec fn are_alike_to(side: Side, one: Talks, other: Talks) -> Bool {
     and one.listener(side) == other.listener(side)
 }
 
+// Any two scripts with the same rhythm make quarrels that begin alike.
+pub proof fn quarrels_begin_alike(side: Side, one: List<Cue>, other: List<Cue>) {
+  require one.size == other.size and one.size > 0
+  require every at, cue in one { cue.is_timed_like(other[at]) }
+  claim are_alike_to(side, Talks.new(one), Talks.new(other))
+}
+
 // What was dropped, forgotten or softened away never shows. Quarrels that are alike to a listener
 // stay so, with the same mood, until that listener is given different words or either one ends.
 pub fn hidden_words_never_show(side: Side, edit one: Talks, edit other: Talks, key: Choice?) {
