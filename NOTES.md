@@ -9,6 +9,16 @@
 - How late can a key be, and still count as meant for a phrase that was just forgotten? Here it's
   0.3 s. Any later, it goes to the next phrase. A longer time would forgive slower players, but would
   hold up those who let a phrase go on purpose.
+- Should every broken sentence cost suspicion? The briefing says that they get noticed, but two kinds
+  are free. One is the last sentence that a listener hears, if it has no end, so a final insult is
+  better dropped than softened. The other is a sentence with no end, followed by one with no
+  beginning, which are heard as one. To charge for them, a listener would have to react to the close
+  of the talks, or know which sentence a phrase came from. The spec lets them react only to the words
+  and the wait, so neither is built.
+- Should a lasting peace be possible in every quarrel? In at least 7% of them, such as number 14, the
+  demands leave someone's temper at 50 or more however they're interpreted, so a cold peace is the
+  best there is. The alternative is to give neither side more than three demands, or to deal again
+  until a lasting peace is possible. Either changes the quarrel that some numbers stand for.
 
 ## Rules that must always hold
 1. A listener reacts only to the words that I delivered, and to how long I kept them waiting. What
@@ -38,7 +48,9 @@ Times are for the brisk pace. The stately and heated paces stretch or shrink the
 - A listener waits while the other side has the floor and the interpreter says nothing. After 3.5 s
   of that since they last heard anything, suspicion rises by 2 a second.
 - Faithful praise or joking raises the stakes of an ending, and softened openings lower them, at a
-  small cost in suspicion. A sentence with no beginning or no end costs more.
+  small cost in suspicion.
+- It costs 12 suspicion to begin a sentence while the listener's last one has no end, or to go on with
+  one when they have none open.
 - An insult that's passed on lowers suspicion, since no interpreter would invent it.
 - A transcript has its owner's real words, and whatever was delivered to them. A phrase that's still
   sliding at a walkout is in neither.

@@ -71,9 +71,9 @@ screens are given.
   talks have ended, and its outcome is the judgment of those talks.
 
 ## What's only tested
-- How far some words move a meter. It's proved that praise and jokes raise the effect of an ending
-  and that softened openings lower it, but counting them, the cost of a broken sentence and the
-  numbers themselves are only tested.
+- How far some words move a meter. It's proved that praise and jokes raise the effect of any ending
+  but a softened demand, and that softened openings lower the anger at an insult or a demand.
+  Counting them, the cost of a broken sentence and the numbers themselves are only tested.
 - The script that's dealt: its rounds, its insults, and its five demands on five topics. So that a
   peace has five terms is only tested.
 - That no opening gives its ending away. It's proved that a sentence is built with the same opening
@@ -81,6 +81,7 @@ screens are given.
 - That waiting beats guessing or leaning on one key. Scripted players check it on twenty quarrels.
 - That the screens show the meters, memory, terms and transcripts that they're given, and that no
   face, meter or remark shows what wasn't delivered.
+- That a key lands on the phrase that the player saw up to 6 ticks before, or on none.
 - That each key makes its choice, in order, and that the clock ticks at the chosen pace and waits for a
   suspended program or a small terminal. test/run.stet types into the built program.
 
