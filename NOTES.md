@@ -1,20 +1,6 @@
 # Notes
 
 ## Open questions about the spec
-- Does a listener have to accept a term? The spec only says that both transcripts must contain the
-  same version. Here a dignitary who hears a demand and stays has accepted it, and one who walks out
-  as they hear it has refused it. Earlier terms are still listed as agreed, though nothing is signed.
-- The spec doesn't say what "timed keys" are. Here a key may be pressed at any moment, but a delivery
-  takes time to say, and the next one waits for it.
-- How late can a key be, and still count as meant for a phrase that was just forgotten? Here it's
-  0.3 s. Any later, it goes to the next phrase. A longer time would forgive slower players, but would
-  hold up those who let a phrase go on purpose.
-- Should every broken sentence cost suspicion? The briefing says that they get noticed, but two kinds
-  are free. One is the last sentence that a listener hears, if it has no end, so a final insult is
-  better dropped than softened. The other is a sentence with no end, followed by one with no
-  beginning, which are heard as one. To charge for them, a listener would have to react to the close
-  of the talks, or know which sentence a phrase came from. The spec lets them react only to the words
-  and the wait, so neither is built.
 - Should a lasting peace be possible in every quarrel? In at least 7% of them, such as number 14, the
   demands leave someone's temper at 50 or more however they're interpreted, so a cold peace is the
   best there is. The alternative is to give neither side more than three demands, or to deal again
@@ -27,7 +13,7 @@
 3. I hold three phrases. I forget one only when a fourth arrives, and it's always the oldest.
 4. A term is agreed only if both transcripts contain the same version of it.
 5. A key that I press for a phrase never lands on a later one, even if I was still speaking, or if
-   the phrase was forgotten a moment (0.3 s) before.
+   the phrase was forgotten a moment (0.3 s at the brisk pace) before.
 6. An opening never gives its ending away, and waiting for the ending plays better than guessing or
    leaning on one key.
 7. The talks always come to an end, even if I do nothing.
@@ -40,9 +26,10 @@ Times are for the brisk pace. The stately and heated paces stretch or shrink the
 - Each side's four pieces of praise include two insults, a third if their temper is 40 or more when
   they reach its ending, and a fourth at 65. So a number repeats a quarrel's openings, but how it's
   played can change the endings.
-- A faithful phrase takes 1.1 s to say, and a softened one 2 s. It's heard as it begins.
+- "Timed keys" means that a key may come at any moment, and a delivery takes time to say: 1.1 s for a
+  faithful phrase, and 2 s for a softened one. It's heard as it begins, and the next one waits for it.
 - When a phrase is forgotten without a key, no phrase is marked for 0.3 s. The first key in that time
-  is lost with the phrase, and the ones after it count.
+  is lost with the phrase, and the ones after it count. Any later, a key goes to the next phrase.
 - A forgotten phrase is named on the screen until the next phrase arrives.
 - A key does nothing if every phrase in memory already has one. Capitals work too.
 - A listener waits while the other side has the floor and the interpreter says nothing. After 3.5 s
@@ -51,7 +38,12 @@ Times are for the brisk pace. The stately and heated paces stretch or shrink the
   small cost in suspicion.
 - It costs 12 suspicion to begin a sentence while the listener's last one has no end, or to go on with
   one when they have none open.
+- Two kinds of broken sentence are free, since a listener knows only the words and the wait. One is
+  the last sentence that they hear, if it has no end. The other is a sentence with no end followed by
+  one with no beginning, which are heard as one.
 - An insult that's passed on lowers suspicion, since no interpreter would invent it.
+- A dignitary who hears a term and stays has accepted it. One who walks out as they hear it has
+  refused it. Earlier terms are still listed as agreed, though nothing is signed.
 - A transcript has its owner's real words, and whatever was delivered to them. A phrase that's still
   sliding at a walkout is in neither.
 - The score is 100 for each agreed term, less 50 for each misunderstood one, plus what's left of the

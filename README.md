@@ -26,7 +26,9 @@ It needs a terminal of at least 80×24.
 | q | Quit |
 
 You can press ahead: each key goes to the oldest phrase that has none yet. A phrase stays in memory
-until you begin to say it.
+until you begin to say it. If a phrase is forgotten before it has a key, a key that comes within
+0.3 s is lost with it, and after that a key goes to the next phrase. That's at the brisk pace: the
+limit is 0.48 s at the stately pace, and 0.21 s at the heated one.
 
 ## What's proved
 These hold for any script and any keys. The proofs count ticks, and stop at the state that the
