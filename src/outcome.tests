@@ -17,6 +17,18 @@ test "a patient interpreter gets every term agreed, and mostly a lasting peace" 
   expect results.count(result => result.verdict == :lasting_peace) > seeds / 2
 }
 
+fn demands_by(side: Side, game: Talks) -> Size {
+  game.player.minutes().count(entry => {
+    entry.phrase.speaker == side and entry.phrase.original.tone is :demand(_)
+  })
+}
+
+test "quarrel 10 ends in a lasting peace if it's played as the briefing advises" {
+  game = play(10, :patient(:faithful))
+  expect demands_by(:margravine, game) == 3 and judge(game).verdict == :lasting_peace
+  expect game.mood(:margravine).temper == 25 and game.mood(:admiral).temper == 37
+}
+
 test "waiting for the ending beats guessing, in every quarrel" {
   patient = outcomes(:patient(:faithful))
   for seed, hasty in outcomes(:hasty(each(Choice.all))) {
