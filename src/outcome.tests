@@ -1,6 +1,6 @@
 // Whole quarrels, played by scripted interpreters. These keep the game balanced.
 import ./interpreter { Choice, Entry }
-import ./players { Strategy, after_one_slip, play }
+import ./players { Strategy, after_one_slip, play, play_with_hindsight }
 import ./script
 import ./speech { Phrase, Term, Words }
 
@@ -27,6 +27,12 @@ test "quarrel 10 ends in a lasting peace if it's played as the briefing advises"
   game = play(10, :patient(:faithful))
   expect demands_by(:margravine, game) == 3 and judge(game).verdict == :lasting_peace
   expect game.mood(:margravine).temper == 25 and game.mood(:admiral).temper == 37
+}
+
+test "quarrels 14, 16 and 47 can end in a lasting peace, with 0.7 s for each key" {
+  game = play_with_hindsight(script.deal(each(14, 16, 47)), delay: 14)
+  expect judge(game).verdict == :lasting_peace and judge(game).agreed == 5
+  expect Side.all.map(side => demands_by(side, game)).sorted() == [2, 3]
 }
 
 test "waiting for the ending beats guessing, in every quarrel" {
