@@ -36,6 +36,10 @@ pub spec fn Cue.is_timed_like(self, other: Cue) -> Bool {
     and @phrase.original.starts_sentence == other.phrase.original.starts_sentence
 }
 
+spec fn demands_by(side: Side, cues: [Cue]) -> Int {
+  cues.count(cue => cue.phrase.speaker == side and cue.phrase.original.tone is :demand(_))
+}
+
 pub fn Cue.phrase_at(self, temper: Int) -> Phrase {
   claim if @retort is some(retort) and retort.temper <= temper {
     result == retort.phrase
@@ -108,6 +112,9 @@ fn sentences_by(speaker: Side, is_demand: [Bool], edit rng: random.Rng) -> List<
 
 // Returns every phrase of a quarrel. The two sides take turns, a sentence each.
 pub fn deal(seed: Int) -> List<Cue> {
+  claim demands_by(:margravine, result) + demands_by(:admiral, result) == 5
+  claim every side: Side { 2 <= demands_by(side, result) <= 3 }
+
   var rng = random.new(seed)
   rounds = Round.all.size
   var is_demand = List.filled_by(2 * rounds, at => at < demand_count)
