@@ -1,10 +1,7 @@
 # Notes
 
 ## Open questions about the spec
-- Should a lasting peace be possible in every quarrel? In at least 7% of them, such as number 14, the
-  demands leave someone's temper at 50 or more however they're interpreted, so a cold peace is the
-  best there is. The alternative is to give neither side more than three demands, or to deal again
-  until a lasting peace is possible. Either changes the quarrel that some numbers stand for.
+None.
 
 ## Rules that must always hold
 1. A listener reacts only to the words that I delivered, and to how long I kept them waiting. What
@@ -17,12 +14,15 @@
 6. An opening never gives its ending away, and waiting for the ending plays better than guessing or
    leaning on one key.
 7. The talks always come to an end, even if I do nothing.
+8. In every quarrel, some way of playing earns a lasting peace, with no key pressed sooner than 0.7 s
+   after its phrase arrives, at the brisk pace.
 
 ## Other rules that a player would notice
 Times are for the brisk pace. The stately and heated paces stretch or shrink them all alike.
 - A quarrel has four rounds of four sentences, each round faster than the last. In the last, a
   sentence has four phrases, so its first must be dealt with before its ending is labeled.
 - Five of the eight jests are demands, each on its own topic. Softening one delivers a lesser term.
+- Each side makes two or three of the demands, and either side may be the one with three.
 - Each side's four pieces of praise include two insults, a third if their temper is 40 or more when
   they reach its ending, and a fourth at 65. So a number repeats a quarrel's openings, but how it's
   played can change the endings.

@@ -31,8 +31,11 @@ until you begin to say it. If a phrase is forgotten before it has a key, a key t
 limit is 0.48 s at the stately pace, and 0.21 s at the heated one.
 
 ## What's proved
-These hold for any script and any keys. The proofs count ticks, and stop at the state that the
-screens are given.
+The first holds for any quarrel's number, and the rest for any script and any keys. The proofs count
+ticks, and stop at the state that the screens are given.
+
+**The deal**
+- A quarrel is dealt five demands, and each side makes two or three of them.
 
 **Memory**
 - It never holds more than three phrases. They come in the script's order, and leave in that order,
@@ -76,8 +79,10 @@ screens are given.
 - How far some words move a meter. It's proved that praise and jokes raise the effect of any ending
   but a softened demand, and that softened openings lower the anger at an insult or a demand.
   Counting them, the cost of a broken sentence and the numbers themselves are only tested.
-- The script that's dealt: its rounds, its insults, and its five demands on five topics. So that a
-  peace has five terms is only tested.
+- That every quarrel allows a lasting peace. A scripted player who knows the endings wins with each
+  hand that a side can be dealt, pressing each key 0.7 s after its phrase arrives.
+- The rest of the deal: that it finishes, its rounds, its insults, and that its demands are on five
+  different topics. So that a peace has five terms is only tested.
 - That no opening gives its ending away. It's proved that a sentence is built with the same opening
   for either ending. That the deal gives no hint is tested on a hundred quarrels.
 - That waiting beats guessing or leaning on one key. Scripted players check it on twenty quarrels.

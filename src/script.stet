@@ -40,6 +40,10 @@ spec fn demands_by(side: Side, cues: [Cue]) -> Int {
   cues.count(cue => cue.phrase.speaker == side and cue.phrase.original.tone is :demand(_))
 }
 
+spec fn demands_in(side: Side, sentences: [List<Cue>]) -> Int {
+  sentences.sum(sentence => demands_by(side, sentence))
+}
+
 pub fn Cue.phrase_at(self, temper: Int) -> Phrase {
   claim if @retort is some(retort) and retort.temper <= temper {
     result == retort.phrase
@@ -94,20 +98,49 @@ fn jest_cues(speaker: Side, round: Round, jest: Jest, is_demand: Bool) -> List<C
 
 // Returns one side's sentences in order. `is_demand` has an item for each round.
 fn sentences_by(speaker: Side, is_demand: [Bool], edit rng: random.Rng) -> List<List<Cue>> {
+  claim result.size == 8
+  claim demands_in(speaker, result) == is_demand[..4].count(is_one => is_one)
+  claim demands_in(speaker.other(), result) == 0
+
   praises = rng.sample(lines.praises_by(speaker), Round.all.size)
   jests = rng.sample(lines.jests_by(speaker), Round.all.size)
   tempers = rng.sample(insult_tempers, Round.all.size)
   var sentences = List<List<Cue>>()
   for at, round in Round.all {
+    invariant sentences.size == 2 * at
+    invariant demands_in(speaker, sentences) == is_demand[..at].count(is_one => is_one)
+    invariant demands_in(speaker.other(), sentences) == 0
+
     var pair = [
       praise_cues(speaker, round, praises[at], tempers[at]),
       jest_cues(speaker, round, jests[at], is_demand[at]),
     ]
+    prove every side: Side { demands_by(side, pair[0]) == 0 }
+    prove demands_by(speaker, pair[1]) == Int(is_demand[at])
+    prove demands_by(speaker.other(), pair[1]) == 0
+    prove demands_in(speaker, pair) == Int(is_demand[at])
+    prove demands_in(speaker.other(), pair) == 0
     rng.shuffle(edit pair)
+    prove demands_in(speaker, pair) == Int(is_demand[at])
+    prove demands_in(speaker.other(), pair) == 0
     sentences.extend(pair)
   }
 
   sentences
+}
+
+// Returns which jests are demands: the opener's for each round, and then the other side's. Four
+// from one side can leave the other too angry for a lasting peace, so they're shuffled again.
+fn place_demands(edit rng: random.Rng) -> List<Bool> {
+  claim result.size == 8 and result.count(is_one => is_one) == 5
+  claim 2 <= result[..4].count(is_one => is_one) <= 3
+
+  rounds = Round.all.size
+  var is_demand = List.filled_by(2 * rounds, at => at < demand_count)
+  loop {
+    rng.shuffle(edit is_demand)
+    if is_demand[..rounds].count(is_one => is_one) is 2 | 3 { return is_demand }
+  }
 }
 
 // Returns every phrase of a quarrel. The two sides take turns, a sentence each.
@@ -117,14 +150,16 @@ pub fn deal(seed: Int) -> List<Cue> {
 
   var rng = random.new(seed)
   rounds = Round.all.size
-  var is_demand = List.filled_by(2 * rounds, at => at < demand_count)
-  rng.shuffle(edit is_demand)
-
+  is_demand = place_demands(edit rng)
   opener = Side.all[rng.below(2)]
   sentences = sentences_by(opener, is_demand[..rounds], edit rng)
   replies = sentences_by(opener.other(), is_demand[rounds..], edit rng)
   var cues = List<Cue>()
   for at, sentence in sentences {
+    invariant every side: Side {
+      demands_by(side, cues) == demands_in(side, sentences[..at]) + demands_in(side, replies[..at])
+    }
+
     cues.extend(sentence)
     cues.extend(replies[at])
   }

@@ -18,6 +18,18 @@ test "five different topics are demanded" (seed: Int) {
   expect topics.size == 5 and Set.of(topics).size == 5
 }
 
+test "either side may make three of them, whoever opens" {
+  var seen = Set<(Side, Side)>()
+  for seed in 0..100 {
+    said = phrases(seed, 0)
+    hers =
+      said.count(phrase => phrase.speaker == :margravine and phrase.original.tone is :demand(_))
+    seen.add((said[0].speaker, if hers == 3 { :margravine } else { :admiral }))
+  }
+
+  expect seen.size == 4
+}
+
 test "angrier speakers insult more" (seed: Int) {
   for side in Side.all {
     insults = [0, 39, 40, 64, 65, 100].map(temper => {
