@@ -1,30 +1,7 @@
-// Every quarrel has to allow a lasting peace. A side's hand is all that's dealt to them but the
-// wording: the order of their praise and jests, and how each one ends.
+// Every quarrel has to allow a lasting peace, whatever hands the two sides are dealt.
+import /test/hindsight { Kind, ample_seeds, hand_count, hand_of, play_with_hindsight }
 import ./outcome { judge }
-import ./players { play_with_hindsight }
-import ./script { Cue, deal }
-import ./speech { Side }
-
-type Kind = praise(insult_temper: Int) | joke | demand
-
-fn hand_of(side: Side, cues: [Cue]) -> List<Kind> {
-  cues.filter_map(cue => {
-    if cue.phrase.speaker != side { return none }
-    if cue.retort is some(retort) { return Kind.praise(retort.temper) }
-    match cue.phrase.original.tone {
-      :punchline => Kind.joke
-      :demand(_) => Kind.demand
-      else => none
-    }
-  })
-}
-
-// There are 10 ways to place two or three demands in four rounds, 12 orders of the insults'
-// tempers, and 16 ways to put the praise or the jest first in each round.
-const hand_count = 10 * 12 * 16
-
-// This many quarrels are enough to deal every hand.
-const ample_seeds = 30_000
+import ./script { deal }
 
 // From 0.7 s to 2 s, at the brisk pace.
 type Delay = Int where 14 <= it <= 40

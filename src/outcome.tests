@@ -1,6 +1,7 @@
 // Whole quarrels, played by scripted interpreters. These keep the game balanced.
+import /test/hindsight { play_with_hindsight }
 import ./interpreter { Choice, Entry }
-import ./players { Strategy, after_one_slip, play, play_with_hindsight }
+import ./players { Strategy, after_one_slip, play }
 import ./script
 import ./speech { Phrase, Term, Words }
 

@@ -1,6 +1,6 @@
-// Scripted interpreters. All but the one with hindsight see only what's in memory.
+// Scripted interpreters, which see only what's in memory.
 import ./interpreter { Choice, capacity }
-import ./script { Cue }
+import ./script
 import ./speech { Side, Tone }
 import ./talks { Talks }
 
@@ -68,31 +68,6 @@ pub fn after_one_slip(slip: Choice) -> Talks {
     }
 
     game.tick()
-  }
-
-  game
-}
-
-// The briefing's advice for the first of these cues, from someone who knows how its sentence ends.
-fn advised_key(cues: [Cue], game: Talks) -> Choice {
-  end = cues.find_where(cue => cue.phrase.original.tone.ends_sentence()) else panic("no ending")
-  match cues[end].phrase_at(game.mood(cues[end].phrase.speaker).temper).original.tone {
-    :insult => :soften
-    :demand(_) if end > 0 => :soften
-    else => :faithful
-  }
-}
-
-// Plays as someone who has retried until they know the endings. Each key comes `delay` ticks after
-// its own phrase has arrived.
-pub fn play_with_hindsight(cues: [Cue], delay: Int = reaction_ticks) -> Talks {
-  var game = Talks.new(copy cues), now = 0, due = List<Int>()
-  while game.ending() is none {
-    next = game.player.record.size + game.player.choices.size
-    if due.get(next) is some(time) and now >= time { game.choose(advised_key(cues[next..], game)) }
-    game.tick()
-    now += 1
-    if due.size < game.floor.finished { due.push(now + delay) }
   }
 
   game

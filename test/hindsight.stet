@@ -1,0 +1,53 @@
+// What the tests and slow/every_quarrel.stet use to show that each quarrel can be won.
+import /src/interpreter { Choice }
+import /src/script { Cue }
+import /src/speech { Side }
+import /src/talks { Talks }
+
+pub type Kind = praise(insult_temper: Int) | joke | demand
+
+// A side's hand is all that's dealt to them but the wording: the order of their praise and jests,
+// and how each one ends.
+pub fn hand_of(side: Side, cues: [Cue]) -> List<Kind> {
+  cues.filter_map(cue => {
+    if cue.phrase.speaker != side { return none }
+    if cue.retort is some(retort) { return Kind.praise(retort.temper) }
+    match cue.phrase.original.tone {
+      :punchline => Kind.joke
+      :demand(_) => Kind.demand
+      else => none
+    }
+  })
+}
+
+// There are 10 ways to place two or three demands in four rounds, 12 orders of the insults'
+// tempers, and 16 ways to put the praise or the jest first in each round.
+pub const hand_count = 10 * 12 * 16
+
+// This many quarrels are enough to deal every hand.
+pub const ample_seeds = 30_000
+
+// The briefing's advice for the first of these cues, from someone who knows how its sentence ends.
+fn advised_key(cues: [Cue], game: Talks) -> Choice {
+  end = cues.find_where(cue => cue.phrase.original.tone.ends_sentence()) else panic("no ending")
+  match cues[end].phrase_at(game.mood(cues[end].phrase.speaker).temper).original.tone {
+    :insult => :soften
+    :demand(_) if end > 0 => :soften
+    else => :faithful
+  }
+}
+
+// Plays as someone who has retried until they know the endings. Each key comes `delay` ticks after
+// its own phrase has arrived. At the brisk pace, 14 ticks are 0.7 s.
+pub fn play_with_hindsight(cues: [Cue], delay: Int = 14) -> Talks {
+  var game = Talks.new(copy cues), now = 0, due = List<Int>()
+  while game.ending() is none {
+    next = game.player.record.size + game.player.choices.size
+    if due.get(next) is some(time) and now >= time { game.choose(advised_key(cues[next..], game)) }
+    game.tick()
+    now += 1
+    if due.size < game.floor.finished { due.push(now + delay) }
+  }
+
+  game
+}
