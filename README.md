@@ -81,6 +81,7 @@ ticks, and stop at the state that the screens are given.
   Counting them, the cost of a broken sentence and the numbers themselves are only tested.
 - That every quarrel allows a lasting peace. A scripted player who knows the endings wins with each
   hand that a side can be dealt, pressing each key 0.7 s after its phrase arrives.
+  slow/every_quarrel.stet plays all 3,538,944 quarrels that differ in more than their wording.
 - The rest of the deal: that it finishes, its rounds, its insults, and that its demands are on five
   different topics. So that a peace has five terms is only tested.
 - That no opening gives its ending away. It's proved that a sentence is built with the same opening
