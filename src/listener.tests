@@ -79,6 +79,25 @@ test "so is a sentence with no beginning" {
   expect dignitary.mood() == Mood { temper: 28, suspicion: 22, reaction: :lost }
 }
 
+fn Mood.meters(self) -> (Int, Int) { (@temper, @suspicion) }
+
+test "a sentence with no end costs as much if it was softened" {
+  var dignitary = Listener.new()
+  dignitary.hear_sentence([:sober])
+  dignitary.hear_sentence([each(Tone.praise, Tone.joke)])
+  expect dignitary.mood().meters() == (30, 25)
+}
+
+test "a sentence with no beginning costs as much if it's only a softened insult" {
+  var dignitary = Listener.new()
+  dignitary.hear(Words { text: "…", tone: :platitude })
+  expect dignitary.mood().meters() == (30, 31)
+}
+
+test "a softened demand adds just 2 temper after a softened opening too" {
+  expect hearing([:sober, request]).meters() == (32, 13)
+}
+
 test "a short silence is free, and a long one is remembered" {
   var dignitary = Listener.new()
   for _ in 0..patient_ticks { dignitary.wait() }

@@ -65,6 +65,17 @@ test "the same words are trusted less when they come late, and the speaker doesn
   expect late.mood(:admiral) == Mood {}
 }
 
+test "quarrel 5 begins with a demand, which barely moves the Margravine if it's all softened" {
+  var game = Talks.new(script.deal(5))
+  while game.player.record.size < 2 {
+    game.choose(:soften)
+    game.tick()
+  }
+
+  expect game.margravine.heard.last()?.words.tone is some(:request(_))
+  expect game.mood(:margravine).temper == 32 and game.mood(:margravine).suspicion == 13
+}
+
 test "a key on the last tick before an overflow saves the phrase" {
   var game = Talks.new(script.deal(1)), before = copy game
   while game.player.record.is_empty() {
