@@ -16,6 +16,8 @@ None.
 7. The talks always come to an end, even if I do nothing.
 8. In every quarrel, some way of playing earns a lasting peace, with no key pressed sooner than 0.7 s
    after its phrase arrives, at the brisk pace.
+9. A listener's mood follows the rules below, for whatever mix of faithful, softened and missing
+   phrases they're given.
 
 ## Other rules that a player would notice
 Times are for the brisk pace. The stately and heated paces stretch or shrink them all alike.
@@ -34,10 +36,24 @@ Times are for the brisk pace. The stately and heated paces stretch or shrink the
 - A key does nothing if every phrase in memory already has one. Capitals work too.
 - A listener waits while the other side has the floor and the interpreter says nothing. After 3.5 s
   of that since they last heard anything, suspicion rises by 2 a second.
+- A listener starts with temper 30 and suspicion 10, and both meters stop at 0 and 100.
 - Faithful praise or joking raises the stakes of an ending, and softened openings lower them, at a
-  small cost in suspicion.
-- It costs 12 suspicion to begin a sentence while the listener's last one has no end, or to go on with
-  one when they have none open.
+  small cost in suspicion. Here F and S count the faithful and the softened openings that the listener
+  has heard in this sentence, each up to 3.
+
+  | They hear | Temper | Suspicion |
+  |-|-|-|
+  | A faithful opening | 0 | 0 |
+  | A softened opening | 0 | 3 |
+  | A compliment | -2 - 4F | -3F |
+  | An insult | 24 + 6F - 2S | -20 |
+  | A punchline | -3F | -5F, or 8 if F is 0 |
+  | A demand | 18 + 7F - 4S | -6 |
+  | A softened demand, whatever led up to it | 2 | 0 |
+  | Any other softened ending | 0 | 9 + 7F - 4S, with S up to 2 |
+
+- It costs 12 more suspicion to begin a sentence while the listener's last one has no end, even if
+  that one was softened, or to go on with one when they have none open, whatever the words.
 - Two kinds of broken sentence are free, since a listener knows only the words and the wait. One is
   the last sentence that they hear, if it has no end. The other is a sentence with no end followed by
   one with no beginning, which are heard as one.

@@ -51,6 +51,9 @@ ticks, and stop at the state that the screens are given.
 - What was dropped, forgotten or softened away never shows. If two quarrels have the same rhythm and
   keys, and a listener is given the same words in both, then that listener's mood is the same in both
   for as long as both last.
+- From their starting values, words move both meters by just the amounts in NOTES.md, after any mix
+  of faithful, softened and missing phrases. A broken sentence costs 12 suspicion whatever its words,
+  but for the two free kinds, and a softened demand adds 2 temper whatever led up to it.
 - Silence never makes anyone angrier. It's free for 70 ticks, and then costs a point of suspicion
   every 10. Only an insult or a term makes anyone angrier. An insult always wins back some trust and
   a softened opening always costs some, as far as the meter goes.
@@ -76,14 +79,11 @@ ticks, and stop at the state that the screens are given.
   talks have ended, and its outcome is the judgment of those talks.
 
 ## What's only tested
-- How far some words move a meter. It's proved that praise and jokes raise the effect of any ending
-  but a softened demand, and that softened openings lower the anger at an insult or a demand.
-  Counting them, the cost of a broken sentence and the numbers themselves are only tested.
 - That every quarrel allows a lasting peace. A scripted player who knows the endings wins with each
   hand that a side can be dealt, pressing each key 0.7 s after its phrase arrives.
   slow/every_quarrel.stet plays all 3,538,944 quarrels that differ in more than their wording.
-- The rest of the deal: that it finishes, its rounds, its insults, and that its demands are on five
-  different topics. So that a peace has five terms is only tested.
+- The rest of the deal: that it finishes, its rounds, its insults, the tone that each phrase has, and
+  that its demands are on five different topics. So that a peace has five terms is only tested.
 - That no opening gives its ending away. It's proved that a sentence is built with the same opening
   for either ending. That the deal gives no hint is tested on a hundred quarrels.
 - That waiting beats guessing or leaning on one key. Scripted players check it on twenty quarrels.
@@ -100,6 +100,7 @@ None of the game's rules relies on a check at run time.
 |-|-|
 | speech, lines, script, floor | What's said, how a quarrel is dealt, and when each phrase arrives |
 | interpreter, listener, talks | The memory, the reactions, and the tick that joins them |
+| lemmas/listener | The proof that words move the meters as NOTES.md says |
 | lemmas/talks | The proof that compares two quarrels |
 | treaty, outcome | The transcripts, what's agreed and the verdict |
 | app, view, briefing, stage, portrait, report, main | The screens, the keys and the terminal |

@@ -1,5 +1,7 @@
 // How a dignitary takes what the interpreter says. Nothing here ever sees a `Phrase`, so a listener
 // has no way to know what was really said.
+part lemmas/listener
+
 import ./speech { Words }
 
 // A dignitary walks out when either meter gets here.

@@ -1,0 +1,67 @@
+// The rules in NOTES.md for how words move the meters, stated over all that a listener has heard.
+// The game never calls this: it's here to be proved, so it shares no number or helper with the
+// code.
+part of listener
+
+// The tones so far of the sentence that's open after these deliveries. It's empty if none is.
+spec fn open_sentence(heard: [Delivery]) -> [speech.Tone] {
+  words = heard.last()?.words else return []
+  if words.tone is not (:praise | :joke | :sober) { return [] }
+  if words.starts_sentence { return [words.tone] }
+  open_sentence(heard[..heard.size - 1]) + [words.tone]
+}
+
+spec fn flourishes_in(tones: [speech.Tone]) -> Int {
+  min(tones.count(tone => tone is :praise | :joke), 3)
+}
+
+spec fn cushions_in(tones: [speech.Tone]) -> Int { min(tones.count(tone => tone is :sober), 3) }
+
+// How far words move temper and suspicion, after these in the same sentence.
+spec fn stated_shift(tone: speech.Tone, lead_up: [speech.Tone]) -> (Int, Int) {
+  (flourishes, cushions) = (flourishes_in(lead_up), cushions_in(lead_up))
+  match tone {
+    :praise | :joke => (0, 0)
+    :sober => (0, 3)
+    :compliment => (-2 - 4 * flourishes, -3 * flourishes)
+    :insult => (24 + 6 * flourishes - 2 * cushions, -20)
+    :punchline => (-3 * flourishes, if flourishes == 0 { 8 } else { -5 * flourishes })
+    :demand(_) => (18 + 7 * flourishes - 4 * cushions, -6)
+    :request(_) => (2, 0)
+    :platitude => (0, 9 + 7 * flourishes - 4 * min(cushions, 2))
+  }
+}
+
+// A mood's running count is always that of the open sentence.
+proof fn buildup_counts_the_open_sentence(heard: [Delivery]) {
+  spec open = open_sentence(heard)
+  claim (mood_after(heard).buildup is none) == open.is_empty()
+  claim if mood_after(heard).buildup is some(buildup) {
+    buildup.flourishes == flourishes_in(open) and buildup.cushions == cushions_in(open)
+  }
+
+  if not heard.is_empty() { buildup_counts_the_open_sentence(heard[..heard.size - 1]) }
+}
+
+pub proof fn everyone_begins_calm() {
+  claim mood_after([]).temper == 30 and mood_after([]).suspicion == 10
+}
+
+// This holds after any mix of faithful, softened and missing phrases.
+pub proof fn words_move_the_meters_as_stated(heard: [Delivery], next: Delivery) {
+  spec before = mood_while_waiting(heard, next.silence)
+  spec after = mood_after(heard + [next])
+  spec open = open_sentence(heard)
+  spec lacks_end = next.words.starts_sentence and not open.is_empty()
+  spec lacks_beginning = not next.words.starts_sentence and open.is_empty()
+  spec shift = stated_shift(next.words.tone, if next.words.starts_sentence { [] } else { open })
+  spec penalty = if lacks_end or lacks_beginning { 12 } else { 0 }
+  claim after.temper == (before.temper + shift.0).clamp(0, 100)
+  claim after.suspicion == (before.suspicion + shift.1 + penalty).clamp(0, 100)
+
+  // The listener's face shows a broken sentence just when there is one.
+  claim (after.reaction == :left_hanging) == lacks_end
+  claim (after.reaction == :lost) == lacks_beginning
+
+  buildup_counts_the_open_sentence(heard)
+}
