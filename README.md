@@ -84,6 +84,7 @@ ticks, and stop at the state that the screens are given.
   slow/every_quarrel.stet plays all 3,538,944 quarrels that differ in more than their wording.
 - The rest of the deal: that it finishes, its rounds, its insults, the tone that each phrase has, and
   that its demands are on five different topics. So that a peace has five terms is only tested.
+- Which reaction a listener has to a whole sentence, which picks their face and remark.
 - That no opening gives its ending away. It's proved that a sentence is built with the same opening
   for either ending. That the deal gives no hint is tested on a hundred quarrels.
 - That waiting beats guessing or leaning on one key. Scripted players check it on twenty quarrels.

@@ -61,6 +61,24 @@ test shift {
   [:sober, :sober, :sober, :platitude]     => (0, 10)
 }
 
+test "a reaction depends only on the words, and on whether any opening was faithful" {
+  (tone, if_set_up, otherwise) = each(
+    (Tone.praise, Reaction.flattered, Reaction.flattered),
+    (:joke, :amused, :amused),
+    (:sober, :bored, :bored),
+    (:compliment, :charmed, :pleased),
+    (:insult, :mocked, :offended),
+    (:punchline, :laughing, :baffled),
+    (demand, Reaction.ambushed, Reaction.grudging),
+    (request, Reaction.obliging, Reaction.obliging),
+    (:platitude, :let_down, :doubtful),
+  )
+
+  openings = List.filled_by(each(0..=4), _ => each(Tone.praise, Tone.joke, Tone.sober))
+  is_set_up = openings.any(opening => opening != :sober)
+  expect hearing(openings + [tone]).reaction == if is_set_up { if_set_up } else { otherwise }
+}
+
 test "an insult wins back trust" {
   expect hearing([:sober, :insult]).suspicion < Mood {}.suspicion
 }
