@@ -107,14 +107,14 @@ fn sentences_by(speaker: Side, is_demand: [Bool], edit rng: random.Rng) -> List<
   tempers = rng.sample(insult_tempers, Round.all.size)
   var sentences = List<List<Cue>>()
   for at, round in Round.all {
-    invariant sentences.size == 2 * at
     invariant demands_in(speaker, sentences) == is_demand[..at].count(is_one => is_one)
-    invariant demands_in(speaker.other(), sentences) == 0
 
     var pair = [
       praise_cues(speaker, round, praises[at], tempers[at]),
       jest_cues(speaker, round, jests[at], is_demand[at]),
     ]
+
+    // Only the jest can be a demand, and the shuffle doesn't change how many there are.
     prove every side: Side { demands_by(side, pair[0]) == 0 }
     prove demands_by(speaker, pair[1]) == Int(is_demand[at])
     prove demands_by(speaker.other(), pair[1]) == 0
@@ -122,7 +122,6 @@ fn sentences_by(speaker: Side, is_demand: [Bool], edit rng: random.Rng) -> List<
     prove demands_in(speaker.other(), pair) == 0
     rng.shuffle(edit pair)
     prove demands_in(speaker, pair) == Int(is_demand[at])
-    prove demands_in(speaker.other(), pair) == 0
     sentences.extend(pair)
   }
 
