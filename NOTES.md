@@ -65,5 +65,8 @@ Times are for the brisk pace. The stately and heated paces stretch or shrink the
 - The score is 100 for each agreed term, less 50 for each misunderstood one, plus what's left of the
   four meters. It's never negative, and it's 0 after a walkout, when nothing is signed.
 - A lasting peace needs all five terms, with every meter under 50.
+- Always softening the first phrase of a four-phrase sentence isn't enough for one in about 1% of
+  quarrels. There a player has to pass on all of a last-round joke or compliment, by reading its
+  ending as it slides or remembering it from an earlier try.
 - The talks wait during a pause, while the program is suspended and while the terminal is too small.
 - A new quarrel is the one with the next number. Nothing is saved.
