@@ -8,7 +8,7 @@ None.
    I dropped, forgot or softened away can't upset them.
 2. Phrases leave my memory in the order they were said, and none is skipped or passed on twice.
 3. I hold three phrases. I forget one only when a fourth arrives, and it's always the oldest.
-4. A term is agreed only if both transcripts contain the same version of it.
+4. A term is agreed only if it's the latest version in both transcripts.
 5. A key that I press for a phrase never lands on a later one, even if I was still speaking, or if
    the phrase was forgotten a moment (0.3 s at the brisk pace) before.
 6. An opening never gives its ending away, and waiting for the ending plays better than guessing or
@@ -18,11 +18,14 @@ None.
    after its phrase arrives, at the brisk pace.
 9. A listener's mood follows the rules below, for whatever mix of faithful, softened and missing
    phrases they're given.
+10. A dignitary answers only a term that reached them, and repeats a demand just when no answer to it
+    reached them. What they say never shows knowledge of words that I withheld.
 
 ## Other rules that a player would notice
 Times are for the brisk pace. The stately and heated paces stretch or shrink them all alike.
 - A quarrel has four rounds of four sentences, each round faster than the last. In the last, a
-  sentence has four phrases, so its first must be dealt with before its ending is labeled.
+  sentence has four phrases, so its first must be dealt with before its ending is labeled. Then
+  comes the signing.
 - Five of the eight jests are demands, each on its own topic. Softening one delivers a lesser term.
 - Each side makes two or three of the demands, and either side may be the one with three.
 - Each side's four pieces of praise include two insults, a third if their temper is 40 or more when
@@ -51,6 +54,13 @@ Times are for the brisk pace. The stately and heated paces stretch or shrink the
   | A demand | 18 + 7F - 4S | -6 |
   | A softened demand, whatever led up to it | 2 | 0 |
   | Any other softened ending | 0 | 9 + 7F - 4S, with S up to 2 |
+  | Their demand granted | -4 | -4 |
+  | A counteroffer | 8 | 0 |
+  | The lesser version accepted, which they never asked for | 8 | 12 |
+  | A softened answer | 0 | 9 |
+  | A repeated demand that they've heard in full before | 8 | 0 |
+  | Any other repeated demand | 18 | -6 |
+  | A softened repeated demand | 2 | 0 |
 
 - It costs 12 more suspicion to begin a sentence while the listener's last one has no end, even if
   that one was softened, or to go on with one when they have none open, whatever the words.
@@ -58,15 +68,40 @@ Times are for the brisk pace. The stately and heated paces stretch or shrink the
   the last sentence that they hear, if it has no end. The other is a sentence with no end followed by
   one with no beginning, which are heard as one.
 - An insult that's passed on lowers suspicion, since no interpreter would invent it.
-- A dignitary who hears a term and stays has accepted it. One who walks out as they hear it has
-  refused it. Earlier terms are still listed as agreed, though nothing is signed.
+- A dignitary who walks out as they hear a term has refused it, whether it came as a demand or an
+  answer. A softened answer has no version to refuse. Other terms are still listed as the
+  transcripts have them, though nothing is signed.
 - A transcript has its owner's real words, and whatever was delivered to them. A phrase that's still
   sliding at a walkout is in neither.
-- The score is 100 for each agreed term, less 50 for each misunderstood one, plus what's left of the
-  four meters. It's never negative, and it's 0 after a walkout, when nothing is signed.
+- A term that's agreed in its lesser version is a compromise. It counts as agreed for every verdict.
+- The score is 60 for each compromise and 100 for each other agreed term, less 50 for each
+  misunderstood one, plus what's left of the four meters. It's never negative, and it's 0 after a
+  walkout, when nothing is signed.
 - A lasting peace needs all five terms, with every meter under 50.
 - Always softening the first phrase of a four-phrase sentence isn't enough for one in about 1% of
   quarrels. There a player has to pass on all of a last-round joke or compliment, by reading its
   ending as it slides or remembering it from an earlier try.
 - The talks wait during a pause, while the program is suspended and while the terminal is too small.
 - A new quarrel is the one with the next number. Nothing is saved.
+
+### The signing
+- It has three parts. Each begins once memory is empty and the interpreter has finished speaking,
+  takes its topics in the order they were demanded, and is skipped if it's empty.
+  1. **Answers.** Each dignitary answers every demand that they heard. They accept a lesser version.
+     They grant a full one, unless their temper is 30 or more as they begin the answer and they've
+     made fewer than two counteroffers. Then they counter with the lesser version.
+  2. **Insisting.** A demand whose maker has heard no answer to it is repeated in full. Softening that
+     delivers the lesser version.
+  3. **Last answers.** Each repeated demand that was heard is granted, or accepted if it came softened.
+- Everything in it is a whole sentence of one phrase, with the last round's speed and breath. The
+  first of each part has its breath too.
+- A counteroffer counts toward its speaker's two whether or not it's passed on.
+- A softened answer is a courtesy that names the topic but no version. It counts as an answer.
+- An answer or a repeated demand puts its version in the speaker's transcript, and in the listener's
+  if it's passed on faithfully.
+- Every answer is labeled ANSWER, and a repeated demand DEMAND. A counteroffer begins with "No", and
+  any other answer with "Yes" or "Aye". While the next key is for an answer, the screen shows the
+  full demand that its maker made.
+- The progress bar keeps room for the signing from the start, and never goes back. It jumps ahead
+  when a part is shorter than it could have been.
+- The report marks each compromise, and shows the four final meters however the talks ended.
