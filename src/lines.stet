@@ -12,17 +12,8 @@ pub data Wording { original: Text, softened: Text }
 // Apparent praise. Both endings are softened to the same platitude.
 pub data Praise { openings: [Wording; 3], compliment: Text, insult: Text, platitude: Text }
 
-// An ending that states a term, and how the treaty would put it.
-pub data Offer { text: Text, version: Text }
-
 // An apparent joke. Its demand is softened to a request for something less.
-pub data Jest {
-  topic: Topic,
-  openings: [Wording; 3],
-  punchline: Text,
-  demand: Offer,
-  request: Offer,
-}
+pub data Jest { topic: Topic, openings: [Wording; 3], punchline: Text, demand: Text, request: Text }
 
 pub const softened_punchline = "but that is by the way."
 
@@ -157,8 +148,8 @@ const margravine_jests: List<Jest> = [
       say("and teach her to yodel,", "and a matter of some weight,"),
     ],
     punchline: "but she bites, so keep her!",
-    demand: Offer { text: "so hand her over by Friday.", version: "Vorn gets her by Friday" },
-    request: Offer { text: "so might she visit on Sundays?", version: "She visits on Sundays" },
+    demand: "so hand her over by Friday.",
+    request: "so might she visit on Sundays?",
   },
   Jest {
     topic: :lighthouse,
@@ -168,8 +159,8 @@ const margravine_jests: List<Jest> = [
       say("till even my goats blush,", "and is very bright,"),
     ],
     punchline: "and I fear we are now engaged!",
-    demand: Offer { text: "so put it out at nine each night.", version: "It goes dark at nine" },
-    request: Offer { text: "so might it have a lampshade?", version: "It gets a lampshade" },
+    demand: "so put it out at nine each night.",
+    request: "so might it have a lampshade?",
   },
   Jest {
     topic: :herring,
@@ -179,8 +170,8 @@ const margravine_jests: List<Jest> = [
       say("and a lemon as big as a barn,", "especially in winter,"),
     ],
     punchline: "but I am saving room for cake!",
-    demand: Offer { text: "so half the catch is now mine.", version: "Vorn takes half the catch" },
-    request: Offer { text: "so could you spare a barrel?", version: "Vorn gets one barrel" },
+    demand: "so half the catch is now mine.",
+    request: "so could you spare a barrel?",
   },
   Jest {
     topic: :sea,
@@ -190,8 +181,8 @@ const margravine_jests: List<Jest> = [
       say("and both ringed with wrecks,", "at some cost in ink,"),
     ],
     punchline: "but one of me is quite enough!",
-    demand: Offer { text: "so reprint every chart by May.", version: "It is now the Ottilie Sea" },
-    request: Offer { text: "so might one bay bear my name?", version: "One bay is renamed" },
+    demand: "so reprint every chart by May.",
+    request: "so might one bay bear my name?",
   },
   Jest {
     topic: :goats,
@@ -201,8 +192,8 @@ const margravine_jests: List<Jest> = [
       say("eating the rigging as they go,", "to the summer markets,"),
     ],
     punchline: "but they can't tie a knot!",
-    demand: Offer { text: "so I am taking your flagship.", version: "They get the flagship" },
-    request: Offer { text: "so might we borrow a raft?", version: "They borrow a raft" },
+    demand: "so I am taking your flagship.",
+    request: "so might we borrow a raft?",
   },
 ]
 
@@ -215,8 +206,8 @@ const admiral_jests: List<Jest> = [
       say("loitering there all day,", "over our best beach,"),
     ],
     punchline: "so I have challenged it to a duel!",
-    demand: Offer { text: "so take off the top third.", version: "The top third comes off" },
-    request: Offer { text: "so might you trim its trees?", version: "Its trees are trimmed" },
+    demand: "so take off the top third.",
+    request: "so might you trim its trees?",
   },
   Jest {
     topic: :toll,
@@ -226,8 +217,8 @@ const admiral_jests: List<Jest> = [
       say("having a parrot to support,", "for the third year,"),
     ],
     punchline: "so do come and join my crew!",
-    demand: Offer { text: "so abolish it this very day.", version: "It is abolished" },
-    request: Offer { text: "so might Mondays be half price?", version: "Mondays are half price" },
+    demand: "so abolish it this very day.",
+    request: "so might Mondays be half price?",
   },
   Jest {
     topic: :alphorns,
@@ -237,8 +228,8 @@ const admiral_jests: List<Jest> = [
       say("and sigh in the harbor,", "and confuse the whales,"),
     ],
     punchline: "so expect a very large wedding!",
-    demand: Offer { text: "so every horn must be burned.", version: "All of them are burned" },
-    request: Offer { text: "so might they play softly?", version: "They are played softly" },
+    demand: "so every horn must be burned.",
+    request: "so might they play softly?",
   },
   Jest {
     topic: :snow,
@@ -248,8 +239,8 @@ const admiral_jests: List<Jest> = [
       say("and waters down the fish,", "and runs to our coast,"),
     ],
     punchline: "so I have arrested a puddle!",
-    demand: Offer { text: "so you owe us a crown a bucket.", version: "Vorn pays by the bucket" },
-    request: Offer { text: "so might you warn us first?", version: "Vorn gives fair warning" },
+    demand: "so you owe us a crown a bucket.",
+    request: "so might you warn us first?",
   },
   Jest {
     topic: :palace,
@@ -259,7 +250,7 @@ const admiral_jests: List<Jest> = [
       say("and sail about in the bath,", "for much of the year,"),
     ],
     punchline: "but I get landsick on stairs!",
-    demand: Offer { text: "so have your things out by noon.", version: "The Admiral moves in" },
-    request: Offer { text: "so might I stay one weekend?", version: "He stays one weekend" },
+    demand: "so have your things out by noon.",
+    request: "so might I stay one weekend?",
   },
 ]

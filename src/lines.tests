@@ -13,7 +13,7 @@ test "every phrase fits" {
 
   for jest in jests_by(speaker) {
     expect all_fit(jest.openings)
-    expect fits(jest.punchline) and fits(jest.demand.text) and fits(jest.request.text)
+    expect fits(jest.punchline) and fits(jest.demand) and fits(jest.request)
   }
 }
 
@@ -21,5 +21,5 @@ test "each topic has one jest, and softening its demand changes the term" {
   topic = each(Topic.all)
   jests = Side.all.flat_map(speaker => jests_by(speaker).filter(jest => jest.topic == topic))
   expect jests.size == 1
-  expect jests[0].demand.version != jests[0].request.version
+  expect topic.full != topic.lesser
 }

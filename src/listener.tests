@@ -1,6 +1,6 @@
 import ./speech { Term, Tone }
 
-const demand: Tone = :demand(Term { topic: :goose, version: "Hand her over" })
+const demand: Tone = :demand(Term { topic: :goose, version: :full })
 
 fn Listener.hear_sentence(edit self, tones: [Tone]) {
   for at, tone in tones { @hear(Words { text: "…", tone, starts_sentence: at == 0 }) }
@@ -40,7 +40,7 @@ fn shift(tones: List<Tone>) -> (Int, Int) {
   (mood.temper - 50, mood.suspicion - 50)
 }
 
-const request: Tone = :request(Term { topic: :goose, version: "She visits" })
+const request: Tone = :request(Term { topic: :goose, version: :lesser })
 
 // These are the numbers that the game was balanced with, so change them here too when you tune it.
 test shift {

@@ -114,7 +114,7 @@ test "softening one demand makes two treaties, and costs 50" {
 test "suspicion alone makes a peace cold, from 50" {
   speaker = each(Side.all)
   (suspicion, verdict) = each((49, Verdict.lasting_peace), (50, Verdict.cold_peace))
-  term = Term { topic: :goose, version: "Hand her over" }
+  term = Term { topic: :goose, version: :full }
   words = Words { text: "Give me the goose.", tone: :demand(term), starts_sentence: true }
   phrase = Phrase { speaker, original: words, softened: words }
   var game = Talks.new([script.Cue { round: :business, phrase }])

@@ -97,7 +97,7 @@ fn belief(term: Term?, has_refused: Bool) {
   text: Str = if has_refused {
     "(walked out on it)"
   } else {
-    term?.version else "(it never came up)"
+    term?.wording() else "(it never came up)"
   }
 
   style = Style { dim: has_refused or term is none }

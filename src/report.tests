@@ -51,10 +51,9 @@ test "the demand that someone walks out on isn't shown as agreed" {
 }
 
 test "every topic and version fits its column" {
-  for jest in lines.jests_by(each(Side.all)) {
-    expect jest.topic.title.char_count() <= topic_width
-    expect [jest.demand, jest.request].all(offer => offer.version.char_count() <= belief_width)
-  }
+  topic = each(speech.Topic.all)
+  expect topic.title.char_count() <= topic_width
+  expect [topic.full, topic.lesser].all(wording => wording.char_count() <= belief_width)
 }
 
 fn left_alone() -> Talks {
@@ -100,12 +99,12 @@ fn expected_belief_row(entry: Entry) -> Text? {
   demanded = try entry.phrase.original.term()
   requested = try entry.phrase.softened.term()
   (status, heard): (Str, Str) = match entry.fate {
-    :chosen(:faithful) => ("✓ agreed", demanded.version)
-    :chosen(:soften) => ("≠ differs", requested.version)
+    :chosen(:faithful) => ("✓ agreed", demanded.wording())
+    :chosen(:soften) => ("≠ differs", requested.wording())
     :chosen(:drop) | :forgotten | :still_held => ("✗ unheard", "(it never came up)")
   }
 
-  (hers, his) = columns_for(entry.phrase.speaker, demanded.version, heard)
+  (hers, his) = columns_for(entry.phrase.speaker, demanded.wording(), heard)
   "{demanded.topic.title} {hers} {his} {status}"
 }
 

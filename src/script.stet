@@ -78,12 +78,12 @@ fn praise_cues(speaker: Side, round: Round, praise: Praise, insult_temper: Int) 
 
 fn jest_cues(speaker: Side, round: Round, jest: Jest, is_demand: Bool) -> List<Cue> {
   phrase = if is_demand {
-    demanded = Term { topic: jest.topic, version: jest.demand.version }
-    requested = Term { topic: jest.topic, version: jest.request.version }
+    demanded = Term { topic: jest.topic, version: :full }
+    requested = Term { topic: jest.topic, version: :lesser }
     Phrase {
       speaker,
-      original: Words { text: jest.demand.text, tone: :demand(demanded) },
-      softened: Words { text: jest.request.text, tone: :request(requested) },
+      original: Words { text: jest.demand, tone: :demand(demanded) },
+      softened: Words { text: jest.request, tone: :request(requested) },
     }
   } else {
     Phrase {

@@ -10,21 +10,31 @@ pub table Side.other(self) -> Side {
   :admiral    => :margravine
 }
 
-pub table Topic | title: Str {
-  goose         | "The goose"
-  lighthouse    | "Lighthouse"
-  herring       | "Herring"
-  sea           | "Sea's name"
-  goats         | "Goat ferry"
-  mountain      | "Mountain"
-  toll          | "Bridge toll"
-  alphorns      | "Alphorns"
-  snow          | "Melted snow"
-  palace        | "The palace"
+// Each topic has two versions, which the treaty would put like this.
+pub table Topic | title: Str    | full: Str                   | lesser: Str {
+  goose         | "The goose"   | "Vorn gets her by Friday"   | "She visits on Sundays"
+  lighthouse    | "Lighthouse"  | "It goes dark at nine"      | "It gets a lampshade"
+  herring       | "Herring"     | "Vorn takes half the catch" | "Vorn gets one barrel"
+  sea           | "Sea's name"  | "It is now the Ottilie Sea" | "One bay is renamed"
+  goats         | "Goat ferry"  | "They get the flagship"     | "They borrow a raft"
+  mountain      | "Mountain"    | "The top third comes off"   | "Its trees are trimmed"
+  toll          | "Bridge toll" | "It is abolished"           | "Mondays are half price"
+  alphorns      | "Alphorns"    | "All of them are burned"    | "They are played softly"
+  snow          | "Melted snow" | "Vorn pays by the bucket"   | "Vorn gives fair warning"
+  palace        | "The palace"  | "The Admiral moves in"      | "He stays one weekend"
 }
 
+pub type Version = full | lesser
+
 // One version of a clause of the treaty.
-pub data Term { topic: Topic, version: Text }
+pub data Term { topic: Topic, version: Version }
+
+pub fn Term.wording(self) -> Str {
+  match @version {
+    :full => @topic.full
+    :lesser => @topic.lesser
+  }
+}
 
 // How some words sound to whoever hears them.
 pub type Tone =

@@ -1,8 +1,8 @@
 import ./interpreter { Fate }
 import ./speech { Phrase }
 
-const surrender = Term { topic: :goose, version: "Hand her over" }
-const visit = Term { topic: :goose, version: "She visits" }
+const surrender = Term { topic: :goose, version: :full }
+const visit = Term { topic: :goose, version: :lesser }
 
 fn demand(speaker: Side, fate: Fate) -> Entry {
   phrase = Phrase {
