@@ -2,7 +2,7 @@
 // has no way to know what was really said.
 part lemmas/listener
 
-import ./speech { Words }
+import ./speech { Term, Words }
 
 // A dignitary walks out when either meter gets here.
 pub const breaking_point = 100
@@ -34,6 +34,12 @@ pub type Reaction =
   | obliging
   | doubtful
   | let_down
+  | triumphant
+  | rebuffed
+  | shortchanged
+  | put_off
+  | nagged
+  | startled
   | left_hanging
   | lost
 
@@ -54,7 +60,8 @@ pub data Mood {
 
 data Effect { reaction: Reaction, temper: Int = 0, suspicion: Int = 0 }
 
-fn effect_of(tone: speech.Tone, buildup: Buildup) -> Effect {
+// `earlier` is all that the listener has heard before.
+fn effect_of(tone: speech.Tone, buildup: Buildup, earlier: [Delivery]) -> Effect {
   Buildup { flourishes, cushions } = buildup
   is_set_up = flourishes > 0
   match tone {
@@ -89,7 +96,22 @@ fn effect_of(tone: speech.Tone, buildup: Buildup) -> Effect {
       reaction: if is_set_up { :let_down } else { :doubtful },
       suspicion: 9 + 7 * flourishes - 4 * min(cushions, 2),
     }
+    :grant(_) => Effect { reaction: :triumphant, temper: -4, suspicion: -4 }
+    :counteroffer(_) => Effect { reaction: :rebuffed, temper: 8 }
+    // They asked for the full version, so someone has changed their words.
+    :acceptance(_) => Effect { reaction: :shortchanged, temper: 8, suspicion: 12 }
+    :courtesy(_) => Effect { reaction: :put_off, suspicion: 9 }
+    :insistence(topic) if has_heard(earlier, :demand(Term { topic, version: :full })) => Effect {
+      reaction: :nagged,
+      temper: 8,
+    }
+    :insistence(_) => Effect { reaction: :startled, temper: 18, suspicion: -6 }
+    :plea(_) => Effect { reaction: :obliging, temper: 2 }
   }
+}
+
+pub fn has_heard(heard: [Delivery], tone: speech.Tone) -> Bool {
+  heard.any(delivery => delivery.words.tone == tone)
 }
 
 // Each flourish raises the stakes of an ending.
@@ -98,11 +120,12 @@ pub proof fn flourishes_raise_the_stakes(
   fewer: Weight,
   more: Weight,
   cushions: Weight,
+  earlier: [Delivery],
 ) {
   require fewer < more
 
-  spec low = effect_of(tone, Buildup { flourishes: fewer, cushions })
-  spec high = effect_of(tone, Buildup { flourishes: more, cushions })
+  spec low = effect_of(tone, Buildup { flourishes: fewer, cushions }, earlier)
+  spec high = effect_of(tone, Buildup { flourishes: more, cushions }, earlier)
   claim if tone is :insult | :demand(_) { high.temper > low.temper }
   claim if tone is :platitude { high.suspicion > low.suspicion }
   claim if tone is :compliment | :punchline {
@@ -116,11 +139,12 @@ pub proof fn cushions_lower_the_stakes(
   fewer: Weight,
   more: Weight,
   flourishes: Weight,
+  earlier: [Delivery],
 ) {
   require fewer < more
 
-  spec bare = effect_of(tone, Buildup { flourishes, cushions: fewer })
-  spec padded = effect_of(tone, Buildup { flourishes, cushions: more })
+  spec bare = effect_of(tone, Buildup { flourishes, cushions: fewer }, earlier)
+  spec padded = effect_of(tone, Buildup { flourishes, cushions: more }, earlier)
   claim padded.temper <= bare.temper and padded.suspicion <= bare.suspicion
   claim if tone is :insult | :demand(_) { padded.temper < bare.temper }
 }
@@ -137,11 +161,11 @@ fn Buildup.after(self, tone: speech.Tone) -> Buildup? {
 // Anyone can hear that a sentence has lost its end or its beginning.
 const broken_sentence_suspicion = 12
 
-fn Mood.after_words(self, words: Words) -> Mood {
+fn Mood.after_words(self, words: Words, earlier: [Delivery]) -> Mood {
   is_left_hanging = words.starts_sentence and @buildup is not none
   is_lost = not words.starts_sentence and @buildup is none
   buildup = if words.starts_sentence { Buildup {} } else { @buildup else Buildup {} }
-  effect = effect_of(words.tone, buildup)
+  effect = effect_of(words.tone, buildup, earlier)
   penalty = if is_left_hanging or is_lost { broken_sentence_suspicion } else { 0 }
   Mood {
     temper: moved(@temper, effect.temper),
@@ -170,7 +194,8 @@ pub data Delivery { words: Words, silence: Size }
 // The mood of anyone who has been given these deliveries.
 pub spec fn mood_after(heard: [Delivery]) -> Mood {
   last = heard.last() else return Mood {}
-  mood_after(heard[..heard.size - 1]).after_silence(last.silence).after_words(last.words)
+  earlier = heard[..heard.size - 1]
+  mood_after(earlier).after_silence(last.silence).after_words(last.words, earlier)
 }
 
 // The same, once they've been kept waiting for the next one.
@@ -221,7 +246,7 @@ pub fn Listener.hear(edit self, words: Words) {
     @mood().suspicion >= min((old self).mood().suspicion + 1, 100)
   }
 
-  @last_mood = @mood().after_words(words)
+  @last_mood = @mood().after_words(words, @heard)
   @heard.push(Delivery { words, silence: @silence })
   @silence = 0
 }

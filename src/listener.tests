@@ -34,7 +34,7 @@ test "a demand stings more after a joke, and a punchline needs one" {
 fn shift(tones: List<Tone>) -> (Int, Int) {
   var mood = Mood { temper: 50, suspicion: 50 }
   for at, tone in tones {
-    mood = mood.after_words(Words { text: "…", tone, starts_sentence: at == 0 })
+    mood = mood.after_words(Words { text: "…", tone, starts_sentence: at == 0 }, [])
   }
 
   (mood.temper - 50, mood.suspicion - 50)
@@ -59,6 +59,12 @@ test shift {
   [:praise, :praise, :platitude]           => (0, 23)
   [:sober, :platitude]                     => (0, 8)
   [:sober, :sober, :sober, :platitude]     => (0, 10)
+  [:grant(:goose)]                         => (-4, -4)
+  [:counteroffer(:goose)]                  => (8, 0)
+  [:acceptance(:goose)]                    => (8, 12)
+  [:courtesy(:goose)]                      => (0, 9)
+  [:insistence(:goose)]                    => (18, -6)
+  [:plea(:goose)]                          => (2, 0)
 }
 
 test "a reaction depends only on the words, and on whether any opening was faithful" {
@@ -72,6 +78,12 @@ test "a reaction depends only on the words, and on whether any opening was faith
     (demand, Reaction.ambushed, Reaction.grudging),
     (request, Reaction.obliging, Reaction.obliging),
     (:platitude, :let_down, :doubtful),
+    (:grant(:goose), :triumphant, :triumphant),
+    (:counteroffer(:goose), :rebuffed, :rebuffed),
+    (:acceptance(:goose), :shortchanged, :shortchanged),
+    (:courtesy(:goose), :put_off, :put_off),
+    (:insistence(:goose), :startled, :startled),
+    (:plea(:goose), :obliging, :obliging),
   )
 
   openings = List.filled_by(each(0..=4), _ => each(Tone.praise, Tone.joke, Tone.sober))
@@ -114,6 +126,22 @@ test "a sentence with no beginning costs as much if it's only a softened insult"
 
 test "a softened demand adds just 2 temper after a softened opening too" {
   expect hearing([:sober, request]).meters() == (32, 13)
+}
+
+test "a repeated demand stings less only if that same demand was heard in full" {
+  (earlier, temper, suspicion, reaction) = each(
+    (demand, 8, 0, Reaction.nagged),
+    (request, 18, -6, Reaction.startled),
+    (Tone.demand(Term { topic: :sea, version: :full }), 18, -6, Reaction.startled),
+  )
+
+  var dignitary = Listener.new()
+  dignitary.hear_sentence([:sober, earlier])
+  dignitary.hear_sentence([:courtesy(:toll)])
+  before = dignitary.mood()
+  dignitary.hear_sentence([:insistence(:goose)])
+  expect dignitary.mood().meters() == (before.temper + temper, before.suspicion + suspicion)
+  expect dignitary.mood().reaction == reaction
 }
 
 test "a short silence is free, and a long one is remembered" {

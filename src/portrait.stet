@@ -9,12 +9,15 @@ pub const max_remark_width = 28
 pub const alarming = 70
 
 fn eyes(mood: Mood, is_impatient: Bool) -> Str {
-  if mood.temper >= alarming or mood.reaction is :offended | :mocked | :ambushed { return "> <" }
+  if mood.temper >= alarming or mood.reaction is :offended | :mocked | :ambushed | :nagged {
+    return "> <"
+  }
+
   if mood.suspicion >= alarming or is_impatient { return "¬ ¬" }
   match mood.reaction {
-    :flattered | :amused | :pleased | :charmed | :laughing => "^ ^"
-    :baffled | :left_hanging | :lost | :let_down => "o O"
-    :bored | :doubtful | :grudging => "- -"
+    :flattered | :amused | :pleased | :charmed | :laughing | :triumphant => "^ ^"
+    :baffled | :left_hanging | :lost | :let_down | :shortchanged | :startled => "o O"
+    :bored | :doubtful | :grudging | :rebuffed | :put_off => "- -"
     else => "o o"
   }
 }
@@ -50,6 +53,12 @@ table remarks(reaction: Reaction) -> (Str, Str) {
   :obliging     => ("Is that all? Granted.", "Only that? Done.")
   :doubtful     => ("Is that truly what he said?", "It sounded sharper to me.")
   :let_down     => ("All that, for THAT?", "That's not how it ended.")
+  :triumphant   => ("He can be taught!", "She strikes her colors!")
+  :rebuffed     => ("He haggles like a fishwife.", "Haggling! With an admiral!")
+  :shortchanged => ("I never asked for THAT.", "Who ordered half rations?")
+  :put_off      => ("Is that a yes or a no?", "All fog and no harbor.")
+  :nagged       => ("Again? I have answered him!", "I heard her the first time!")
+  :startled     => ("He wants WHAT? Since when?", "That's not in my log!")
   :left_hanging => ("You left the last one open.", "What about that last one?")
   :lost         => ("You left something out.", "Where's the front of that?")
 }

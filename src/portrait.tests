@@ -16,3 +16,9 @@ test "each dignitary has their own remarks" {
   expect remark(:margravine, reaction) != remark(:admiral, reaction)
   expect remark(:admiral, :charmed) == "Splendid woman!"
 }
+
+test "the signing shows on a face" {
+  reaction = each(Reaction.triumphant, :rebuffed, :shortchanged, :put_off, :nagged, :startled)
+  expect eyes(Mood { reaction }, false) != eyes(Mood {}, false)
+  expect (eyes(Mood { reaction }, false) == "^ ^") == (reaction is :triumphant)
+}

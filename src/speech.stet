@@ -49,10 +49,28 @@ pub type Tone =
   | demand(Term)
   | request(Term)
   | platitude
+  // The rest are whole sentences of the signing. These answer a demand, and the last is softened.
+  | grant(Topic)
+  | counteroffer(Topic)
+  | acceptance(Topic)
+  | courtesy(Topic)
+  // These repeat a demand, in full and softened.
+  | insistence(Topic)
+  | plea(Topic)
 
 pub table Tone.ends_sentence(self) -> Bool {
-  :praise or :joke or :sober => false
+  :praise or :joke or :sober                                      => false
   :compliment or :insult or :punchline or :demand(_) or :request(_) or :platitude => true
+  :grant(_) or :counteroffer(_) or :acceptance(_) or :courtesy(_) => true
+  :insistence(_) or :plea(_)                                      => true
+}
+
+// Returns the topic that this answers a demand on, or none if it isn't an answer.
+pub fn Tone.answered_topic(self) -> Topic? {
+  match self {
+    :grant(topic) | :counteroffer(topic) | :acceptance(topic) | :courtesy(topic) => topic
+    else => none
+  }
 }
 
 // All that a listener can tell from a delivery. It doesn't say what the words stand in for.
@@ -60,10 +78,24 @@ pub data Words { text: Text, tone: Tone, starts_sentence: Bool = false }
 
 pub fn Words.term(self) -> Term? {
   claim every term: Term {
-    (result == term) == (@tone == :demand(term) or @tone == :request(term))
+    topic = term.topic
+    (result == term)
+      == (@tone == :demand(term)
+        or @tone == :request(term)
+        or if term.version is :full {
+          @tone == :grant(topic) or @tone == :insistence(topic)
+        } else {
+          @tone == :counteroffer(topic) or @tone == :acceptance(topic) or @tone == :plea(topic)
+        })
   }
 
-  if @tone is :demand(term) | :request(term) { term } else { none }
+  match @tone {
+    :demand(term) | :request(term) => term
+    :grant(topic) | :insistence(topic) => Term { topic, version: :full }
+    :counteroffer(topic) | :acceptance(topic) | :plea(topic) => Term { topic, version: :lesser }
+    :praise | :joke | :sober | :compliment | :insult | :punchline | :platitude | :courtesy(_) =>
+      none
+  }
 }
 
 // What a dignitary said, and what the interpreter could say in its place.

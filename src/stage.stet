@@ -33,14 +33,16 @@ pub table color_of(side: Side) -> Color {
 
 // An opening has a question mark, since the ending may turn it.
 table tag_of(tone: Tone) -> (Str, Style) {
-  :praise                             => ("praise…?", faint)
-  :joke                               => ("a joke…?", faint)
-  :compliment                         => ("sincere", Style { color: :green, bold: true })
-  :punchline                          => ("just a joke", Style { color: :green, bold: true })
-  :insult                             => ("INSULT", alarm)
-  :demand(_)                          => ("DEMAND", Style { color: :yellow, bold: true })
+  :praise                      => ("praise…?", faint)
+  :joke                        => ("a joke…?", faint)
+  :compliment                  => ("sincere", Style { color: :green, bold: true })
+  :punchline                   => ("just a joke", Style { color: :green, bold: true })
+  :insult                      => ("INSULT", alarm)
+  :demand(_) or :insistence(_) => ("DEMAND", Style { color: :yellow, bold: true })
+  // Answers all look alike, so that the player has to read them.
+  :grant(_) or :counteroffer(_) or :acceptance(_) => ("ANSWER", Style { bold: true })
   // Only the interpreter talks like this.
-  :sober or :request(_) or :platitude => ("", faint)
+  :sober or :request(_) or :platitude or :courtesy(_) or :plea(_) => ("", faint)
 }
 
 pub fn draw(edit frame: Frame, game: Talks) {

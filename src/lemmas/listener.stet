@@ -17,8 +17,15 @@ spec fn flourishes_in(tones: [speech.Tone]) -> Int {
 
 spec fn cushions_in(tones: [speech.Tone]) -> Int { min(tones.count(tone => tone is :sober), 3) }
 
-// How far words move temper and suspicion, after these in the same sentence.
-spec fn stated_shift(tone: speech.Tone, lead_up: [speech.Tone]) -> (Int, Int) {
+spec fn was_demanded_in_full(heard: [Delivery], topic: speech.Topic) -> Bool {
+  any delivery in heard {
+    delivery.words.tone == :demand(Term { topic, version: :full })
+  }
+}
+
+// How far words move temper and suspicion, after all that was heard, and `lead_up` in the same
+// sentence.
+spec fn stated_shift(tone: speech.Tone, lead_up: [speech.Tone], heard: [Delivery]) -> (Int, Int) {
   (flourishes, cushions) = (flourishes_in(lead_up), cushions_in(lead_up))
   match tone {
     :praise | :joke => (0, 0)
@@ -29,6 +36,12 @@ spec fn stated_shift(tone: speech.Tone, lead_up: [speech.Tone]) -> (Int, Int) {
     :demand(_) => (18 + 7 * flourishes - 4 * cushions, -6)
     :request(_) => (2, 0)
     :platitude => (0, 9 + 7 * flourishes - 4 * min(cushions, 2))
+    :grant(_) => (-4, -4)
+    :counteroffer(_) => (8, 0)
+    :acceptance(_) => (8, 12)
+    :courtesy(_) => (0, 9)
+    :insistence(topic) => if was_demanded_in_full(heard, topic) { (8, 0) } else { (18, -6) }
+    :plea(_) => (2, 0)
   }
 }
 
@@ -54,7 +67,8 @@ pub proof fn words_move_the_meters_as_stated(heard: [Delivery], next: Delivery) 
   spec open = open_sentence(heard)
   spec lacks_end = next.words.starts_sentence and not open.is_empty()
   spec lacks_beginning = not next.words.starts_sentence and open.is_empty()
-  spec shift = stated_shift(next.words.tone, if next.words.starts_sentence { [] } else { open })
+  spec lead_up = if next.words.starts_sentence { [] } else { open }
+  spec shift = stated_shift(next.words.tone, lead_up, heard)
   spec penalty = if lacks_end or lacks_beginning { 12 } else { 0 }
   claim after.temper == (before.temper + shift.0).clamp(0, 100)
   claim after.suspicion == (before.suspicion + shift.1 + penalty).clamp(0, 100)
