@@ -15,6 +15,20 @@ pub data Praise { openings: [Wording; 3], compliment: Text, insult: Text, platit
 // An apparent joke. Its demand is softened to a request for something less.
 pub data Jest { topic: Topic, openings: [Wording; 3], punchline: Text, demand: Text, request: Text }
 
+// The signing's sentences on one topic. A speaker may have heard nothing but the term, so none
+// picks up its jest, an acceptance never hints at the full version, and none tells whether the
+// other side has heard it before.
+pub data Haggling {
+  grant: Text,
+  counteroffer: Text,
+  acceptance: Text,
+  // Any answer is softened to this, so it gives no version away.
+  courtesy: Text,
+  insistence: Text,
+  // The insistence is softened to this, which asks for the lesser version.
+  plea: Text,
+}
+
 pub const softened_punchline = "but that is by the way."
 
 pub fn praises_by(speaker: Side) -> [Praise] {
@@ -254,3 +268,89 @@ const admiral_jests: List<Jest> = [
     request: "so might I stay one weekend?",
   },
 ]
+
+// The answers are in the voice of whoever the demand is made of.
+pub fn haggling_over(topic: Topic) -> Haggling {
+  match topic {
+    :goose => Haggling {
+      grant: "Aye, my goose defects by Friday.",
+      counteroffer: "No, the goose gets Sundays ashore.",
+      acceptance: "Aye, endure my goose on Sundays.",
+      courtesy: "The goose is much on my mind.",
+      insistence: "I will have that goose by Friday!",
+      plea: "Might the goose visit on Sundays?",
+    }
+    :lighthouse => Haggling {
+      grant: "Aye, lighthouse bedtime is nine.",
+      counteroffer: "No, a lighthouse lampshade or war.",
+      acceptance: "Aye, I'll knit a lighthouse shade.",
+      courtesy: "The lighthouse is a shining topic.",
+      insistence: "Snuff that lighthouse at nine!",
+      plea: "Might the lighthouse wear a shade?",
+    }
+    :herring => Haggling {
+      grant: "Aye, half the herring: the tails.",
+      counteroffer: "No, one barrel of herring, no lid.",
+      acceptance: "Aye, one barrel of ripe herring.",
+      courtesy: "Herring is certainly a fish.",
+      insistence: "Half the herring, and I can count!",
+      plea: "Might we have a barrel of herring?",
+    }
+    :sea => Haggling {
+      grant: "Aye, the Ottilie Sea, poor thing.",
+      counteroffer: "No sea, but name one smelly bay.",
+      acceptance: "Aye, one poor bay gets your name.",
+      courtesy: "The sea's name is a deep question.",
+      insistence: "Call it the Ottilie Sea, or swim!",
+      plea: "Might one small bay bear my name?",
+    }
+    :goats => Haggling {
+      grant: "Aye, let goats crew my flagship.",
+      counteroffer: "No flagship: goats rate a raft.",
+      acceptance: "Aye, the goats may chew my raft.",
+      courtesy: "Your goats have been duly noted.",
+      insistence: "My goats will have that flagship!",
+      plea: "Might my goats borrow a raft?",
+    }
+    :mountain => Haggling {
+      grant: "Yes, saw a third off my mountain.",
+      counteroffer: "No, just trim my mountain's trees.",
+      acceptance: "Yes, barber the mountain's trees.",
+      courtesy: "The mountain is a weighty matter.",
+      insistence: "Strike that mountain's top third!",
+      plea: "Might you trim the mountain trees?",
+    }
+    :toll => Haggling {
+      grant: "Yes, abolish my poor darling toll.",
+      counteroffer: "No, half toll on Mondays, miser.",
+      acceptance: "Yes, half toll on ghastly Mondays.",
+      courtesy: "We shall cross that toll bridge.",
+      insistence: "Abolish that toll, or I'll wade!",
+      plea: "Might Monday's toll be half price?",
+    }
+    :alphorns => Haggling {
+      grant: "Yes, burn every alphorn; I'm cold.",
+      counteroffer: "No bonfire, just softer alphorns.",
+      acceptance: "Yes, the alphorns will moo softly.",
+      courtesy: "I hear you about the alphorns.",
+      insistence: "Burn every alphorn, blast them!",
+      plea: "Might the alphorns play softly?",
+    }
+    :snow => Haggling {
+      grant: "Yes, bill my snow by the bucket.",
+      counteroffer: "No, a snow warning, and not a sou.",
+      acceptance: "Yes, I'll yodel a snow warning.",
+      courtesy: "Snow is a topic with many layers.",
+      insistence: "Pay by the bucket, snow smuggler!",
+      plea: "Might you warn us of melting snow?",
+    }
+    :palace => Haggling {
+      grant: "Yes, move in; the palace leaks.",
+      counteroffer: "No, one weekend in my palace shed.",
+      acceptance: "Yes, haunt my palace one weekend.",
+      courtesy: "The palace leaves room for talk.",
+      insistence: "I'm moving into that palace, ahoy!",
+      plea: "Might I have one palace weekend?",
+    }
+  }
+}

@@ -10,15 +10,22 @@ pub table Round | title: Str       | openings: Size | phrase_ticks: Size | breat
   business      | "Business"       | 2              | 50                 | 44
   wine          | "After the wine" | 2              | 42                 | 26
   last_words    | "Last words"     | 3              | 38                 | 20
+  signing       | "The signing"    | 0              | 38                 | 20
 }
 
-// In each round, each side offers one piece of praise and one jest. This many of all those jests
+// The signing isn't dealt, since it depends on how these were interpreted.
+const dealt_rounds = [Round.pleasantries, :business, :wine, :last_words]
+
+// In each of those, each side offers one piece of praise and one jest. This many of all those jests
 // turn out to be demands.
 pub const demand_count = 5
 
 // How angry a speaker has to be to turn each of their four pieces of praise into an insult. So two
 // always sting, and the interpreter has a say in the others.
 const insult_tempers: List<Int> = [0, 0, 40, 65]
+
+// A speaker makes no more counteroffers than this, however angry they are.
+const max_counteroffers = 2
 
 // What a speaker says instead, if their temper is at least this high.
 pub data Retort { temper: Int, phrase: Phrase }
@@ -44,14 +51,19 @@ spec fn demands_in(side: Side, sentences: [List<Cue>]) -> Int {
   sentences.sum(sentence => demands_by(side, sentence))
 }
 
-pub fn Cue.phrase_at(self, temper: Int) -> Phrase {
-  claim if @retort is some(retort) and retort.temper <= temper {
+// Returns what's said by a speaker who has this temper, and has made this many counteroffers.
+pub fn Cue.phrase_at(self, temper: Int, counteroffers: Int = 0) -> Phrase {
+  claim if @retort is some(retort)
+      and retort.temper <= temper
+      and (counteroffers < 2 or retort.phrase.original.tone is not :counteroffer(_)) {
     result == retort.phrase
   } else {
     result == @phrase
   }
 
-  if @retort is some(retort) and temper >= retort.temper { retort.phrase } else { @phrase }
+  retort = @retort else return @phrase
+  is_spent = retort.phrase.original.tone is :counteroffer(_) and counteroffers >= max_counteroffers
+  if temper >= retort.temper and not is_spent { retort.phrase } else { @phrase }
 }
 
 fn opening_cues(speaker: Side, round: Round, openings: [Wording], tone: Tone) -> List<Cue> {
@@ -102,11 +114,11 @@ fn sentences_by(speaker: Side, is_demand: [Bool], edit rng: random.Rng) -> List<
   claim demands_in(speaker, result) == is_demand[..4].count(is_one => is_one)
   claim demands_in(speaker.other(), result) == 0
 
-  praises = rng.sample(lines.praises_by(speaker), Round.all.size)
-  jests = rng.sample(lines.jests_by(speaker), Round.all.size)
-  tempers = rng.sample(insult_tempers, Round.all.size)
+  praises = rng.sample(lines.praises_by(speaker), dealt_rounds.size)
+  jests = rng.sample(lines.jests_by(speaker), dealt_rounds.size)
+  tempers = rng.sample(insult_tempers, dealt_rounds.size)
   var sentences = List<List<Cue>>()
-  for at, round in Round.all {
+  for at, round in dealt_rounds {
     invariant demands_in(speaker, sentences) == is_demand[..at].count(is_one => is_one)
 
     var pair = [
@@ -134,7 +146,7 @@ fn place_demands(edit rng: random.Rng) -> List<Bool> {
   claim result.size == 8 and result.count(is_one => is_one) == 5
   claim 2 <= result[..4].count(is_one => is_one) <= 3
 
-  rounds = Round.all.size
+  rounds = dealt_rounds.size
   var is_demand = List.filled_by(2 * rounds, at => at < demand_count)
   loop {
     rng.shuffle(edit is_demand)
@@ -142,13 +154,13 @@ fn place_demands(edit rng: random.Rng) -> List<Bool> {
   }
 }
 
-// Returns every phrase of a quarrel. The two sides take turns, a sentence each.
+// Returns every phrase of a quarrel before the signing. The two sides take turns, a sentence each.
 pub fn deal(seed: Int) -> List<Cue> {
   claim demands_by(:margravine, result) + demands_by(:admiral, result) == 5
   claim every side: Side { 2 <= demands_by(side, result) <= 3 }
 
   var rng = random.new(seed)
-  rounds = Round.all.size
+  rounds = dealt_rounds.size
   is_demand = place_demands(edit rng)
   opener = Side.all[rng.below(2)]
   sentences = sentences_by(opener, is_demand[..rounds], edit rng)

@@ -88,8 +88,13 @@ test "four rounds have four sentences each, and only the last round's overflow m
   for at, sentence in dealt { expect sentence.all(cue => cue.round == Round.all[at / 4]) }
 }
 
-test "each round is faster than the last" {
-  at = each(1..Round.all.size)
+test "the signing has the last round's speed and breath" {
+  expect Round.signing.phrase_ticks == Round.last_words.phrase_ticks
+  expect Round.signing.breath_ticks == Round.last_words.breath_ticks
+}
+
+test "each of the four rounds is faster than the last" {
+  at = each(1..4)
   expect Round.all[at].phrase_ticks < Round.all[at - 1].phrase_ticks
   expect Round.all[at].breath_ticks < Round.all[at - 1].breath_ticks
 }

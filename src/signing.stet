@@ -1,0 +1,74 @@
+// The last round, in which demands are answered and repeated. It can't be dealt in advance, since
+// what a dignitary says in it comes from what they've heard.
+import ./lines
+import ./listener { Delivery, has_heard }
+import ./script { Cue, Retort }
+import ./speech { Phrase, Side, Term, Tone, Topic, Words }
+
+pub table Part | title: Str {
+  answers      | "Answers"
+  insisting    | "Insisting"
+  last_answers | "Last answers"
+}
+
+// A dignitary who is this angry counters a full demand, if they have a counteroffer left.
+const haggling_temper = 30
+
+pub data Demand { maker: Side, topic: Topic }
+
+// Returns a script's demands, in the order they're made.
+pub fn demands_in(cues: [Cue]) -> List<Demand> {
+  cues.filter_map(cue => {
+    :demand(term) = cue.phrase.original.tone else return none
+    Demand { maker: cue.phrase.speaker, topic: term.topic }
+  })
+}
+
+pub fn Part.speaker_on(self, demand: Demand) -> Side {
+  if self is :insisting { demand.maker } else { demand.maker.other() }
+}
+
+fn sentence(take text: Text, tone: Tone) -> Words { Words { text, tone, starts_sentence: true } }
+
+// Every answer on a topic is softened to the same courtesy.
+fn answer(speaker: Side, topic: Topic, take text: Text, tone: Tone) -> Phrase {
+  courtesy = sentence(lines.haggling_over(topic).courtesy, :courtesy(topic))
+  Phrase { speaker, original: sentence(text, tone), softened: courtesy }
+}
+
+fn say(take phrase: Phrase, take retort: Retort? = none) -> Cue {
+  Cue { round: :signing, phrase, retort }
+}
+
+// Returns what a dignitary has to say on a demand in this part, if anything. `heard` is what was
+// delivered to them, and nothing here knows what else was said.
+pub fn Part.cue_on(self, demand: Demand, heard: [Delivery]) -> Cue? {
+  (speaker, topic) = (@speaker_on(demand), demand.topic)
+  line = lines.haggling_over(topic)
+  grant = answer(speaker, topic, line.grant, :grant(topic))
+  acceptance = answer(speaker, topic, line.acceptance, :acceptance(topic))
+  match self {
+    :answers => {
+      if has_heard(heard, :request(Term { topic, version: :lesser })) { return say(acceptance) }
+      if not has_heard(heard, :demand(Term { topic, version: :full })) { return none }
+      counteroffer = answer(speaker, topic, line.counteroffer, :counteroffer(topic))
+      say(grant, Retort { temper: haggling_temper, phrase: counteroffer })
+    }
+    :insisting => {
+      if heard.any(delivery => delivery.words.tone.answered_topic() == topic) { return none }
+      original = sentence(line.insistence, :insistence(topic))
+      say(Phrase { speaker, original, softened: sentence(line.plea, :plea(topic)) })
+    }
+    :last_answers => {
+      if has_heard(heard, :plea(topic)) { return say(acceptance) }
+      if has_heard(heard, :insistence(topic)) { say(grant) } else { none }
+    }
+  }
+}
+
+// Returns this part's script, given what the Margravine and the Admiral have each heard.
+pub fn Part.cues(self, demands: [Demand], hers: [Delivery], his: [Delivery]) -> List<Cue> {
+  demands.filter_map(demand => {
+    @cue_on(demand, if @speaker_on(demand) is :margravine { hers } else { his })
+  })
+}
