@@ -16,6 +16,7 @@ pub table Verdict | title: Str {
 pub data Outcome { verdict: Verdict, clauses: List<Clause>, agreed: Size, score: Size }
 
 const points_per_term = 100
+const points_per_compromise = 60
 const points_per_misunderstanding = 50
 
 // A dignitary leaves as a friend if both meters are under this.
@@ -38,7 +39,10 @@ spec fn verdict_for(clauses: [Clause], hers: Mood, his: Mood) -> Verdict {
 
 // Their score. The numbers are the ones in NOTES.md, so that a slip in a constant is caught.
 spec fn score_for(clauses: [Clause], hers: Mood, his: Mood) -> Int {
-  earned = 100 * clauses.count(clause => clause.status() == :agreed)
+  agreed = clauses.count(clause => clause.status() == :agreed)
+  lesser =
+    clauses.count(clause => clause.status() == :agreed and clause.admiral?.version == :lesser)
+  earned = 100 * (agreed - lesser) + 60 * lesser
   lost = 50 * clauses.count(clause => clause.status() == :misunderstood)
   max(earned - lost + 400 - hers.temper - hers.suspicion - his.temper - his.suspicion, 0)
 }
@@ -135,6 +139,8 @@ pub fn judge(game: Talks) -> Outcome {
     :cold_peace
   }
 
-  points = points_per_term * agreed - points_per_misunderstanding * misunderstood
+  compromises = clauses.count(clause => clause.is_compromise())
+  earned = points_per_term * (agreed - compromises) + points_per_compromise * compromises
+  points = earned - points_per_misunderstanding * misunderstood
   Outcome { verdict, clauses, agreed, score: max(points + moods.sum(goodwill), 0) }
 }

@@ -1,4 +1,5 @@
-// The screen after the talks: the verdict, what each side believes, and both transcripts.
+// The screen after the talks: the verdict, the meters, what each side believes, and both
+// transcripts.
 import extra/term_ui as ui
 import extra/tui { Style }
 import ./interpreter { Entry, Fate }
@@ -7,10 +8,11 @@ import ./outcome { Outcome, Verdict }
 import ./speech { Side, Term }
 import ./stage
 import ./talks { Ending, Talks }
-import ./treaty { Clause, Status }
+import ./treaty { Clause }
 
-const topic_width = 12
+const topic_width = 11
 const belief_width = 26
+const meters_width = 39
 
 const scroll_hint = "↑↓ scroll"
 
@@ -26,6 +28,7 @@ pub fn show(game: Talks, result: Outcome) {
       })
 
       ui.text(epilogue(game, result.verdict))
+      meters(game)
     })
 
     beliefs(result.clauses)
@@ -57,12 +60,26 @@ fn epilogue(game: Talks, verdict: Verdict) -> Text {
   }
 }
 
-table status_label(status: Status) -> (Str, Style) {
-  :agreed        => ("✓ agreed", Style { color: :green })
-  :misunderstood => ("≠ differs", Style { color: :red })
-  :refused       => ("✗ refused", Style { color: :red })
-  :unheard       => ("✗ unheard", Style { color: :yellow })
-  :never_raised  => ("not raised", faint)
+// Each side's meters are above their transcript.
+fn meters(game: Talks) {
+  ui.row(() => {
+    for side in Side.all {
+      mood = game.mood(side)
+      text = "{side.title}: temper {mood.temper}, suspicion {mood.suspicion}"
+      ui.label(text, style: Style { color: stage.color_of(side) }, width: :fixed(meters_width))
+    }
+  })
+}
+
+fn status_label(clause: Clause) -> (Str, Style) {
+  match clause.status() {
+    :agreed if clause.is_compromise() => ("✓ compromise", Style { color: :green })
+    :agreed => ("✓ agreed", Style { color: :green })
+    :misunderstood => ("≠ differs", Style { color: :red })
+    :refused => ("✗ refused", Style { color: :red })
+    :unheard => ("✗ unheard", Style { color: :yellow })
+    :never_raised => ("not raised", faint)
+  }
 }
 
 fn heading(side: Side, text: Str, width: Size) {
@@ -86,7 +103,7 @@ fn beliefs(clauses: [Clause]) {
         ui.label(clause.topic.title, width: :fixed(topic_width))
         belief(clause.margravine, has_refused: clause.refused_by == :margravine)
         belief(clause.admiral, has_refused: clause.refused_by == :admiral)
-        (text, style) = status_label(clause.status())
+        (text, style) = status_label(clause)
         ui.label(text, style: style)
       })
     }

@@ -32,6 +32,21 @@ test "a faithful demand shows as agreed" {
   expect shown.has("so I am taking your flagship. = so I am taking your flagship.")
 }
 
+test "a term that's agreed in its lesser version shows as a compromise, and scores 60" {
+  words = speech.Words { text: "A raft.", tone: :counteroffer(:goats), starts_sentence: true }
+  phrase = speech.Phrase { speaker: :admiral, original: words, softened: words }
+  var game = Talks.new([script.Cue { round: :signing, phrase }])
+  while game.ending() is none {
+    game.choose(:faithful)
+    game.tick()
+  }
+
+  shown = report_on(game, 23)
+  expect shown[0] == "A lasting peace 1 term agreed · Score {60 + 400 - 38 - 10 - 30 - 10}"
+  expect shown[2] == "Margravine: temper 38, suspicion 10 Admiral: temper 30, suspicion 10"
+  expect shown.has("Goat ferry They borrow a raft They borrow a raft ✓ compromise")
+}
+
 test "a walkout says who left, and the transcripts scroll to its last phrase" {
   shown = report_after(:always(:drop), end_key)
   expect shown[1] == "The Admiral has you arrested as a spy. Nothing is signed."
@@ -108,7 +123,7 @@ fn expected_belief_row(entry: Entry) -> Text? {
   "{demanded.topic.title} {hers} {his} {status}"
 }
 
-test "however the talks end, the report has the verdict, the score, every term and every phrase" {
+test "however the talks end, the report has the verdict, score and meters, every term and phrase" {
   for (game, title, epilogue_start) in every_ending() {
     shown = report_on(game, 70).filter(line => not line.is_empty())
     minutes = game.player.minutes()
@@ -116,7 +131,11 @@ test "however the talks end, the report has the verdict, the score, every term a
     agreed = terms.count(row => row.ends_with("✓ agreed")).with_noun("term", "terms")
     expect shown[0] == "{title} {agreed} agreed · Score {outcome.judge(game).score}"
     expect shown[1].starts_with(epilogue_start)
-    expect shown[3..3 + terms.size].sorted() == terms.sorted()
-    expect shown[4 + terms.size..] == minutes.map(entry => expected_transcript_row(entry))
+    (hers, his) = (game.mood(:margravine), game.mood(:admiral))
+    expect shown[2]
+      == "Margravine: temper {hers.temper}, suspicion {hers.suspicion} "
+        + "Admiral: temper {his.temper}, suspicion {his.suspicion}"
+    expect shown[4..4 + terms.size].sorted() == terms.sorted()
+    expect shown[5 + terms.size..] == minutes.map(entry => expected_transcript_row(entry))
   }
 }

@@ -79,6 +79,11 @@ pub fn Clause.status(self) -> Status {
   }
 }
 
+// A compromise is a term that's agreed in its lesser version.
+pub fn Clause.is_compromise(self) -> Bool {
+  @status() == :agreed and @margravine?.version == :lesser
+}
+
 // Returns a clause for each topic that's in either transcript.
 pub fn clauses(minutes: [Entry], refusals: [Refusal]) -> List<Clause> {
   claim every each in result { each == clause(minutes, refusals, each.topic) }

@@ -45,4 +45,11 @@ test "a later version replaces an earlier one" {
   expect clause(minutes.reversed(), [], :goose).status() == :misunderstood
 }
 
+test "only a lesser version that's agreed is a compromise" {
+  (hers, his) = (each(surrender, visit), each(surrender, visit))
+  refused_by: Side? = each(none, some(Side.admiral))
+  found = Clause { topic: :goose, margravine: hers, admiral: his, refused_by }
+  expect found.is_compromise() == (hers == visit and his == visit and refused_by is none)
+}
+
 test "if nothing was said, nothing is agreed" { expect clauses([], []).is_empty() }
