@@ -68,12 +68,23 @@ pub fn Floor.phrase_count(self) -> Size { @cues.size }
 
 pub fn Floor.is_done(self) -> Bool { @finished == @cues.size }
 
-// The last round lasts until the talks end.
+// A round lasts until the next has a script, or the talks end.
 pub fn Floor.round(self) -> Round { @cues[min(@finished, @cues.size - 1)].round }
 
+// Carries on with more of the script, once all of it so far has been said.
+pub fn Floor.extend(edit self, cues: [Cue]) {
+  require @is_done()
+
+  @cues.extend(cues)
+}
+
 // Lets a tick pass, and returns the phrase that has reached the interpreter, if one has. A speaker
-// settles on a phrase as they begin it, by their temper at that moment.
-pub fn Floor.tick(edit self, temper_of: fn(Side) -> Int) -> Phrase? {
+// settles on a phrase as they begin it, by their temper and their counteroffers so far.
+pub fn Floor.tick(
+  edit self,
+  temper_of: fn(Side) -> Int,
+  counteroffers_by: fn(Side) -> Int,
+) -> Phrase? {
   claim if (old self).is_done() {
     self == old self
   } else {
@@ -86,8 +97,9 @@ pub fn Floor.tick(edit self, temper_of: fn(Side) -> Int) -> Phrase? {
   @ticks += 1
   if @sliding is none {
     if cue.phrase.original.starts_sentence and @ticks < cue.round.breath_ticks { return none }
-    @sliding = cue.phrase_at(temper_of(cue.phrase.speaker))
-    @speaker = cue.phrase.speaker
+    speaker = cue.phrase.speaker
+    @sliding = cue.phrase_at(temper_of(speaker), counteroffers_by(speaker))
+    @speaker = speaker
     @ticks = 0
     return none
   }

@@ -1,14 +1,14 @@
 // Whole quarrels, played by scripted interpreters. These keep the game balanced.
 import /test/hindsight { play_with_hindsight }
 import ./interpreter { Choice, Entry }
-import ./players { Strategy, after_one_slip, play }
+import ./players { Strategy, after_one_slip, before_signing, play }
 import ./script
-import ./speech { Phrase, Term, Words }
+import ./speech { Phrase, Version, Words }
 
 const seeds = 20
 
-fn outcomes(strategy: Strategy) -> List<Outcome> {
-  List.filled_by(seeds, seed => judge(play(seed, strategy)))
+fn outcomes(strategy: Strategy, for_counteroffers: Choice? = none) -> List<Outcome> {
+  List.filled_by(seeds, seed => judge(play(seed, strategy, for_counteroffers)))
 }
 
 test "a patient interpreter gets every term agreed, and mostly a lasting peace" {
@@ -27,7 +27,8 @@ fn demands_by(side: Side, game: Talks) -> Size {
 test "quarrel 10 ends in a lasting peace if it's played as the briefing advises" {
   game = play(10, :patient(:faithful))
   expect demands_by(:margravine, game) == 3 and judge(game).verdict == :lasting_peace
-  expect game.mood(:margravine).temper == 25 and game.mood(:admiral).temper == 37
+  early = before_signing(10, [:faithful; 5])
+  expect early.mood(:margravine).temper == 25 and early.mood(:admiral).temper == 37
 }
 
 test "quarrels 14, 16 and 47 can end in a lasting peace, with 0.7 s for each key" {
@@ -37,8 +38,16 @@ test "quarrels 14, 16 and 47 can end in a lasting peace, with 0.7 s for each key
 }
 
 test "waiting for the ending beats guessing, in every quarrel" {
-  patient = outcomes(:patient(:faithful))
-  for seed, hasty in outcomes(:hasty(each(Choice.all))) {
+  // A compromise costs points, so the patient player can't be the only one to settle for any.
+  (patient_key, hasty_key) = each<(Choice, Choice?)>(
+    (:faithful, :faithful),
+    (:drop, :faithful),
+    (:drop, :drop),
+    (:drop, none),
+  )
+
+  patient = outcomes(:patient(:faithful), patient_key)
+  for seed, hasty in outcomes(:hasty(each(Choice.all)), hasty_key) {
     expect hasty.score < patient[seed].score and hasty.verdict != :lasting_peace
   }
 }
@@ -57,7 +66,25 @@ fn is_last_straw(game: Talks, entry: Entry) -> Bool {
     and game.player.record.last_where(said => said.fate is :chosen(:faithful | :soften)) == entry
 }
 
-test "a topic is agreed just if its demand was passed on faithfully, and the listener stayed" (
+// Returns the last version that a side said or was told, going only by the keys.
+fn last_version(side: Side, entries: [Entry]) -> Version? {
+  var version: Version? = none
+  for Entry { phrase, fate } in entries {
+    if phrase.speaker == side or fate == :chosen(:faithful) {
+      version = if phrase.original.tone is :counteroffer(_) | :acceptance(_) {
+        :lesser
+      } else {
+        :full
+      }
+    } else if fate == :chosen(:soften) and phrase.original.tone is :demand(_) | :insistence(_) {
+      version = :lesser
+    }
+  }
+
+  version
+}
+
+test "a topic is agreed just if both sides last had the same version, and the listener stayed" (
   seed: u8,
   strategy: Strategy,
 ) {
@@ -67,11 +94,18 @@ test "a topic is agreed just if its demand was passed on faithfully, and the lis
   expect result.clauses.size == demands.size
   for entry in demands {
     topic = entry.phrase.original.term()?.topic
-    expected: treaty.Status = match entry.fate {
-      _ if is_last_straw(game, entry) => :refused
-      :chosen(:faithful) => :agreed
-      :chosen(:soften) => :misunderstood
-      :chosen(:drop) | :forgotten | :still_held => :unheard
+    entries = game.player.minutes().filter(said => said.phrase.original.term()?.topic == topic)
+    is_refused = entries.any(
+      said => is_last_straw(game, said)
+        and said.delivered_to(said.phrase.speaker.other())?.term() is not none
+    )
+    expected: treaty.Status = match (
+      last_version(:margravine, entries),
+      last_version(:admiral, entries),
+    ) {
+      _ if is_refused => :refused
+      (some(hers), some(his)) => if hers == his { :agreed } else { :misunderstood }
+      else => :unheard
     }
 
     expect result.clauses.any(clause => clause.topic == topic and clause.status() == expected)
@@ -90,34 +124,39 @@ test "a term stands if its listener only leaves in the silence after it" {
   expect judge(game).clauses.any(clause => clause.topic == :goats and clause.status() == :agreed)
 }
 
-test "dropping every demand leaves no treaty" {
+test "dropping every demand both times leaves no treaty" {
   result = judge(play(0, :patient(:drop)))
   expect result.verdict == :no_treaty and result.agreed == 0
+}
+
+fn compromises(game: Talks) -> Int {
+  game.player.record.count(
+    entry => entry.phrase.original.tone is :counteroffer(_) and entry.fate == :chosen(:faithful)
+  )
 }
 
 fn meter_total(game: Talks) -> Int {
   Side.all.sum(side => game.mood(side).temper + game.mood(side).suspicion)
 }
 
-test "dropping one demand leaves a hole" {
+test "dropping one demand both times leaves a hole" {
   game = after_one_slip(:drop)
   expect judge(game).verdict == :partial_treaty and judge(game).agreed == 4
-  expect judge(game).score == 400 + 400 - meter_total(game)
+  expect judge(game).score == 400 - 40 * compromises(game) + 400 - meter_total(game)
 }
 
-test "softening one demand makes two treaties, and costs 50" {
+test "softening one demand and its answer makes two treaties, and costs 50" {
   game = after_one_slip(:soften)
   expect judge(game).verdict == :two_treaties and judge(game).agreed == 4
-  expect judge(game).score == 400 - 50 + 400 - meter_total(game)
+  expect judge(game).score == 400 - 40 * compromises(game) - 50 + 400 - meter_total(game)
 }
 
 test "suspicion alone makes a peace cold, from 50" {
   speaker = each(Side.all)
   (suspicion, verdict) = each((49, Verdict.lasting_peace), (50, Verdict.cold_peace))
-  term = Term { topic: :goose, version: :full }
-  words = Words { text: "Give me the goose.", tone: :demand(term), starts_sentence: true }
+  words = Words { text: "Give me the goose.", tone: :insistence(:goose), starts_sentence: true }
   phrase = Phrase { speaker, original: words, softened: words }
-  var game = Talks.new([script.Cue { round: :business, phrase }])
+  var game = Talks.new([script.Cue { round: :signing, phrase }])
 
   // Hearing the demand wins back 6.
   while game.mood(speaker.other()).suspicion < suspicion + 6 { game.tick() }
@@ -130,6 +169,6 @@ test "suspicion alone makes a peace cold, from 50" {
 
 test "the score is the terms and the goodwill that's left, or nothing after a walkout" {
   game = play(0, :patient(:faithful))
-  expect judge(game).score == 500 + 400 - meter_total(game)
+  expect judge(game).score == 500 - 40 * compromises(game) + 400 - meter_total(game)
   expect judge(play(0, :always(:faithful))).score == 0
 }

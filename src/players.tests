@@ -1,7 +1,7 @@
-// Scripted interpreters, which see only what's in memory.
+// Scripted interpreters, which see only what's on the screen.
 import ./interpreter { Choice, capacity }
 import ./script
-import ./speech { Side, Tone }
+import ./speech { Phrase, Side }
 import ./talks { Talks }
 
 pub type Strategy =
@@ -9,16 +9,27 @@ pub type Strategy =
   | always(Choice)
   // These don't wait. They use this key for every opening, and the right one for the ending.
   | hasty(Choice)
-  // Waits for the ending, and passes a demand on with this key.
+  // Waits for the ending. This key is for a demand, and for an acceptance that would give it away.
   | patient(Choice)
 
 // About the time that a person takes to read an ending and press a key.
 const reaction_ticks = 14
 
-fn key_for_ending(tone: Tone, for_demand: Choice) -> Choice {
-  match tone {
+// A side's temper, and what they'll add to it when the counteroffers that I dropped come back.
+fn strain(side: Side, game: Talks) -> Int {
+  dropped = game.player.record.count(
+    entry => entry.phrase.is_counteroffer_by(side) and entry.fate == :chosen(:drop)
+  )
+  game.mood(side).temper + 8 * dropped
+}
+
+fn key_for_ending(phrase: Phrase, for_demand: Choice, game: Talks) -> Choice {
+  match phrase.original.tone {
     :insult => :soften
-    :demand(_) => for_demand
+    :demand(_) | :insistence(_) | :acceptance(_) => for_demand
+    // Whoever can bear more has to give way.
+    :counteroffer(_) if strain(phrase.speaker, game) <= strain(phrase.speaker.other(), game) =>
+      :drop
     else => :faithful
   }
 }
@@ -31,7 +42,7 @@ pub fn Strategy.key(self, game: Talks) -> Choice? {
   for_demand = if self is :patient(choice) { choice } else { Choice.faithful }
   match self {
     :always(choice) => return choice
-    _ if is_ending => return key_for_ending(next.original.tone, for_demand)
+    _ if is_ending => return key_for_ending(next, for_demand, game)
     :hasty(choice) => return choice
     :patient(_) => {}
   }
@@ -48,26 +59,62 @@ pub fn has_reacted(game: Talks) -> Bool {
   game.floor.is_done() or game.floor.ticks >= reaction_ticks
 }
 
-pub fn play(seed: Int, strategy: Strategy) -> Talks {
+// If there's a key for counteroffers, it's used in place of the player's judgment.
+pub fn play(seed: Int, strategy: Strategy, for_counteroffers: Choice? = none) -> Talks {
   var game = Talks.new(script.deal(seed))
   while game.ending() is none {
-    if has_reacted(game) and strategy.key(game) is some(choice) { game.choose(choice) }
+    if has_reacted(game) and strategy.key(game) is some(choice) {
+      is_counteroffer = game.player.undecided()?.original.tone is some(:counteroffer(_))
+      game.choose(if is_counteroffer { for_counteroffers else choice } else { choice })
+    }
+
     game.tick()
   }
 
   game
 }
 
-// Plays patiently, but uses this key for the first demand.
+// Plays patiently, but uses this key for the first demand, and for all that's said about it later.
 pub fn after_one_slip(slip: Choice) -> Talks {
-  var game = Talks.new(script.deal(0)), has_slipped = false
+  var game = Talks.new(script.deal(0))
+  topic = game.signing.demands[0].topic
   while game.ending() is none {
-    if Strategy.patient(if has_slipped { :faithful } else { slip }).key(game) is some(choice) {
-      has_slipped = has_slipped or game.player.undecided()?.original.tone is some(:demand(_))
+    is_slip = game.player.undecided()?.original.term()?.topic == topic
+    if Strategy.patient(if is_slip { slip } else { :faithful }).key(game) is some(choice) {
       game.choose(choice)
     }
 
     game.tick()
+  }
+
+  game
+}
+
+// Plays four rounds patiently, with a key for each demand.
+pub fn before_signing(seed: Int, for_demands: [Choice; 5]) -> Talks {
+  var game = Talks.new(script.deal(seed)), made = 0
+  while game.ending() is none and game.floor.round() != :signing {
+    if has_reacted(game) and Strategy.patient(:faithful).key(game) is some(choice) {
+      is_demand = game.player.undecided()?.original.tone is some(:demand(_))
+      game.choose(if is_demand { for_demands[made] } else { choice })
+      made += Int(is_demand)
+    }
+
+    game.tick()
+  }
+
+  game
+}
+
+// Presses these keys, and then f for the rest, each 0.7 s after its phrase arrives.
+pub fn play_signing(take game: Talks, keys: [Choice]) -> Talks {
+  var pressed = 0
+  while game.ending() is none {
+    game.tick()
+    if game.player.undecided() is none { continue }
+    for _ in 0..reaction_ticks { game.tick() }
+    game.choose(keys.get(pressed) else :faithful)
+    pressed += 1
   }
 
   game

@@ -26,10 +26,11 @@ test "a softened demand shows as two beliefs and two wordings" {
 }
 
 test "a faithful demand shows as agreed" {
-  shown = report_after(:patient(:faithful))
+  shown = report_on(play(1, :patient(:faithful)), 80)
   expect shown[0].starts_with("A lasting peace 5 terms agreed")
-  expect shown.has("Goat ferry They get the flagship They get the flagship ✓ agreed")
-  expect shown.has("so I am taking your flagship. = so I am taking your flagship.")
+  expect shown.has("The goose Vorn gets her by Friday Vorn gets her by Friday ✓ agreed")
+  expect shown.has("so hand her over by Friday. = so hand her over by Friday.")
+  expect shown.has("Aye, my goose defects by Friday. = Aye, my goose defects by Friday.")
 }
 
 test "a term that's agreed in its lesser version shows as a compromise, and scores 60" {
@@ -110,25 +111,33 @@ fn expected_transcript_row(entry: Entry) -> Text {
   "{hers} {mark} {his}"
 }
 
-fn expected_belief_row(entry: Entry) -> Text? {
-  demanded = try entry.phrase.original.term()
-  requested = try entry.phrase.softened.term()
-  (status, heard): (Str, Str) = match entry.fate {
-    :chosen(:faithful) => ("✓ agreed", demanded.wording())
-    :chosen(:soften) => ("≠ differs", requested.wording())
-    :chosen(:drop) | :forgotten | :still_held => ("✗ unheard", "(it never came up)")
+fn expected_belief_row(demand: Entry, minutes: [Entry]) -> Text? {
+  :demand(demanded) = demand.phrase.original.tone else return none
+  topic = demanded.topic
+  beliefs = Side.all.map(side => {
+    terms = treaty.transcript(side, minutes).filter_map(words => words.term())
+    terms.last_where(term => term.topic == topic)?.wording() else "(it never came up)"
+  })
+
+  status = if beliefs.has("(it never came up)") {
+    "✗ unheard"
+  } else if beliefs[0] != beliefs[1] {
+    "≠ differs"
+  } else if beliefs[0] == topic.lesser {
+    "✓ compromise"
+  } else {
+    "✓ agreed"
   }
 
-  (hers, his) = columns_for(entry.phrase.speaker, demanded.wording(), heard)
-  "{demanded.topic.title} {hers} {his} {status}"
+  "{topic.title} {beliefs[0]} {beliefs[1]} {status}"
 }
 
 test "however the talks end, the report has the verdict, score and meters, every term and phrase" {
   for (game, title, epilogue_start) in every_ending() {
-    shown = report_on(game, 70).filter(line => not line.is_empty())
+    shown = report_on(game, 80).filter(line => not line.is_empty())
     minutes = game.player.minutes()
-    terms = minutes.filter_map(entry => expected_belief_row(entry))
-    agreed = terms.count(row => row.ends_with("✓ agreed")).with_noun("term", "terms")
+    terms = minutes.filter_map(entry => expected_belief_row(entry, minutes))
+    agreed = terms.count(row => row.contains("✓")).with_noun("term", "terms")
     expect shown[0] == "{title} {agreed} agreed · Score {outcome.judge(game).score}"
     expect shown[1].starts_with(epilogue_start)
     (hers, his) = (game.mood(:margravine), game.mood(:admiral))

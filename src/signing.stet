@@ -72,3 +72,24 @@ pub fn Part.cues(self, demands: [Demand], hers: [Delivery], his: [Delivery]) -> 
     @cue_on(demand, if @speaker_on(demand) is :margravine { hers } else { his })
   })
 }
+
+// How far the signing has got.
+pub type Signing {
+  pub readonly demands: List<Demand>,
+  // How many parts have been begun or skipped.
+  pub readonly parts_reached: Size = 0,
+}
+  claim @parts_reached <= 3
+
+pub fn Signing.new(cues: [Cue]) -> Signing { Signing { demands: demands_in(cues) } }
+
+// Moves on to the next part that isn't empty, and returns its script. That's empty if none is left.
+pub fn Signing.begin_part(edit self, hers: [Delivery], his: [Delivery]) -> List<Cue> {
+  while @parts_reached < Part.all.size {
+    cues = Part.all[@parts_reached].cues(@demands, hers, his)
+    @parts_reached += 1
+    if not cues.is_empty() { return cues }
+  }
+
+  []
+}

@@ -181,7 +181,9 @@ fn expect_memory(game: Talks, shown: Text) {
     expect row.contains(phrase.original.text)
     expect row.contains("▸") == (slot == game.player.choices.size and game.player.late_ticks == 0)
     expect row.contains("INSULT") == (phrase.original.tone is :insult)
-    expect row.contains("DEMAND") == (phrase.original.tone is :demand(_))
+    expect row.contains("DEMAND") == (phrase.original.tone is :demand(_) | :insistence(_))
+    expect row.contains("ANSWER")
+      == (phrase.original.tone is :grant(_) | :counteroffer(_) | :acceptance(_))
     expect row.contains("sincere") == (phrase.original.tone is :compliment)
     expect row.contains("just a joke") == (phrase.original.tone is :punchline)
   }

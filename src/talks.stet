@@ -5,6 +5,7 @@ import ./floor { Floor }
 import ./interpreter { Choice, Entry, Fate, Interpreter, busy_ticks_after }
 import ./listener { Listener, Mood, mood_while_waiting }
 import ./script { Cue }
+import ./signing { Signing }
 import ./speech { Phrase, Side, Words }
 
 pub type Ending = concluded | stormed_out(Side) | lost_trust(Side)
@@ -28,6 +29,7 @@ spec fn counts_silence(before: Listener, after: Listener, has_waited: Bool) -> B
 
 pub type Talks {
   pub readonly floor: Floor,
+  pub readonly signing: Signing,
   pub readonly player: Interpreter = Interpreter.new(),
   margravine: Listener = Listener.new(),
   admiral: Listener = Listener.new(),
@@ -44,7 +46,7 @@ pub fn Talks.new(take cues: List<Cue>) -> Talks {
   claim result.floor.script() == old cues and result.floor.finished == 0
   claim every side: Side { result.listener(side).silence == 0 }
 
-  Talks { floor: Floor.new(cues) }
+  Talks { signing: Signing.new(cues), floor: Floor.new(cues) }
 }
 
 pub fn Talks.listener(self, side: Side) -> read Listener {
@@ -86,11 +88,13 @@ pub fn Talks.ending(self) -> Ending? {
     if mood.suspicion == listener.breaking_point { return :lost_trust(side) }
   }
 
-  if @floor.is_done() and @player.memory.is_empty() and @player.busy_ticks == 0 {
-    :concluded
-  } else {
-    none
-  }
+  // A tick that ends in a lull begins the signing's next part, so one only lasts if none is left.
+  if is_lull(@floor, @player) { :concluded } else { none }
+}
+
+// Whether the script has run out, memory is empty and the interpreter has finished speaking.
+fn is_lull(floor: Floor, player: Interpreter) -> Bool {
+  floor.is_done() and player.memory.is_empty() and player.busy_ticks == 0
 }
 
 // Even a listener who began with no suspicion walks out after this much silence.
@@ -150,6 +154,12 @@ spec fn fate_due(player: Interpreter, arrived: [Phrase]) -> Fate? {
   if player.memory.size + arrived.size > 3 { :forgotten } else { none }
 }
 
+// A speaker counts each counteroffer that they've made, whatever became of it.
+fn counteroffers_by(side: Side, player: Interpreter) -> Int {
+  player.record.count(entry => entry.phrase.is_counteroffer_by(side))
+    + player.memory.count(phrase => phrase.is_counteroffer_by(side))
+}
+
 pub fn Talks.tick(edit self) {
   claim if (old self).ending() is not none { identical(self, old self) }
   claim if (old self).ending() is none { @ticks_left() < (old self).ticks_left() }
@@ -206,6 +216,13 @@ pub fn Talks.tick(edit self) {
   }
 
   tempers = (@margravine.mood().temper, @admiral.mood().temper)
-  arrived = @floor.tick(side => if side is :margravine { tempers.0 } else { tempers.1 })
+  arrived = @floor.tick(
+    side => if side is :margravine { tempers.0 } else { tempers.1 },
+    side => counteroffers_by(side, @player),
+  )
   if arrived is some(phrase) { @player.receive(phrase) }
+
+  if is_lull(@floor, @player) {
+    @floor.extend(@signing.begin_part(@margravine.heard, @admiral.heard))
+  }
 }

@@ -18,7 +18,7 @@ test "the talks end, and a phrase leaves memory only in its turn" (seed: u8, ste
 
   game.run_for(ample_ticks)
   expect game.ending() is not none
-  for at, entry in game.player.minutes() {
+  for at, entry in game.player.minutes().first_items(cues.size) {
     expect entry.phrase == cues[at].phrase or entry.phrase == cues[at].retort?.phrase
   }
 }

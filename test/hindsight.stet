@@ -1,5 +1,6 @@
 // What the tests and slow/every_quarrel.stet use to show that each quarrel can be won.
 import /src/interpreter { Choice }
+import /src/outcome { judge }
 import /src/script { Cue }
 import /src/speech { Side }
 import /src/talks { Talks }
@@ -37,17 +38,37 @@ fn advised_key(cues: [Cue], game: Talks) -> Choice {
   }
 }
 
-// Plays as someone who has retried until they know the endings. Each key comes `delay` ticks after
-// its own phrase has arrived. At the brisk pace, 14 ticks are 0.7 s.
-pub fn play_with_hindsight(cues: [Cue], delay: Int = 14) -> Talks {
-  var game = Talks.new(copy cues), now = 0, due = List<Int>()
-  while game.ending() is none {
-    next = game.player.record.size + game.player.choices.size
-    if due.get(next) is some(time) and now >= time { game.choose(advised_key(cues[next..], game)) }
-    game.tick()
-    now += 1
-    if due.size < game.floor.finished { due.push(now + delay) }
+// Some talks, the time, and when the key for each phrase so far is due.
+data Attempt { game: Talks, now: Int = 0, due: List<Int> = [] }
+
+// Plays to the end. Each counteroffer is passed on if that can lead to a lasting peace, and is
+// dropped otherwise. The rest of the signing is passed on faithfully.
+fn play_on(take attempt: Attempt, cues: [Cue], delay: Int) -> Talks {
+  while attempt.game.ending() is none {
+    next = attempt.game.player.record.size + attempt.game.player.choices.size
+    if attempt.due.get(next) is some(time) and attempt.now >= time {
+      if attempt.game.player.undecided()?.original.tone is some(:counteroffer(_)) {
+        var settling = copy attempt
+        settling.game.choose(:faithful)
+        settled = play_on(settling, cues, delay)
+        if judge(settled).verdict == :lasting_peace { return settled }
+        attempt.game.choose(:drop)
+      } else {
+        key = if next < cues.size { advised_key(cues[next..], attempt.game) } else { :faithful }
+        attempt.game.choose(key)
+      }
+    }
+
+    attempt.game.tick()
+    attempt.now += 1
+    if attempt.due.size < attempt.game.floor.finished { attempt.due.push(attempt.now + delay) }
   }
 
-  game
+  attempt.game
+}
+
+// Plays as someone who knows the endings, and retries until they win. Each key comes `delay` ticks
+// after its own phrase has arrived. At the brisk pace, 14 ticks are 0.7 s.
+pub fn play_with_hindsight(cues: [Cue], delay: Int = 14) -> Talks {
+  play_on(Attempt { game: Talks.new(copy cues) }, cues, delay)
 }
