@@ -1,8 +1,9 @@
-// The signing of quarrel 10, played in real time.
-import ./interpreter { Choice }
+// The signing, played in real time: first that of quarrel 10, and then any.
+import ./interpreter { Choice, Entry }
 import ./outcome { judge }
-import ./players { before_signing, play_signing }
-import ./speech { Side, Tone, Topic }
+import ./players { Strategy, before_signing, play_signing }
+import ./script { Cue }
+import ./speech { Phrase, Side, Term, Tone, Topic, Words }
 import ./talks { Talks }
 import ./treaty { Clause }
 
@@ -140,4 +141,180 @@ test "an unfinished sentence is noticed at the first answer, and its demand come
   expect after == (before.0 - 4, before.1 - 4 + 12)
   (calm, roused) = meters_around(:insistence(:herring), :admiral, :drop)
   expect calm.0 == 23 and roused.0 == 41
+}
+
+test "someone whose temper is 92 walks out on a counteroffer" {
+  // His lines take her to 92, and her demand takes him to 48.
+  goats = Term { topic: :goats, version: :full }
+  var game = Talks.new([
+    line(:admiral, :insult),
+    line(:admiral, :insult),
+    line(:admiral, :acceptance(:sea)),
+    line(:admiral, :plea(:toll)),
+    line(:admiral, :plea(:snow)),
+    line(:admiral, :plea(:palace)),
+    line(:margravine, :demand(goats)),
+  ])
+
+  while game.floor.finished < 8 {
+    game.choose(:faithful)
+    game.tick()
+  }
+
+  expect tempers(game) == (92, 48) and game.player.memory[0].original.tone == :counteroffer(:goats)
+  game = play_signing(game, [:faithful])
+  expect game.ending() == :stormed_out(:margravine)
+  expect judge(game).verdict == :walkout and judge(game).score == 0
+  expect clause_on(:goats, game).status() == :refused
+}
+
+fn line(speaker: Side, tone: Tone) -> Cue {
+  words = Words { text: "…", tone, starts_sentence: true }
+  Cue { round: :last_words, phrase: Phrase { speaker, original: words, softened: words } }
+}
+
+test "an answer depends on its speaker's temper as they begin it, and not as it arrives" {
+  // If his counteroffer on the goats is held until she has begun, she's still at 25.
+  var game = before_signing(10, [:faithful; 5])
+  for (said_so_far, key) in [(49, Choice.faithful), (50, Choice.drop)] {
+    while game.floor.finished < said_so_far { game.tick() }
+    game.choose(key)
+  }
+
+  while game.floor.sliding?.speaker != :margravine { game.tick() }
+  game.choose(:faithful)
+  while game.floor.finished < 52 { game.tick() }
+  expect tempers(game).0 == 33 and said(game)[3] == (:margravine, :grant(:mountain))
+}
+
+test "a part waits for an empty memory and a silent interpreter, and then for a breath" {
+  var game = before_signing(10, [:faithful; 5])
+  expect game.player.record.size == 48 and game.player.busy_ticks == 0
+
+  // The first two answers are forgotten, and the rest are held.
+  for _ in 0..5 * (20 + 38) + 100 { game.tick() }
+  expect game.player.memory.size == 3 and game.floor.is_done()
+
+  for _ in 0..3 { game.choose(:soften) }
+  var ticks = 0
+  while game.floor.sliding is none {
+    game.tick()
+    ticks += 1
+  }
+
+  expect ticks == 1 + 3 * 40 + 20 and game.floor.sliding?.original.tone == :insistence(:alphorns)
+}
+
+// What the listener was told of the first phrase among these that's on a topic, if anything.
+fn told_on(topic: Topic, entries: [Entry]) -> Choice? {
+  entry = try entries.first_where(entry => entry.phrase.original.term()?.topic == topic)
+  if entry.fate is :chosen(choice) and choice != :drop { choice } else { none }
+}
+
+// A plain model of the three parts, from the ticket. It's given the fate of each phrase, and the
+// speaker's temper as each of the signing's began, and returns all that's to be said.
+fn model(minutes: [Entry], tempers_then: [Int]) -> List<(Side, Tone)> {
+  demands = minutes[..48].filter_map(entry => {
+    (entry.phrase.speaker, try entry.phrase.original.term()?.topic)
+  })
+
+  var expected = List<(Side, Tone)>()
+  for (maker, topic) in demands {
+    key = told_on(topic, minutes[..48]) else continue
+    made = expected.count(((side, tone)) => side != maker and tone is :counteroffer(_))
+    is_haggling = tempers_then.get(expected.size) is some(temper) and temper >= 30 and made < 2
+    expected.push(
+      (
+        maker.other(),
+        if key == :soften {
+          :acceptance(topic)
+        } else if is_haggling {
+          :counteroffer(topic)
+        } else {
+          :grant(topic)
+        },
+      )
+    )
+  }
+
+  answers = minutes[48..].first_items(expected.size)
+  for (maker, topic) in demands {
+    if told_on(topic, answers) is none { expected.push((maker, :insistence(topic))) }
+  }
+
+  repeats = minutes[48 + answers.size..].first_items(expected.size - answers.size)
+  for (maker, topic) in demands {
+    key = told_on(topic, repeats) else continue
+    expected.push((maker.other(), if key == :soften { :acceptance(topic) } else { :grant(topic) }))
+  }
+
+  expected
+}
+
+// A key, and how many ticks pass before it. A long wait lets phrases be forgotten.
+data Step { wait: u8, key: Choice }
+
+test "whatever is pressed and whenever, the signing is what the model says" (
+  seed: u8,
+  for_demands: [Choice; 5],
+  steps: [Step; 12],
+) {
+  var game = before_signing(seed, for_demands), tempers_then = List<Int>()
+  if game.ending() is not none { return }
+
+  var pressed = 0, waited = 0
+  while game.ending() is none {
+    step = steps[pressed % steps.size]
+    waited += 1
+    if waited > step.wait and game.player.undecided() is not none {
+      game.choose(step.key)
+      (pressed, waited) = (pressed + 1, 0)
+    }
+
+    game.tick()
+    if game.floor.sliding is some(phrase) and game.floor.ticks == 0 {
+      tempers_then.push(game.mood(phrase.speaker).temper)
+    }
+  }
+
+  expected = model(game.player.minutes(), tempers_then)
+  expect said(game)
+    == if game.ending() == :concluded { expected } else { copy expected[..said(game).size] }
+}
+
+test "an answer is the same whatever was withheld from its speaker" (seed: u8, keys: [Choice; 5]) {
+  // In the other quarrel, each demand that's dropped was only a joke.
+  cues = script.deal(seed)
+  demands = Talks.new(cues).signing.demands
+  others = cues.map(cue => {
+    at = demands.find_where(demand => demand.topic == cue.phrase.original.term()?.topic)
+      else return cue
+    original = Words { text: "ha ha.", tone: :punchline }
+    if keys[at] == :drop { Cue { ..cue, phrase: Phrase { ..cue.phrase, original } } } else { cue }
+  })
+
+  var real = Talks.new(cues), other = Talks.new(others)
+  while other.ending() is none {
+    if Strategy.patient(:faithful).key(real) is some(advised) {
+      next = real.player.undecided()?.original.tone
+      at = demands.find_where(
+        demand => next == :demand(Term { topic: demand.topic, version: :full })
+      )
+      key = if at is some(number) {
+        keys[number]
+      } else if real.floor.finished > 48 {
+        :faithful
+      } else {
+        advised
+      }
+
+      real.choose(key)
+      other.choose(key)
+    }
+
+    real.tick()
+    other.tick()
+    if real.floor.finished >= 48 { expect real.floor.sliding == other.floor.sliding }
+    for side in Side.all { expect real.mood(side) == other.mood(side) }
+  }
 }
