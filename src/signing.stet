@@ -83,6 +83,14 @@ pub type Signing {
 
 pub fn Signing.new(cues: [Cue]) -> Signing { Signing { demands: demands_in(cues) } }
 
+// Returns the part that's under way, or none before the signing.
+pub fn Signing.part(self) -> Part? {
+  if @parts_reached > 0 { Part.all[@parts_reached - 1] } else { none }
+}
+
+// The most phrases that the parts still to come can have.
+pub fn Signing.most_phrases_left(self) -> Int { (Part.all.size - @parts_reached) * @demands.size }
+
 // Moves on to the next part that isn't empty, and returns its script. That's empty if none is left.
 pub fn Signing.begin_part(edit self, hers: [Delivery], his: [Delivery]) -> List<Cue> {
   while @parts_reached < Part.all.size {

@@ -16,6 +16,7 @@ const lane_row = 8
 const lane_rows = 3
 const memory_row = 11
 const keys_row = 16
+const reminder_row = 19
 const booth_row = 20
 
 // The memory's box is centered, and its phrases start at `phrase_column`.
@@ -46,11 +47,12 @@ table tag_of(tone: Tone) -> (Str, Style) {
 }
 
 pub fn draw(edit frame: Frame, game: Talks) {
-  draw_heading(edit frame, game.floor)
+  draw_heading(edit frame, game)
   for side in Side.all { draw_dignitary(edit frame, game, side) }
   draw_lane(edit frame, game.floor)
   draw_memory(edit frame, game)
   draw_keys(edit frame, game.player.undecided())
+  draw_reminder(edit frame, game.player.undecided())
   draw_booth(edit frame, game.player)
 }
 
@@ -60,10 +62,17 @@ fn bar(amount: Int, total: Int, width: Size, style: Style) -> List<Run> {
   [Run { text: "█".repeat(filled), style }, Run { text: "░".repeat(width - filled), style: faint }]
 }
 
-fn draw_heading(edit frame: Frame, floor: Floor) {
+fn draw_heading(edit frame: Frame, game: Talks) {
+  round = game.floor.round()
+  title: Text = if game.signing.part() is some(part) {
+    "{round.title}: {part.title}"
+  } else {
+    round.title
+  }
+
   frame.put(1, 0, "THREE PHRASES BEHIND", Style { bold: true })
-  frame.put(42, 0, floor.round().title.pad_start(20), faint)
-  frame.put_row(63, 0, bar(floor.finished, floor.phrase_count(), 16, faint))
+  frame.put(32, 0, title.pad_start(30), faint)
+  frame.put_row(63, 0, bar(game.floor.finished, game.most_phrases(), 16, faint))
 }
 
 fn meter(title: Str, level: Meter) -> List<Run> {
@@ -188,6 +197,21 @@ fn draw_keys(edit frame: Frame, next: read Phrase?) {
       frame.put(phrase_column, row, preview, Style { dim: choice is :drop })
     }
   }
+}
+
+// If the next key is for an answer, shows the demand as its maker made it.
+fn draw_reminder(edit frame: Frame, next: read Phrase?) {
+  answer = next else return
+  topic = answer.original.tone.answered_topic() else return
+  maker = answer.speaker.other()
+  style = Style { color: color_of(maker) }
+  frame.put(
+    box_column + 2,
+    reminder_row,
+    if maker is :margravine { "She demanded" } else { "He demanded" },
+    style,
+  )
+  frame.put(phrase_column, reminder_row, "{topic.title}: {topic.full}", style)
 }
 
 // Returns the phrase that the newest one pushed out of memory, or else one that was just dropped.

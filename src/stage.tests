@@ -1,4 +1,4 @@
-import ./players { Strategy, has_reacted }
+import ./players { Strategy, before_signing, has_reacted }
 import ./script { Cue }
 
 // This quarrel opens with a jest from the Margravine.
@@ -240,4 +240,67 @@ test "no face, meter or remark shows what was dropped, forgotten or softened awa
 
   expect cruel.ending() == kind.ending()
   expect cruel.player.record.any(entry => entry.phrase.original.tone is :insult)
+}
+
+test "every answer has the same label, and a reminder of the demand while its key is chosen" {
+  var game = before_signing(10, [:faithful, :faithful, :faithful, :soften, :faithful])
+  var labels = List<Text>(), reminders = List<Text>()
+  for _ in 0..5 {
+    while game.player.memory.is_empty() { game.tick() }
+    shown = picture(game).lines().map(line => line.words().list().join(" "))
+    labels.push(shown[memory_row + 1].last_bytes("ANSWER │".size))
+    reminders.push(shown[reminder_row])
+    game.choose(:faithful)
+    game.tick()
+    expect not picture(game).contains("demanded")
+  }
+
+  expect labels.all(label => label == "ANSWER │")
+  expect game.player.record[48..].map(entry => entry.phrase.original.tone)[..4]
+    == [:grant(:alphorns), :counteroffer(:sea), :counteroffer(:goats), :acceptance(:mountain)]
+  expect reminders == [
+    "He demanded Alphorns: All of them are burned",
+    "She demanded Sea's name: It is now the Ottilie Sea",
+    "She demanded Goat ferry: They get the flagship",
+    "He demanded Mountain: The top third comes off",
+    "She demanded Herring: Vorn takes half the catch",
+  ]
+}
+
+test "the reminder is for the answer that the next key goes to" {
+  var game = before_signing(10, [:faithful; 5])
+  while game.player.memory.size < 2 { game.tick() }
+  expect picture(game).contains("He demanded    Alphorns")
+  game.choose(:faithful)
+  expect picture(game).contains("She demanded   Sea's name")
+}
+
+test "the heading names each part of the signing, and the progress bar never goes back" {
+  var game = Talks.new(script.deal(10)), titles = List<Text>(), filled = List<Int>()
+  key = each(Choice.faithful, Choice.drop)
+  while game.ending() is none {
+    // Dropping every answer of the first part makes the longest signing.
+    if has_reacted(game) and Strategy.patient(:faithful).key(game) is some(choice) {
+      game.choose(if game.signing.part() == :answers { key } else { choice })
+    }
+
+    before = (game.floor.finished, game.floor.phrase_count())
+    game.tick()
+    if game.ending() is not none or before == (game.floor.finished, game.floor.phrase_count()) {
+      continue
+    }
+
+    heading = picture(game).lines()[0]
+    titles.push_unique(
+      heading.trim_prefix(" THREE PHRASES BEHIND").replace("█", "").replace("░", "").trim()
+    )
+    filled.push(heading.count("█"))
+    expect (heading.count("░") == 0) == (game.floor.finished == 48 + 15)
+  }
+
+  expect filled.is_sorted() and filled[48] < filled[filled.size - 1]
+  expect titles[..5]
+    == ["Pleasantries", "Business", "After the wine", "Last words", "The signing: Answers"]
+  expect titles[5..]
+    == if key is :drop { ["The signing: Insisting", "The signing: Last answers"] } else { [] }
 }

@@ -66,6 +66,9 @@ pub fn Talks.mood(self, side: Side) -> Mood {
   @listener(side).mood()
 }
 
+// The most phrases that these talks can have in all. It never rises, so progress is measured by it.
+pub fn Talks.most_phrases(self) -> Int { @floor.phrase_count() + @signing.most_phrases_left() }
+
 spec fn has_had_enough(mood: Mood) -> Bool { mood.temper >= 100 or mood.suspicion >= 100 }
 
 // Returns how the talks ended, or none if they're still going.
