@@ -59,7 +59,7 @@ fn is_letter_pressed(letter: Char, help: Str = "") -> Bool {
 
 fn waiting(edit app: App, status: Str, space_help: Str) {
   briefing.show(status)
-  ui.row(gap: 1, padding: (1, 1), () => {
+  ui.row(gap: 1, padding: (1, 0), () => {
     ui.label("Pace (← →)")
     var selected = Size(Int(app.pace))
     ui.tabs("pace", Pace.all.map(pace => pace.name), edit selected)

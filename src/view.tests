@@ -148,3 +148,11 @@ test "any keys at any size leave q working" (choices: List<u8>, columns: u8, row
   _ = sitting.press("q")
   expect sitting.session.has_quit()
 }
+
+test "the rules explain the signing and its three choices, before the talks and in a pause" {
+  var sitting = Sitting.new()
+  shown = sitting.press(each("", "  "))
+  expect shown.contains("THREE PHRASES BEHIND") and shown.contains("the signing")
+  expect ["f  settle", "d  insist", "s  fudge"].all(choice => shown.contains(choice))
+  expect shown.contains("the talks are over.") and shown.contains("Pace") and shown.contains("quit")
+}
