@@ -17,6 +17,7 @@ pub type Floor {
   claim if @sliding is some(phrase) { @finished < @cues.size and @cues[@finished].allows(phrase) }
   claim if @sliding is not none { @speaker == @cues[@finished].phrase.speaker }
   claim if @finished > 0 { @speaker is not none }
+  claim if @finished == @cues.size { @ticks == 0 }
   claim if @cues.get(@finished) is some(cue) {
     @ticks < if @sliding is none { cue.round.breath_ticks } else { cue.round.phrase_ticks }
   }
@@ -44,7 +45,7 @@ pub spec fn Floor.is_in_step_with(self, other: Floor) -> Bool {
 // A phrase slides for its round's time, and only a sentence has a breath before it. Between
 // phrases, the floor stays with whoever spoke last.
 pub spec fn Floor.is_a_tick_after(self, before: Floor) -> Bool {
-  cue = before.cues.get(before.finished) else return self == before
+  cue = before.cues.get(before.finished) else return self == Floor { ..before, cues: @cues }
   was_sliding = before.sliding is not none
   breath = if cue.phrase.original.starts_sentence { cue.round.breath_ticks } else { 1 }
   is_over = before.ticks + 1 >= if was_sliding { cue.round.phrase_ticks } else { breath }
@@ -53,6 +54,9 @@ pub spec fn Floor.is_a_tick_after(self, before: Floor) -> Bool {
     and @finished == before.finished + (if was_sliding and is_over { 1 } else { 0 })
     and (@sliding is not none or @speaker == before.speaker)
 }
+
+// No phrase takes longer than this, with its breath.
+pub const longest_phrase_ticks = 108
 
 // The most ticks that the rest of the script can take.
 pub spec fn Floor.ticks_left(self) -> Int {
@@ -74,6 +78,8 @@ pub fn Floor.round(self) -> Round { @cues[min(@finished, @cues.size - 1)].round 
 // Carries on with more of the script, once all of it so far has been said.
 pub fn Floor.extend(edit self, cues: [Cue]) {
   require @is_done()
+  claim @cues == old @cues + cues and self == Floor { ..old self, cues: @cues }
+  claim @ticks_left() <= longest_phrase_ticks * cues.size
 
   @cues.extend(cues)
 }
@@ -91,7 +97,7 @@ pub fn Floor.tick(
     @ticks_left() < (old self).ticks_left()
   }
 
-  claim @is_a_tick_after(old self)
+  claim @is_a_tick_after(old self) and @cues == old @cues
 
   cue = try @cues.get(@finished)
   @ticks += 1

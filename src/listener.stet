@@ -60,8 +60,8 @@ pub data Mood {
 
 data Effect { reaction: Reaction, temper: Int = 0, suspicion: Int = 0 }
 
-// `earlier` is all that the listener has heard before.
-fn effect_of(tone: speech.Tone, buildup: Buildup, earlier: [Delivery]) -> Effect {
+// A repeated demand is old news to someone who has heard it in full before.
+fn effect_of(tone: speech.Tone, buildup: Buildup, is_old_news: Bool) -> Effect {
   Buildup { flourishes, cushions } = buildup
   is_set_up = flourishes > 0
   match tone {
@@ -101,10 +101,7 @@ fn effect_of(tone: speech.Tone, buildup: Buildup, earlier: [Delivery]) -> Effect
     // They asked for the full version, so someone has changed their words.
     :acceptance(_) => Effect { reaction: :shortchanged, temper: 8, suspicion: 12 }
     :courtesy(_) => Effect { reaction: :put_off, suspicion: 9 }
-    :insistence(topic) if has_heard(earlier, :demand(Term { topic, version: :full })) => Effect {
-      reaction: :nagged,
-      temper: 8,
-    }
+    :insistence(_) if is_old_news => Effect { reaction: :nagged, temper: 8 }
     :insistence(_) => Effect { reaction: :startled, temper: 18, suspicion: -6 }
     :plea(_) => Effect { reaction: :obliging, temper: 2 }
   }
@@ -120,12 +117,12 @@ pub proof fn flourishes_raise_the_stakes(
   fewer: Weight,
   more: Weight,
   cushions: Weight,
-  earlier: [Delivery],
+  is_old_news: Bool,
 ) {
   require fewer < more
 
-  spec low = effect_of(tone, Buildup { flourishes: fewer, cushions }, earlier)
-  spec high = effect_of(tone, Buildup { flourishes: more, cushions }, earlier)
+  spec low = effect_of(tone, Buildup { flourishes: fewer, cushions }, is_old_news)
+  spec high = effect_of(tone, Buildup { flourishes: more, cushions }, is_old_news)
   claim if tone is :insult | :demand(_) { high.temper > low.temper }
   claim if tone is :platitude { high.suspicion > low.suspicion }
   claim if tone is :compliment | :punchline {
@@ -139,12 +136,12 @@ pub proof fn cushions_lower_the_stakes(
   fewer: Weight,
   more: Weight,
   flourishes: Weight,
-  earlier: [Delivery],
+  is_old_news: Bool,
 ) {
   require fewer < more
 
-  spec bare = effect_of(tone, Buildup { flourishes, cushions: fewer }, earlier)
-  spec padded = effect_of(tone, Buildup { flourishes, cushions: more }, earlier)
+  spec bare = effect_of(tone, Buildup { flourishes, cushions: fewer }, is_old_news)
+  spec padded = effect_of(tone, Buildup { flourishes, cushions: more }, is_old_news)
   claim padded.temper <= bare.temper and padded.suspicion <= bare.suspicion
   claim if tone is :insult | :demand(_) { padded.temper < bare.temper }
 }
@@ -161,11 +158,11 @@ fn Buildup.after(self, tone: speech.Tone) -> Buildup? {
 // Anyone can hear that a sentence has lost its end or its beginning.
 const broken_sentence_suspicion = 12
 
-fn Mood.after_words(self, words: Words, earlier: [Delivery]) -> Mood {
+fn Mood.after_words(self, words: Words, is_old_news: Bool) -> Mood {
   is_left_hanging = words.starts_sentence and @buildup is not none
   is_lost = not words.starts_sentence and @buildup is none
   buildup = if words.starts_sentence { Buildup {} } else { @buildup else Buildup {} }
-  effect = effect_of(words.tone, buildup, earlier)
+  effect = effect_of(words.tone, buildup, is_old_news)
   penalty = if is_left_hanging or is_lost { broken_sentence_suspicion } else { 0 }
   Mood {
     temper: moved(@temper, effect.temper),
@@ -195,7 +192,9 @@ pub data Delivery { words: Words, silence: Size }
 pub spec fn mood_after(heard: [Delivery]) -> Mood {
   last = heard.last() else return Mood {}
   earlier = heard[..heard.size - 1]
-  mood_after(earlier).after_silence(last.silence).after_words(last.words, earlier)
+  is_old_news = last.words.tone is :insistence(topic)
+    and earlier.any(delivery => delivery.words.tone == :demand(Term { topic, version: :full }))
+  mood_after(earlier).after_silence(last.silence).after_words(last.words, is_old_news)
 }
 
 // The same, once they've been kept waiting for the next one.
@@ -246,7 +245,9 @@ pub fn Listener.hear(edit self, words: Words) {
     @mood().suspicion >= min((old self).mood().suspicion + 1, 100)
   }
 
-  @last_mood = @mood().after_words(words, @heard)
+  is_old_news =
+    words.tone is :insistence(topic) and has_heard(@heard, :demand(Term { topic, version: :full }))
+  @last_mood = @mood().after_words(words, is_old_news)
   @heard.push(Delivery { words, silence: @silence })
   @silence = 0
 }

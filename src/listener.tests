@@ -34,7 +34,7 @@ test "a demand stings more after a joke, and a punchline needs one" {
 fn shift(tones: List<Tone>) -> (Int, Int) {
   var mood = Mood { temper: 50, suspicion: 50 }
   for at, tone in tones {
-    mood = mood.after_words(Words { text: "…", tone, starts_sentence: at == 0 }, [])
+    mood = mood.after_words(Words { text: "…", tone, starts_sentence: at == 0 }, is_old_news: false)
   }
 
   (mood.temper - 50, mood.suspicion - 50)

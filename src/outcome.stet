@@ -140,6 +140,8 @@ pub fn judge(game: Talks) -> Outcome {
   }
 
   compromises = clauses.count(clause => clause.is_compromise())
+  prove compromises
+    == clauses.count(clause => clause.status() == :agreed and clause.admiral?.version == :lesser)
   earned = points_per_term * (agreed - compromises) + points_per_compromise * compromises
   points = earned - points_per_misunderstanding * misunderstood
   Outcome { verdict, clauses, agreed, score: max(points + moods.sum(goodwill), 0) }

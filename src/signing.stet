@@ -25,6 +25,8 @@ pub fn demands_in(cues: [Cue]) -> List<Demand> {
 }
 
 pub fn Part.speaker_on(self, demand: Demand) -> Side {
+  claim (result == demand.maker) == (self is :insisting)
+
   if self is :insisting { demand.maker } else { demand.maker.other() }
 }
 
@@ -43,6 +45,10 @@ fn say(take phrase: Phrase, take retort: Retort? = none) -> Cue {
 // Returns what a dignitary has to say on a demand in this part, if anything. `heard` is what was
 // delivered to them, and nothing here knows what else was said.
 pub fn Part.cue_on(self, demand: Demand, heard: [Delivery]) -> Cue? {
+  claim if result is some(cue) {
+    cue.round == :signing and cue.phrase.speaker == @speaker_on(demand)
+  }
+
   (speaker, topic) = (@speaker_on(demand), demand.topic)
   line = lines.haggling_over(topic)
   grant = answer(speaker, topic, line.grant, :grant(topic))
@@ -68,6 +74,8 @@ pub fn Part.cue_on(self, demand: Demand, heard: [Delivery]) -> Cue? {
 
 // Returns this part's script, given what the Margravine and the Admiral have each heard.
 pub fn Part.cues(self, demands: [Demand], hers: [Delivery], his: [Delivery]) -> List<Cue> {
+  claim result.size <= demands.size
+
   demands.filter_map(demand => {
     @cue_on(demand, if @speaker_on(demand) is :margravine { hers } else { his })
   })
@@ -91,9 +99,34 @@ pub fn Signing.part(self) -> Part? {
 // The most phrases that the parts still to come can have.
 pub fn Signing.most_phrases_left(self) -> Int { (Part.all.size - @parts_reached) * @demands.size }
 
+// Whether this is the first part after `before` that isn't empty, and `cues` are its script.
+pub spec fn Signing.follows(
+  self,
+  before: Signing,
+  cues: [Cue],
+  hers: [Delivery],
+  his: [Delivery],
+) -> Bool {
+  order = [Part.answers, :insisting, :last_answers]
+  @demands == before.demands
+    and @parts_reached >= before.parts_reached
+    and (if cues.is_empty() { @parts_reached == 3 } else { @parts_reached > before.parts_reached })
+    and every at in before.parts_reached..@parts_reached {
+      order[at].cues(@demands, hers, his) == if at == @parts_reached - 1 { cues } else { [] }
+    }
+}
+
 // Moves on to the next part that isn't empty, and returns its script. That's empty if none is left.
 pub fn Signing.begin_part(edit self, hers: [Delivery], his: [Delivery]) -> List<Cue> {
+  claim @follows(old self, result, hers, his)
+  claim result.size + @most_phrases_left() <= (old self).most_phrases_left()
+
   while @parts_reached < Part.all.size {
+    invariant @demands == old @demands and @parts_reached >= old @parts_reached
+    invariant every at in (old @parts_reached)..@parts_reached {
+      Part.all[at].cues(@demands, hers, his) == []
+    }
+
     cues = Part.all[@parts_reached].cues(@demands, hers, his)
     @parts_reached += 1
     if not cues.is_empty() { return cues }

@@ -1,7 +1,7 @@
 // One quarrel, tick by tick: the speakers, the interpreter and the two listeners.
 part lemmas/talks
 
-import ./floor { Floor }
+import ./floor { Floor, longest_phrase_ticks }
 import ./interpreter { Choice, Entry, Fate, Interpreter, busy_ticks_after }
 import ./listener { Listener, Mood, mood_while_waiting }
 import ./script { Cue }
@@ -40,10 +40,15 @@ pub type Talks {
   // The interpreter has had the script's phrases in order, with none skipped or repeated.
   claim @player.record.size + @player.memory.size == @floor.finished
   claim every at, phrase in @player.received() { @floor.script()[at].allows(phrase) }
+  // The script doesn't run out while any part of the signing is still to come.
+  claim if @player.record.size == @floor.script().size and @player.busy_ticks == 0 {
+    @signing.parts_reached == 3
+  }
 
 pub fn Talks.new(take cues: List<Cue>) -> Talks {
   require cues.size > 0
   claim result.floor.script() == old cues and result.floor.finished == 0
+  claim result.signing.demands == signing.demands_in(old cues) and result.signing.parts_reached == 0
   claim every side: Side { result.listener(side).silence == 0 }
 
   Talks { signing: Signing.new(cues), floor: Floor.new(cues) }
@@ -85,6 +90,8 @@ pub fn Talks.ending(self) -> Ending? {
       == (@player.record.size == @floor.phrase_count() and @player.busy_ticks == 0)
   }
 
+  claim if result == :concluded { @signing.parts_reached == 3 }
+
   for side in Side.all {
     mood = @mood(side)
     if mood.temper == listener.breaking_point { return :stormed_out(side) }
@@ -115,11 +122,13 @@ spec fn Talks.ticks_left(self) -> Int {
     + max(unbearable_ticks - @margravine.silence, 0)
     + max(unbearable_ticks - @admiral.silence, 0)
     + phrases_left * (unbearable_ticks + 41)
+    + @signing.most_phrases_left() * (longest_phrase_ticks + unbearable_ticks + 41)
 }
 
 pub fn Talks.choose(edit self, choice: Choice) {
   claim @ticks_left() == (old self).ticks_left()
   claim @margravine == old @margravine and @admiral == old @admiral and @floor == old @floor
+  claim @signing == old @signing
   claim @player.record == (old @player).record and @player.memory == (old @player).memory
   claim @player.choices
     == (old @player).choices
@@ -159,6 +168,9 @@ spec fn fate_due(player: Interpreter, arrived: [Phrase]) -> Fate? {
 
 // A speaker counts each counteroffer that they've made, whatever became of it.
 fn counteroffers_by(side: Side, player: Interpreter) -> Int {
+  claim result == player.received()
+    .count(phrase => phrase.speaker == side and phrase.original.tone is :counteroffer(_))
+
   player.record.count(entry => entry.phrase.is_counteroffer_by(side))
     + player.memory.count(phrase => phrase.is_counteroffer_by(side))
 }
@@ -183,15 +195,32 @@ pub fn Talks.tick(edit self) {
     }
   }
 
-  // A speaker settles on a phrase as they begin it, by their own temper, and then sticks to it.
+  // A speaker settles on a phrase as they begin it, by their own temper and their own counteroffers
+  // so far, and then sticks to it.
   claim if @floor.sliding is some(phrase) {
     cue = @floor.script()[@floor.finished]
-    phrase == ((old @floor).sliding else cue.phrase_at(@mood(cue.phrase.speaker).temper))
+    side = cue.phrase.speaker
+    phrase
+      == ((old @floor).sliding
+        else cue.phrase_at(@mood(side).temper, counteroffers_by(side, @player)))
   }
+
+  // The script only grows by the signing's next part, which begins just when every phrase has left
+  // memory and the interpreter has finished speaking. It's made from what each side has heard.
+  claim @floor.script().first_items((old @floor).phrase_count()) == (old @floor).script()
+  claim if (old self).ending() is none
+      and @player.record.size == (old @floor).phrase_count()
+      and @player.busy_ticks == 0 {
+    added = @floor.script()[(old @floor).phrase_count()..]
+    @signing.follows(old @signing, added, @margravine.heard, @admiral.heard)
+  } else {
+    @floor.script() == (old @floor).script() and @signing == old @signing
+  }
+
+  claim @most_phrases() <= (old self).most_phrases() and @floor.finished >= (old @floor).finished
 
   // A phrase enters memory just as it stops sliding. The oldest leaves if it's due to, along with
   // its key, and nothing else does.
-  claim @floor.script() == (old @floor).script()
   claim @player.received() == (old @player).received() + arrivals(old @floor, @floor)
   claim if (old self).ending() is none
       and fate_due(old @player, arrivals(old @floor, @floor)) is some(fate) {

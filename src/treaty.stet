@@ -81,6 +81,8 @@ pub fn Clause.status(self) -> Status {
 
 // A compromise is a term that's agreed in its lesser version.
 pub fn Clause.is_compromise(self) -> Bool {
+  claim result == (@status() == :agreed and @admiral?.version == :lesser)
+
   @status() == :agreed and @margravine?.version == :lesser
 }
 

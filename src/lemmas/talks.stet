@@ -12,6 +12,10 @@ spec fn are_alike_to(side: Side, one: Talks, other: Talks) -> Bool {
     and one.listener(side) == other.listener(side)
 }
 
+spec fn have_one_rhythm(one: [Cue], other: [Cue]) -> Bool {
+  one.size == other.size and every at, cue in one { cue.is_timed_like(other[at]) }
+}
+
 // Any two scripts with the same rhythm make quarrels that begin alike.
 pub proof fn quarrels_begin_alike(side: Side, one: List<Cue>, other: List<Cue>) {
   require one.size == other.size and one.size > 0
@@ -20,12 +24,15 @@ pub proof fn quarrels_begin_alike(side: Side, one: List<Cue>, other: List<Cue>) 
 }
 
 // What was dropped, forgotten or softened away never shows. Quarrels that are alike to a listener
-// stay so, with the same mood, until that listener is given different words or either one ends.
+// stay so, with the same mood, until that listener is given different words, either one ends, or
+// the signing gives them different rhythms, as when a demand that was dropped is repeated.
 pub fn hidden_words_never_show(side: Side, edit one: Talks, edit other: Talks, key: Choice?) {
   proved require are_alike_to(side, one, other)
   proved require one.ending() is none and other.ending() is none
   claim if delivered(one.player.record, side) == delivered(other.player.record, side) {
-    are_alike_to(side, one, other) and one.mood(side) == other.mood(side)
+    one.mood(side) == other.mood(side)
+      and (are_alike_to(side, one, other)
+        or not have_one_rhythm(one.floor.script(), other.floor.script()))
   }
 
   if key is some(choice) {
@@ -37,7 +44,10 @@ pub fn hidden_words_never_show(side: Side, edit one: Talks, edit other: Talks, k
 
     // Whatever was said, the rhythm stays the same, and so the listener has waited just as long.
     prove fate_due((old one).player, []) == fate_due((old other).player, [])
-    prove one.floor.is_in_step_with(other.floor)
+    prove if have_one_rhythm(one.floor.script(), other.floor.script()) {
+      one.floor.is_in_step_with(other.floor)
+    }
+
     prove one.player.record.size == other.player.record.size
     prove one.player.choices == other.player.choices
     prove one.player.busy_ticks == other.player.busy_ticks
