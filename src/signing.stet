@@ -1,5 +1,7 @@
 // The last round, in which demands are answered and repeated. It can't be dealt in advance, since
 // what a dignitary says in it comes from what they've heard.
+part lemmas/signing
+
 import ./lines
 import ./listener { Delivery, has_heard }
 import ./script { Cue, Retort }
@@ -18,6 +20,14 @@ pub data Demand { maker: Side, topic: Topic }
 
 // Returns a script's demands, in the order they're made.
 pub fn demands_in(cues: [Cue]) -> List<Demand> {
+  claim every demand: Demand {
+    result.has(demand) == cues.any(
+      cue => cue.phrase.speaker == demand.maker
+        and cue.phrase.original.tone is :demand(term)
+        and term.topic == demand.topic
+    )
+  }
+
   cues.filter_map(cue => {
     :demand(term) = cue.phrase.original.tone else return none
     Demand { maker: cue.phrase.speaker, topic: term.topic }
@@ -75,6 +85,12 @@ pub fn Part.cue_on(self, demand: Demand, heard: [Delivery]) -> Cue? {
 // Returns this part's script, given what the Margravine and the Admiral have each heard.
 pub fn Part.cues(self, demands: [Demand], hers: [Delivery], his: [Delivery]) -> List<Cue> {
   claim result.size <= demands.size
+  claim result == demands.filter_map(
+    demand => @cue_on(
+      demand,
+      if (demand.maker is :margravine) == (self is :insisting) { hers } else { his },
+    )
+  )
 
   demands.filter_map(demand => {
     @cue_on(demand, if @speaker_on(demand) is :margravine { hers } else { his })

@@ -105,7 +105,7 @@ pub fn clauses(minutes: [Entry], refusals: [Refusal]) -> List<Clause> {
     .filter(each => each.status() != :never_raised)
 }
 
-// A term is agreed only if both transcripts contain the same version.
+// A term is agreed only if it's the latest version in both transcripts.
 pub proof fn agreed_in_both_transcripts(minutes: [Entry], refusals: [Refusal], topic: Topic) {
   spec found = clause(minutes, refusals, topic)
   claim if found.status() == :agreed {
@@ -114,6 +114,8 @@ pub proof fn agreed_in_both_transcripts(minutes: [Entry], refusals: [Refusal], t
       and found.admiral == term
       and transcript(:margravine, minutes).any(words => words.term() == term)
       and transcript(:admiral, minutes).any(words => words.term() == term)
+      and is_latest(transcript(:margravine, minutes), topic, term)
+      and is_latest(transcript(:admiral, minutes), topic, term)
   }
 }
 
