@@ -1,7 +1,8 @@
 // Plays every quarrel that can be dealt, wording aside. The gate doesn't run this, since it takes
-// about five minutes. After a change to the deal, the meters or the timing, run:
+// a few minutes on four cores. After a change to the deal, meters, signing or timing, run:
 //
 //     stet build slow/every_quarrel.stet && tmp/every_quarrel
+import parallel
 import /src/outcome { judge }
 import /src/script { Cue, deal }
 import /src/speech { Side }
@@ -24,24 +25,28 @@ fn every_hand(side: Side) -> Map<List<Kind>, Sentences> {
   found
 }
 
-// Plays each pair of hands that has five demands, and returns how many there were.
-fn play_all_opened_by(opener: Side) -> Int {
-  replies = every_hand(opener.other())
+// Plays this hand against each reply that brings the demands to five, and returns how many do.
+fn play_all(first: [Kind], sentences: Sentences, replies: Map<List<Kind>, Sentences>) -> Int {
   var played = 0
-  for first, sentences in every_hand(opener) {
-    for second, answers in replies {
-      if (first + second).count(kind => kind == :demand) != 5 { continue }
-      var cues = List<Cue>()
-      for at, sentence in sentences { cues += sentence + answers[at] }
-      if judge(play_with_hindsight(cues)).verdict != :lasting_peace {
-        panic("no lasting peace with {first} against {second}")
-      }
-
-      played += 1
+  for second, answers in replies {
+    if (first + second).count(kind => kind == :demand) != 5 { continue }
+    var cues = List<Cue>()
+    for at, sentence in sentences { cues += sentence + answers[at] }
+    if judge(play_with_hindsight(cues)).verdict != :lasting_peace {
+      panic("no lasting peace with {first} against {second}")
     }
+
+    played += 1
   }
 
   played
+}
+
+fn play_all_opened_by(opener: Side) -> Int {
+  replies = every_hand(opener.other())
+  counts =
+    parallel.map(every_hand(opener).entry_list(), hand => play_all(hand.key, hand.value, replies))
+  counts.sum()
 }
 
 fn main() {
