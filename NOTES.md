@@ -1,7 +1,12 @@
 # Notes
 
 ## Open questions about the spec
-None.
+- Should a lasting peace earn points? A compromise costs 40, so dropping every counteroffer usually
+  scores best, even when it leaves a cold peace. A guesser who settles less can then outscore a
+  patient player who settles to keep the peace. Rule 6 is taken to compare players who treat
+  counteroffers alike.
+- Should the remarks on a first demand change? "Steep. But very well." can now be followed by a
+  counteroffer. They're kept, since the first four rounds stay as they are.
 
 ## Rules that must always hold
 1. A listener reacts only to the words that I delivered, and to how long I kept them waiting. What
@@ -78,9 +83,10 @@ Times are for the brisk pace. The stately and heated paces stretch or shrink the
   misunderstood one, plus what's left of the four meters. It's never negative, and it's 0 after a
   walkout, when nothing is signed.
 - A lasting peace needs all five terms, with every meter under 50.
-- Always softening the first phrase of a four-phrase sentence isn't enough for one in about 1% of
-  quarrels. There a player has to pass on all of a last-round joke or compliment, by reading its
-  ending as it slides or remembering it from an earlier try.
+- Always softening the first phrase of a four-phrase sentence isn't enough for one in about 4% of
+  quarrels, whichever answers are then passed on or dropped. There a player can pass on all of a
+  last-round joke or compliment, by reading its ending as it slides or remembering it from an
+  earlier try.
 - The talks wait during a pause, while the program is suspended and while the terminal is too small.
 - A new quarrel is the one with the next number. Nothing is saved.
 
@@ -94,7 +100,7 @@ Times are for the brisk pace. The stately and heated paces stretch or shrink the
      delivers the lesser version.
   3. **Last answers.** Each repeated demand that was heard is granted, or accepted if it came softened.
 - Everything in it is a whole sentence of one phrase, with the last round's speed and breath. The
-  first of each part has its breath too.
+  first of each part has its breath too. The heading names the part.
 - A counteroffer counts toward its speaker's two whether or not it's passed on.
 - A softened answer is a courtesy that names the topic but no version. It counts as an answer.
 - An answer or a repeated demand puts its version in the speaker's transcript, and in the listener's

@@ -5,8 +5,12 @@ Their phrases slide into your memory, which holds three. "Your navy is a true ma
 envy you every sail", or "for no one knows how it floats", so it pays to wait. But a fourth phrase
 pushes out the oldest, and silence breeds suspicion.
 
-Get five terms agreed before anyone's temper or suspicion reaches 100. A quarrel takes about two and
-a half minutes, and ends with the two transcripts side by side, and what each side believes it signed.
+After four rounds comes the signing, where each demand that was heard gets an answer. An angry
+dignitary makes a counteroffer. Pass it on to settle for a compromise, drop it so that the other side
+insists, or soften it and leave two different treaties.
+
+Get five terms agreed before anyone's temper or suspicion reaches 100. A quarrel takes about three
+minutes, and ends with the two transcripts side by side, and what each side believes it signed.
 
     stet build      # writes tmp/main
     tmp/main        # a quarrel at random
@@ -50,7 +54,7 @@ ticks, and stop at the state that the screens are given.
   kept waiting. They wait just while the other side has the floor and the interpreter says nothing.
 - What was dropped, forgotten or softened away never shows. If two quarrels have the same rhythm and
   keys, and a listener is given the same words in both, then that listener's mood is the same in both
-  for as long as both last.
+  for as long as both last. The signing can part their rhythms, as when a dropped demand is repeated.
 - From their starting values, words move both meters by just the amounts in NOTES.md, after any mix
   of faithful, softened and missing phrases. A broken sentence costs 12 suspicion whatever its words,
   but for the two free kinds, and a softened demand adds 2 temper whatever led up to it.
@@ -60,15 +64,23 @@ ticks, and stop at the state that the screens are given.
 - A speaker chooses an ending by their own temper, as they begin it.
 - Someone walks out just when one of their own meters reaches 100.
 
+**The signing**
+- Its three parts come in order, each just when memory is empty and the interpreter has finished
+  speaking. Only an empty part is skipped, and the talks don't conclude while one is still to come.
+- A dignitary answers only a term that reached them, and repeats a demand just when no answer to it
+  reached them. What they have to say in a part doesn't depend on what the other side has heard.
+- Whether they grant, counter or accept is as NOTES.md says, by what they heard, their temper as they
+  begin, and the counteroffers that they've made, passed on or not.
+
 **The treaty**
-- A term in the outcome is agreed only if both transcripts contain the same version, and it always
-  is if they have that version and no other, unless someone walked out as they heard it. Then it
-  never is. Nobody is held to a term unless they said it or it was delivered to them.
+- A term in the outcome is agreed just if it's the latest version in both transcripts, unless someone
+  walked out as they heard it. Then it never is. Nobody is held to a term unless they said it or it
+  was delivered to them.
 - The transcripts are made from every phrase that reached the interpreter. The outcome lists each
   topic that's in either one, once, with each side's latest version.
 - Unless someone walked out, one misunderstood term makes two different treaties. A peace needs both
   sides to believe the same on every topic, and a lasting one needs every meter under 50. The score
-  is as NOTES.md gives it.
+  is as NOTES.md gives it, with 60 for a compromise.
 
 **Time**
 - The talks always end if the ticks keep coming, whatever is or isn't pressed. No tick of the talks
@@ -80,16 +92,23 @@ ticks, and stop at the state that the screens are given.
 
 ## What's only tested
 - That every quarrel allows a lasting peace. A scripted player who knows the endings wins with each
-  hand that a side can be dealt, pressing each key 0.7 s after its phrase arrives.
+  hand that a side can be dealt, pressing each key 0.7 s after its phrase arrives, and retrying until
+  they've found which counteroffers to drop.
   slow/every_quarrel.stet plays all 3,538,944 quarrels that differ in more than their wording.
 - The rest of the deal: that it finishes, its rounds, its insults, the tone that each phrase has, and
   that its demands are on five different topics. So that a peace has five terms is only tested.
+- That the signing takes its topics in the order they were demanded. A plain model checks whole
+  signings, with generated keys and delays.
+- That the signing's words name their version, and that no acceptance or courtesy lets the full one
+  slip. Tests look for key words, and the rest of the wording was only read over.
 - Which reaction a listener has to a whole sentence, which picks their face and remark.
 - That no opening gives its ending away. It's proved that a sentence is built with the same opening
   for either ending. That the deal gives no hint is tested on a hundred quarrels.
-- That waiting beats guessing or leaning on one key. Scripted players check it on twenty quarrels.
+- That waiting beats guessing or leaning on one key. Scripted players check it on twenty quarrels,
+  where the one who waits drops every counteroffer, or both pass them all on.
 - That the screens show the meters, memory, terms and transcripts that they're given, and that no
-  face, meter or remark shows what wasn't delivered.
+  face, meter or remark shows what wasn't delivered. So are the labels, the reminder of a demand,
+  and that the progress bar never goes back.
 - That a key lands on the phrase that the player saw up to 6 ticks before, or on none.
 - That each key makes its choice, in order, and that the clock ticks at the chosen pace and waits for a
   suspended program or a small terminal. test/run.stet types into the built program.
@@ -100,8 +119,10 @@ None of the game's rules relies on a check at run time.
 | In src/ | What it has |
 |-|-|
 | speech, lines, script, floor | What's said, how a quarrel is dealt, and when each phrase arrives |
+| signing | The last round, which is made from what each side has heard |
 | interpreter, listener, talks | The memory, the reactions, and the tick that joins them |
 | lemmas/listener | The proof that words move the meters as NOTES.md says |
+| lemmas/signing | The proofs of what's said in the signing |
 | lemmas/talks | The proof that compares two quarrels |
 | treaty, outcome | The transcripts, what's agreed and the verdict |
 | app, view, briefing, stage, portrait, report, main | The screens, the keys and the terminal |
