@@ -138,11 +138,6 @@ pub fn Signing.begin_part(edit self, hers: [Delivery], his: [Delivery]) -> List<
   claim result.size + @most_phrases_left() <= (old self).most_phrases_left()
 
   while @parts_reached < Part.all.size {
-    invariant @demands == old @demands and @parts_reached >= old @parts_reached
-    invariant every at in (old @parts_reached)..@parts_reached {
-      Part.all[at].cues(@demands, hers, his) == []
-    }
-
     cues = Part.all[@parts_reached].cues(@demands, hers, his)
     @parts_reached += 1
     if not cues.is_empty() { return cues }

@@ -112,6 +112,8 @@ pub proof fn nobody_overhears(
   claim lines_of(:admiral, part.cues(demands, one, own))
     == lines_of(:admiral, part.cues(demands, other, own))
 
+  // By induction: each of the four scripts is that of the earlier demands, and then the last one's
+  // line, which comes from what its own speaker heard.
   if not demands.is_empty() {
     spec earlier = demands[..demands.size - 1]
     nobody_overhears(part, earlier, own, one, other)
