@@ -1,12 +1,11 @@
 # Notes
 
 ## Open questions about the spec
-- Should a lasting peace earn points? A compromise costs 40, so dropping every counteroffer usually
-  scores best, even when it leaves a cold peace. A guesser who settles less can then outscore a
-  patient player who settles to keep the peace. Rule 6 is taken to compare players who treat
-  counteroffers alike.
-- Should the remarks on a first demand change? "Steep. But very well." can now be followed by a
-  counteroffer. They're kept, since the first four rounds stay as they are.
+- Has a dignitary "won" a term that they were never told they'd won? If I soften or drop a grant, the
+  term can still be agreed, yet its maker hears just what they'd hear of a withheld counteroffer.
+  Toasting one and not the other would break rule 10. So only an answer that reached them with its
+  version counts, and a toast can pass over a term that the report shows as agreed. The other way to
+  keep rule 10 is to toast whatever they believe, but then nobody would ever have won nothing.
 
 ## Rules that must always hold
 1. A listener reacts only to the words that I delivered, and to how long I kept them waiting. What
@@ -17,7 +16,7 @@
 5. A key that I press for a phrase never lands on a later one, even if I was still speaking, or if
    the phrase was forgotten a moment (0.3 s at the brisk pace) before.
 6. An opening never gives its ending away, and waiting for the ending plays better than guessing or
-   leaning on one key.
+   leaning on one key, between players who treat counteroffers alike.
 7. The talks always come to an end, even if I do nothing.
 8. In every quarrel, some way of playing earns a lasting peace, with no key pressed sooner than 0.7 s
    after its phrase arrives, at the brisk pace.
@@ -25,6 +24,9 @@
    phrases they're given.
 10. A dignitary answers only a term that reached them, and repeats a demand just when no answer to it
     reached them. What they say never shows knowledge of words that I withheld.
+11. A toast changes no meter, term, verdict or score, and is in neither transcript.
+12. A lasting peace earns 200 more points, and no other verdict does.
+13. The report and the rules fit 80×24.
 
 ## Other rules that a player would notice
 Times are for the brisk pace. The stately and heated paces stretch or shrink them all alike.
@@ -80,9 +82,11 @@ Times are for the brisk pace. The stately and heated paces stretch or shrink the
   sliding at a walkout is in neither.
 - A term that's agreed in its lesser version is a compromise. It counts as agreed for every verdict.
 - The score is 60 for each compromise and 100 for each other agreed term, less 50 for each
-  misunderstood one, plus what's left of the four meters. It's never negative, and it's 0 after a
-  walkout, when nothing is signed.
-- A lasting peace needs all five terms, with every meter under 50.
+  misunderstood one, plus what's left of the four meters, and 200 for a lasting peace. It's never
+  negative, and it's 0 after a walkout, when nothing is signed.
+- A lasting peace needs all five terms, with every meter under 50. The rules page says so, and what
+  it earns.
+- A remark on first hearing a full demand promises nothing, since a counteroffer may follow.
 - Always softening the first phrase of a four-phrase sentence isn't enough for one in about 4% of
   quarrels, whichever answers are then passed on or dropped. There a player can pass on all of a
   last-round joke or compliment, by reading its ending as it slides or remembering it from an
@@ -111,3 +115,12 @@ Times are for the brisk pace. The stately and heated paces stretch or shrink the
 - The progress bar keeps room for the signing from the start, and never goes back. It jumps ahead
   when a part is shorter than it could have been.
 - The report marks each compromise, and shows the four final meters however the talks ended.
+
+### The toasts
+- Unless someone walked out, the report has two toasts under the verdict, hers and then his. Each is
+  one line with its speaker's title, and makes its topic and version plain. They take no keys or time.
+- A dignitary toasts the first of their own demands, in the order they made them, that they've won in
+  full. Failing that, they put a brave face on the first that they've won in its lesser version.
+  Failing that, they drink to the end of the meeting.
+- They've won a demand in full if they heard it granted, and in its lesser version if they heard a
+  counteroffer or an acceptance. A softened answer wins them nothing, and nor does a missing one.
