@@ -1,6 +1,6 @@
 // The signing, played in real time: first that of quarrel 10, and then any.
 import ./interpreter { Choice, Entry }
-import ./outcome { judge }
+import ./outcome { Verdict, judge }
 import ./players { Strategy, before_signing, play_signing }
 import ./script { Cue }
 import ./speech { Phrase, Side, Term, Tone, Topic, Words }
@@ -24,10 +24,10 @@ fn clause_on(topic: Topic, game: Talks) -> Clause {
   judge(game).clauses.first_where(clause => clause.topic == topic) else panic("it never came up")
 }
 
-fn expect_lasting_peace(game: Talks, compromises: Int, points: Int) {
+fn expect_peace(game: Talks, verdict: Verdict, compromises: Int, points: Int) {
   result = judge(game)
   goodwill = Side.all.sum(side => 200 - game.mood(side).temper - game.mood(side).suspicion)
-  expect result.verdict == :lasting_peace and result.agreed == 5
+  expect result.verdict == verdict and result.agreed == 5
   expect result.clauses.count(clause => clause.is_compromise()) == compromises
   expect result.score == points + goodwill
 }
@@ -55,7 +55,7 @@ test "the signing begins with the tempers that the herring demand left" {
 test "counteroffers that are passed on are compromises, and nobody makes a third" {
   game = quarrel_ten(:faithful, [])
   expect said(game) == haggled and tempers(game) == (37, 41)
-  expect_lasting_peace(game, 3, 380)
+  expect_peace(game, :lasting_peace, 3, 580)
 }
 
 test "counteroffers that are dropped let the maker insist, and win in full" {
@@ -70,7 +70,28 @@ test "counteroffers that are dropped let the maker insist, and win in full" {
     (:admiral, :grant(:goats)),
   ]
 
-  expect_lasting_peace(game, 0, 500)
+  expect_peace(game, :lasting_peace, 0, 700)
+}
+
+test "one counteroffer can be dropped while others are passed on" {
+  game = quarrel_ten(:faithful, [:faithful, :faithful, :drop])
+  expect clause_on(:sea, game).is_compromise() and clause_on(:mountain, game).is_compromise()
+  expect_peace(game, :lasting_peace, 2, 620)
+}
+
+test "dropping every answer wins all in full, but the cold peace scores less than settling" {
+  game = quarrel_ten(:faithful, [:drop, :drop, :drop, :drop, :drop])
+  expect said(game)[5..10].all(((_, tone)) => tone is :insistence(_))
+  expect said(game)[10..].map(((_, tone)) => tone is :grant(_)) == [true; 5]
+  expect tempers(game).1 == 53
+  expect_peace(game, :cold_peace, 0, 500)
+  expect judge(game).score < judge(quarrel_ten(:faithful, [])).score
+}
+
+test "softening the alphorn demand leaves a cold peace, with only the herring won in full" {
+  game = play_signing(before_signing(10, [:soften, :faithful, :faithful, :faithful, :faithful]), [])
+  expect not clause_on(:herring, game).is_compromise()
+  expect_peace(game, :cold_peace, 4, 340)
 }
 
 test "a counteroffer that's softened counts as an answer, and leaves two treaties" {
@@ -89,7 +110,7 @@ test "a repeated demand that's softened is accepted, as a compromise" {
   game = quarrel_ten(:faithful, [:faithful, :drop, :faithful, :faithful, :faithful, :soften])
   expect said(game) == haggled + [(:margravine, :insistence(:sea)), (:admiral, :acceptance(:sea))]
   expect tempers(game) == (37, 43)
-  expect_lasting_peace(game, 3, 380)
+  expect_peace(game, :lasting_peace, 3, 580)
 }
 
 test "a grant that's dropped is asked for again, and granted with no counteroffer" {
@@ -97,14 +118,14 @@ test "a grant that's dropped is asked for again, and granted with no counteroffe
   expect said(game)
     == haggled + [(:admiral, :insistence(:alphorns)), (:margravine, :grant(:alphorns))]
   expect tempers(game) == (45, 41)
-  expect_lasting_peace(game, 3, 380)
+  expect_peace(game, :lasting_peace, 3, 580)
 }
 
 test "a demand that was softened is accepted, which its maker finds odd" {
   game = quarrel_ten(:soften, [])
   expect said(game)[..4].all(((_, tone)) => tone is :grant(_))
   expect said(game)[4..] == [(:admiral, :acceptance(:herring))] and tempers(game) == (25, 25)
-  expect_lasting_peace(game, 1, 460)
+  expect_peace(game, :lasting_peace, 1, 660)
 }
 
 test "a demand that was dropped gets no answer, and is repeated" {
@@ -112,7 +133,7 @@ test "a demand that was dropped gets no answer, and is repeated" {
   expect said(game)[..4].all(((_, tone)) => tone is :grant(_) and tone != :grant(:herring))
   expect said(game)[4..] == [(:margravine, :insistence(:herring)), (:admiral, :grant(:herring))]
   expect tempers(game) == (13, 41)
-  expect_lasting_peace(game, 0, 500)
+  expect_peace(game, :lasting_peace, 0, 700)
 }
 
 // Returns a side's temper and suspicion just before and just after they hear something, if each key

@@ -18,6 +18,7 @@ pub data Outcome { verdict: Verdict, clauses: List<Clause>, agreed: Size, score:
 const points_per_term = 100
 const points_per_compromise = 60
 const points_per_misunderstanding = 50
+const points_for_lasting_peace = 200
 
 // A dignitary leaves as a friend if both meters are under this.
 const cordial_limit = 50
@@ -44,7 +45,8 @@ spec fn score_for(clauses: [Clause], hers: Mood, his: Mood) -> Int {
     clauses.count(clause => clause.status() == :agreed and clause.admiral?.version == :lesser)
   earned = 100 * (agreed - lesser) + 60 * lesser
   lost = 50 * clauses.count(clause => clause.status() == :misunderstood)
-  max(earned - lost + 400 - hers.temper - hers.suspicion - his.temper - his.suspicion, 0)
+  bonus = if verdict_for(clauses, hers, his) == :lasting_peace { 200 } else { 0 }
+  max(earned + bonus - lost + 400 - hers.temper - hers.suspicion - his.temper - his.suspicion, 0)
 }
 
 // Whether the talks ended with this side's meter full, just as they heard a term on this topic.
@@ -143,6 +145,7 @@ pub fn judge(game: Talks) -> Outcome {
   prove compromises
     == clauses.count(clause => clause.status() == :agreed and clause.admiral?.version == :lesser)
   earned = points_per_term * (agreed - compromises) + points_per_compromise * compromises
-  points = earned - points_per_misunderstanding * misunderstood
+  bonus = if verdict is :lasting_peace { points_for_lasting_peace } else { 0 }
+  points = earned + bonus - points_per_misunderstanding * misunderstood
   Outcome { verdict, clauses, agreed, score: max(points + moods.sum(goodwill), 0) }
 }

@@ -125,8 +125,9 @@ test "a term stands if its listener only leaves in the silence after it" {
 }
 
 test "dropping every demand both times leaves no treaty" {
-  result = judge(play(0, :patient(:drop)))
-  expect result.verdict == :no_treaty and result.agreed == 0
+  game = play(0, :patient(:drop))
+  expect judge(game).verdict == :no_treaty and judge(game).agreed == 0
+  expect judge(game).score == 400 - meter_total(game)
 }
 
 fn compromises(game: Talks) -> Int {
@@ -151,9 +152,10 @@ test "softening one demand and its answer makes two treaties, and costs 50" {
   expect judge(game).score == 400 - 40 * compromises(game) - 50 + 400 - meter_total(game)
 }
 
-test "suspicion alone makes a peace cold, from 50" {
+test "suspicion alone makes a peace cold, from 50, and costs the 200" {
   speaker = each(Side.all)
-  (suspicion, verdict) = each((49, Verdict.lasting_peace), (50, Verdict.cold_peace))
+  (suspicion, verdict, points) =
+    each((49, Verdict.lasting_peace, 300), (50, Verdict.cold_peace, 100))
   words = Words { text: "Give me the goose.", tone: :insistence(:goose), starts_sentence: true }
   phrase = Phrase { speaker, original: words, softened: words }
   var game = Talks.new([script.Cue { round: :signing, phrase }])
@@ -164,11 +166,12 @@ test "suspicion alone makes a peace cold, from 50" {
   while game.ending() is none { game.tick() }
   mood = game.mood(speaker.other())
   expect mood.temper < 50 and mood.suspicion == suspicion
-  expect judge(game).verdict == verdict
+  expect judge(game).verdict == verdict and judge(game).score == points + 400 - meter_total(game)
 }
 
-test "the score is the terms and the goodwill that's left, or nothing after a walkout" {
+test "the score is the terms, the goodwill and 200 for a lasting peace, or 0 after a walkout" {
   game = play(0, :patient(:faithful))
-  expect judge(game).score == 500 - 40 * compromises(game) + 400 - meter_total(game)
+  expect judge(game).verdict == :lasting_peace
+  expect judge(game).score == 500 - 40 * compromises(game) + 200 + 400 - meter_total(game)
   expect judge(play(0, :always(:faithful))).score == 0
 }

@@ -43,7 +43,7 @@ test "a term that's agreed in its lesser version shows as a compromise, and scor
   }
 
   shown = report_on(game, 23)
-  expect shown[0] == "A lasting peace 1 term agreed · Score {60 + 400 - 38 - 10 - 30 - 10}"
+  expect shown[0] == "A lasting peace 1 term agreed · Score {60 + 200 + 400 - 38 - 10 - 30 - 10}"
   expect shown[2] == "Margravine: temper 38, suspicion 10 Admiral: temper 30, suspicion 10"
   expect shown.has("Goat ferry They borrow a raft They borrow a raft ✓ compromise")
 }
