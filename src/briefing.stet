@@ -8,13 +8,13 @@ const strong = Style { bold: true }
 
 pub fn show(status: Str) {
   ui.column(height: :fill, gap: 1, padding: (1, 0), () => {
-    ui.row(() => {
-      ui.label("THREE PHRASES BEHIND", style: strong)
-      ui.spacer()
-      ui.label(status, style: Style { color: :yellow })
-    })
-
     ui.column(() => {
+      ui.row(() => {
+        ui.label("THREE PHRASES BEHIND", style: strong)
+        ui.spacer()
+        ui.label(status, style: Style { color: :yellow })
+      })
+
       ui.styled_text([
         name_of(:margravine),
         Run { text: " and " },
@@ -44,6 +44,7 @@ pub fn show(status: Str) {
       point("d  insist", "An unanswered demand is repeated once, and angers the other.")
       point("s  fudge", "A vague courtesy, which leaves two different treaties.")
       ui.text("Get five terms agreed. If Temper or Suspicion reaches 100, the talks are over.")
+      ui.text("A lasting peace needs all five, with every meter under 50, and earns 200 more.")
     })
   })
 }

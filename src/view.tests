@@ -156,3 +156,15 @@ test "the rules explain the signing and its three choices, before the talks and 
   expect ["f  settle", "d  insist", "s  fudge"].all(choice => shown.contains(choice))
   expect shown.contains("the talks are over.") and shown.contains("Pace") and shown.contains("quit")
 }
+
+test "the rules say what a lasting peace needs and earns, and nothing is cut off at 80×24" {
+  var sitting = Sitting.new()
+  shown = sitting.press(each("", "  "))
+  expect shown.contains("Get five terms agreed.") and not shown.contains("…")
+  expect shown.contains(
+    "A lasting peace needs all five, with every meter under 50, and earns 200 more."
+  )
+
+  sitting.session.resize((80, 60))
+  expect sitting.screen().words().list() == shown.words().list()
+}
