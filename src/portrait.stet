@@ -48,7 +48,7 @@ table remarks(reaction: Reaction) -> (Str, Str) {
   :baffled      => ("Was that meant to be funny?", "Is that a mountain joke?")
   :offended     => ("I beg his pardon?", "She said WHAT?")
   :mocked       => ("And to think I blushed!", "Buttered up and broadsided!")
-  :grudging     => ("Steep. But very well.", "Hmph. If I must.")
+  :grudging     => ("Steep. And I live on an alp.", "Hmph. A shot across my bows.")
   :ambushed     => ("I thought he was joking!", "That was no joke at all!")
   :obliging     => ("Is that all? Granted.", "Only that? Done.")
   :doubtful     => ("Is that truly what he said?", "It sounded sharper to me.")

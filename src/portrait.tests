@@ -22,3 +22,8 @@ test "the signing shows on a face" {
   expect eyes(Mood { reaction }, false) != eyes(Mood {}, false)
   expect (eyes(Mood { reaction }, false) == "^ ^") == (reaction is :triumphant)
 }
+
+test "a remark on a full demand promises nothing, since a counteroffer may follow" {
+  expect remark(:margravine, :grudging) == "Steep. And I live on an alp."
+  expect remark(:admiral, :grudging) == "Hmph. A shot across my bows."
+}
