@@ -1,8 +1,8 @@
 // Everything that the dignitaries can say.
 //
 // A sentence has to read well with either ending, and with just its first one or two openings. No
-// phrase may be wider than `max_width`.
-import ./speech { Side, Topic }
+// phrase may be wider than `max_width`, though a toast has a line of the report to itself.
+import ./speech { Side, Term, Topic }
 
 pub const max_width = 34
 
@@ -353,4 +353,36 @@ pub fn haggling_over(topic: Topic) -> Haggling {
       plea: "Might I have one palace weekend?",
     }
   }
+}
+
+// A toast is in the voice of whoever made the demand. A lesser one puts a brave face on it.
+pub fn toast_to(term: Term) -> Str {
+  match (term.topic, term.version) {
+    (:goose, :full) => "To the goose, mine by Friday! She yodels or she roasts."
+    (:goose, :lesser) => "To the goose on Sundays. One needs the other six days to heal."
+    (:lighthouse, :full) => "To a lighthouse dark by nine! Ships should be in bed by then."
+    (:lighthouse, :lesser) => "To the lighthouse's lampshade. I have always adored a tassel."
+    (:herring, :full) => "To half the herring! Now to find out how one milks them."
+    (:herring, :lesser) => "To one barrel of herring. The nation can take turns sniffing."
+    (:sea, :full) => "To the Ottilie Sea! At last, a name worth drowning in."
+    (:sea, :lesser) => "To one bay with my name on it. The rest was mostly water."
+    (:goats, :full) => "To my goats' flagship! It has never had such able officers."
+    (:goats, :lesser) => "To my goats' raft. They always did prefer a light lunch."
+    (:mountain, :full) => "To a third off the mountain! Stand by to receive sunset!"
+    (:mountain, :lesser) => "To trimming the mountain's trees. A yard of sunset is plenty."
+    (:toll, :full) => "To the toll, abolished! I shall cross all day, out of spite."
+    (:toll, :lesser) => "To half toll on Mondays. What sailor goes out on a Tuesday?"
+    (:alphorns, :full) => "To burning every alphorn! The first warm tone they ever had."
+    (:alphorns, :lesser) => "To alphorns played softly. I've grown fond of a dull ache."
+    (:snow, :full) => "To snow paid for by the bucket! Pray for a blizzard, lads!"
+    (:snow, :lesser) => "To fair warning of the snow. I like to know when I'll be wet."
+    (:palace, :full) => "To moving into the palace! All hands to the bathtub!"
+    (:palace, :lesser) => "To one weekend at the palace. Any longer and I'd be landsick."
+  }
+}
+
+// This says nothing of the treaty, which may hold more than its speaker has been told.
+pub table toast_to_the_end(speaker: Side) -> Str {
+  :margravine => "To the end of this meeting, which I thought its best feature."
+  :admiral    => "To the end of this meeting! I've been on jollier shipwrecks."
 }

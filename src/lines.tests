@@ -60,3 +60,15 @@ test "each names its own version, and no lesser or vague one lets the full versi
   expect line.counteroffer.lower_ascii().contains(lesser)
   expect line.courtesy.lower_ascii().contains(name)
 }
+
+test "a toast names its topic and its own version, and not the other" {
+  (topic, version) = (each(Topic.all), each(speech.Version.all))
+  (text, (name, full, lesser)) = (toast_to(Term { topic, version }).lower_ascii(), key_words(topic))
+  expect text.starts_with("to ") and text.contains(name)
+  expect (text.contains(full), text.contains(lesser)) == (version == :full, version == :lesser)
+}
+
+test "each has their own toast to the end of the meeting" {
+  expect toast_to_the_end(each(Side.all)).starts_with("To the end of this meeting")
+  expect toast_to_the_end(:margravine) != toast_to_the_end(:admiral)
+}

@@ -1,5 +1,5 @@
-// The screen after the talks: the verdict, the meters, what each side believes, and both
-// transcripts.
+// The screen after the talks: the verdict, the toasts, the meters, what each side believes, and
+// both transcripts.
 import extra/term_ui as ui
 import extra/tui { Style }
 import ./interpreter { Entry, Fate }
@@ -8,6 +8,7 @@ import ./outcome { Outcome, Verdict }
 import ./speech { Side, Term }
 import ./stage
 import ./talks { Ending, Talks }
+import ./toasts { Toast }
 import ./treaty { Clause }
 
 const topic_width = 11
@@ -28,6 +29,7 @@ pub fn show(game: Talks, result: Outcome) {
       })
 
       ui.text(epilogue(game, result.verdict))
+      for toast in toasts.after(game) { toast_row(toast) }
       meters(game)
     })
 
@@ -58,6 +60,13 @@ fn epilogue(game: Talks, verdict: Verdict) -> Text {
     :lasting_peace =>
       "They sign the same treaty, and go in to dinner arm in arm. Nobody thanks you."
   }
+}
+
+fn toast_row(toast: Toast) {
+  words = toast.won.map(term => lines.toast_to(term)) else lines.toast_to_the_end(toast.speaker)
+  ui.label("{toast.speaker.title}: “{words}”", style: Style {
+    color: stage.color_of(toast.speaker),
+  })
 }
 
 // Each side's meters are above their transcript.

@@ -1,4 +1,4 @@
-import ./players { Strategy, after_one_slip, play }
+import ./players { Strategy, after_one_slip, before_signing, play, play_signing }
 import ./script
 
 // Returns the report's lines, with each run of spaces made into one.
@@ -44,7 +44,7 @@ test "a term that's agreed in its lesser version shows as a compromise, and scor
 
   shown = report_on(game, 23)
   expect shown[0] == "A lasting peace 1 term agreed · Score {60 + 200 + 400 - 38 - 10 - 30 - 10}"
-  expect shown[2] == "Margravine: temper 38, suspicion 10 Admiral: temper 30, suspicion 10"
+  expect shown[4] == "Margravine: temper 38, suspicion 10 Admiral: temper 30, suspicion 10"
   expect shown.has("Goat ferry They borrow a raft They borrow a raft ✓ compromise")
 }
 
@@ -70,6 +70,29 @@ test "every topic and version fits its column" {
   topic = each(speech.Topic.all)
   expect topic.title.char_count() <= topic_width
   expect [topic.full, topic.lesser].all(wording => wording.char_count() <= belief_width)
+}
+
+test "her toast and then his come under the verdict, whether to a full term, a lesser one or none" {
+  early = before_signing(10, [:soften, :faithful, :faithful, :faithful, :faithful])
+  expect report_on(play_signing(early, []), 23)[2..4] == [
+    "Margravine: “To half the herring! Now to find out how one milks them.”",
+    "Admiral: “To alphorns played softly. I've grown fond of a dull ache.”",
+  ]
+
+  expect report_after(:patient(:drop))[2..4] == [
+    "Margravine: “To the end of this meeting, which I thought its best feature.”",
+    "Admiral: “To the end of this meeting! I've been on jollier shipwrecks.”",
+  ]
+}
+
+test "every toast fits on one line between the report's margins" {
+  speaker = each(Side.all)
+  term = Term { topic: each(speech.Topic.all), version: each(speech.Version.all) }
+  toast = Toast { speaker, won: each(some(term), none) }
+  var session = ui.Session.new((78, 2))
+  frame = session.render((edit provider) => with ui.View = edit provider { toast_row(toast) })
+  shown = frame.text().lines()[0].trim()
+  expect shown.starts_with("{speaker.title}: “To ") and shown.ends_with("”")
 }
 
 fn left_alone() -> Talks {
@@ -132,14 +155,19 @@ fn expected_belief_row(demand: Entry, minutes: [Entry]) -> Text? {
   "{topic.title} {beliefs[0]} {beliefs[1]} {status}"
 }
 
-test "however the talks end, the report has the verdict, score and meters, every term and phrase" {
+test "however the talks end, the report has the verdict, any toasts, the meters, terms and phrases" {
   for (game, title, epilogue_start) in every_ending() {
-    shown = report_on(game, 80).filter(line => not line.is_empty())
+    var shown = report_on(game, 80).filter(line => not line.is_empty())
     minutes = game.player.minutes()
     terms = minutes.filter_map(entry => expected_belief_row(entry, minutes))
     agreed = terms.count(row => row.contains("✓")).with_noun("term", "terms")
     expect shown[0] == "{title} {agreed} agreed · Score {outcome.judge(game).score}"
     expect shown[1].starts_with(epilogue_start)
+    if title != "The talks collapse" {
+      expect shown[2].starts_with("Margravine: “To ") and shown[3].starts_with("Admiral: “To ")
+      shown.remove_range(2, 4)
+    }
+
     (hers, his) = (game.mood(:margravine), game.mood(:admiral))
     expect shown[2]
       == "Margravine: temper {hers.temper}, suspicion {hers.suspicion} "

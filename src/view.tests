@@ -1,4 +1,6 @@
 // A Session runs the view with no terminal.
+import ./players { Strategy, has_reacted }
+import ./speech { Side }
 
 type Sitting { app: App, session: ui.Session }
 
@@ -167,4 +169,43 @@ test "the rules say what a lasting peace needs and earns, and nothing is cut off
 
   sitting.session.resize((80, 60))
   expect sitting.screen().words().list() == shown.words().list()
+}
+
+// Plays four rounds as the briefing advises, and passes on all of the signing.
+fn Sitting.settle_quarrel_ten(edit self) {
+  @app = App.new(10)
+  @app.play()
+  while @app.screen is :playing {
+    if @app.game.floor.round() == :signing {
+      if @app.game.player.undecided() is not none {
+        for _ in 0..14 { @app.tick() }
+        @app.choose(:faithful)
+      }
+    } else if has_reacted(@app.game) and Strategy.patient(:faithful).key(@app.game) is some(key) {
+      @app.choose(key)
+    }
+
+    @app.tick()
+  }
+}
+
+test "at 80×24 the report has room for the toasts, and the transcripts still scroll to their end" {
+  var sitting = Sitting.new()
+  sitting.settle_quarrel_ten()
+  before = copy sitting.app
+  shown = sitting.screen().lines().map(line => line.words().list().join(" "))
+  goodwill =
+    Side.all.sum(side => 200 - before.game.mood(side).temper - before.game.mood(side).suspicion)
+  expect shown[0] == "A lasting peace 5 terms agreed · Score {580 + goodwill}"
+  expect shown[2] == "Margravine: “To half the herring! Now to find out how one milks them.”"
+  expect shown[3] == "Admiral: “To burning every alphorn! The first warm tone they ever had.”"
+  expect shown[4].starts_with("Margravine: temper 37, suspicion ")
+  expect shown[4].contains("Admiral: temper 41, suspicion ")
+  expect shown.count(line => line.contains("✓")) == 5 and shown[23].contains("quit")
+  expect shown.count(line => line.contains(" = ") or line.contains(" ≠ ")) >= 7
+
+  last = sitting.press("\x1b[B".repeat(60)).lines()[22]
+  expect last.count("Aye, half the herring: the tails.") == 2
+  sitting.wait(10s)
+  expect sitting.app == before
 }
