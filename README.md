@@ -9,8 +9,10 @@ After four rounds comes the signing, where each demand that was heard gets an an
 dignitary makes a counteroffer. Pass it on to settle for a compromise, drop it so that the other side
 insists, or soften it and leave two different treaties.
 
-Get five terms agreed before anyone's temper or suspicion reaches 100. A quarrel takes about three
-minutes, and ends with the two transcripts side by side, and what each side believes it signed.
+Get five terms agreed before anyone's temper or suspicion reaches 100. With every meter under 50,
+that's a lasting peace, which earns 200 more points. A quarrel takes about three minutes, and ends
+with the two transcripts side by side, and what each side believes it signed. Unless someone walked
+out, each also raises a glass to what they've been told that they won.
 
     stet build      # writes tmp/main
     tmp/main        # a quarrel at random
@@ -80,7 +82,15 @@ ticks, and stop at the state that the screens are given.
   topic that's in either one, once, with each side's latest version.
 - Unless someone walked out, one misunderstood term makes two different treaties. A peace needs both
   sides to believe the same on every topic, and a lasting one needs every meter under 50. The score
-  is as NOTES.md gives it, with 60 for a compromise.
+  is as NOTES.md gives it, with 60 for a compromise, and 200 more just for a lasting peace.
+
+**The toasts**
+- There are two, hers and then his, just when the talks have ended without a walkout.
+- Each is to the first of its speaker's demands that they heard granted, or else the first that they
+  heard answered with its lesser version, or else to the end of the meeting. "First" goes by the
+  signing's list of demands, whose order is only tested.
+- What was withheld never shows: with the same demands, a speaker who has heard the same words after
+  the same waits drinks the same toast.
 
 **Time**
 - The talks always end if the ticks keep coming, whatever is or isn't pressed. No tick of the talks
@@ -99,8 +109,11 @@ ticks, and stop at the state that the screens are given.
   that its demands are on five different topics. So that a peace has five terms is only tested.
 - That the signing takes its topics in the order they were demanded. A plain model checks whole
   signings, with generated keys and delays.
-- That the signing's words name their version, and that no acceptance or courtesy lets the full one
-  slip. Tests look for key words, and the rest of the wording was only read over.
+- That the signing's words and the toasts name their version, and that no acceptance or courtesy lets
+  the full one slip. Tests look for key words, and the rest of the wording was only read over.
+- That a term that's toasted is agreed in that version, which a plain model checks with generated
+  keys. That showing the toasts changes nothing is tested too, and the report can only read the talks.
+- That the report shows the toasts whole, and that it and the rules fit 80×24.
 - Which reaction a listener has to a whole sentence, which picks their face and remark.
 - That no opening gives its ending away. It's proved that a sentence is built with the same opening
   for either ending. That the deal gives no hint is tested on a hundred quarrels.
@@ -125,4 +138,5 @@ None of the game's rules relies on a check at run time.
 | lemmas/signing | The proofs of what's said in the signing |
 | lemmas/talks | The proof that compares two quarrels |
 | treaty, outcome | The transcripts, what's agreed and the verdict |
+| toasts | What each dignitary drinks to |
 | app, view, briefing, stage, portrait, report, main | The screens, the keys and the terminal |
