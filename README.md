@@ -37,32 +37,38 @@ until you begin to say it. If a phrase is forgotten before it has a key, a key t
 limit is 0.48 s at the stately pace, and 0.21 s at the heated one.
 
 ## What's proved
-The first holds for any quarrel's number, and the rest for any script and any keys. The proofs count
-ticks, and stop at the state that the screens are given.
+These hold in every quarrel, whatever keys are pressed. Times are for the brisk pace, where the game
+ticks every 50 ms. The proofs count those ticks, so the clock, the keyboard and what's drawn are only
+tested.
+
+The proofs know what kind of phrase is said, such as an insult or a grant of half the herring, but
+don't read its wording. So they don't show that the wording gives nothing away, and sometimes it
+does: an answer names its topic even if you dropped the only words that named it (see REVIEWS.md).
 
 **The deal**
 - A quarrel is dealt five demands, and each side makes two or three of them.
 
 **Memory**
-- It never holds more than three phrases. They come in the script's order, and leave in that order,
-  with none skipped or repeated. One is forgotten only when a fourth arrives, and it's the oldest.
-- A choice goes to the oldest phrase that has none. It's carried out or forgotten with that phrase,
-  and never slips onto another. A phrase that's forgotten without one takes the first that comes
-  in the next 6 ticks.
+- It never holds more than three phrases. They come and leave in the order they were said, with
+  none skipped or repeated. One is forgotten only when a fourth arrives, and it's the oldest.
+- A key goes to the oldest phrase that has none. It's carried out or forgotten with that phrase, and
+  never slips onto another. If a phrase is forgotten without one, the first key in the next 0.3 s is
+  lost with it.
 
 **Listeners and speakers**
-- Each listener has heard just what was delivered to them, in order. The temper and suspicion that
-  the screen, the walkout and the verdict read depend only on those words, and on how long they were
-  kept waiting. They wait just while the other side has the floor and the interpreter says nothing.
-- What was dropped, forgotten or softened away never shows. If two quarrels have the same rhythm and
-  keys, and a listener is given the same words in both, then that listener's mood is the same in both
-  for as long as both last. The signing can part their rhythms, as when a dropped demand is repeated.
-- From their starting values, words move both meters by just the amounts in NOTES.md, after any mix
-  of faithful, softened and missing phrases. A broken sentence costs 12 suspicion whatever its words,
-  but for the two free kinds, and a softened demand adds 2 temper whatever led up to it.
-- Silence never makes anyone angrier. It's free for 70 ticks, and then costs a point of suspicion
-  every 10. Only an insult or a term makes anyone angrier. An insult always wins back some trust and
-  a softened opening always costs some, as far as the meter goes.
+- Each listener has heard just what was delivered to them, in order. Their temper and suspicion
+  depend only on those words, and on how long they were kept waiting. They wait just while the other
+  side has the floor and the interpreter says nothing.
+- Words that were dropped, forgotten or softened away don't affect a listener's mood. If two quarrels
+  have the same keys and timing, and a listener is given the same words in both, their mood is the
+  same while both last. The timing can come to differ in the signing, as when a demand is repeated.
+- The meters start where NOTES.md says, and words move them by just its amounts, after any mix of
+  faithful, softened and missing phrases. A broken sentence costs 12 suspicion whatever its words,
+  except for the two kinds that NOTES.md calls free. A softened demand adds 2 temper whatever led up
+  to it.
+- Silence is free for 3.5 s, and then costs 2 suspicion a second.
+- Only an insult or a term makes anyone angrier. An insult always wins back some trust and a softened
+  opening always costs some, as far as the meter goes.
 - A speaker chooses an ending by their own temper, as they begin it.
 - Someone walks out just when one of their own meters reaches 100.
 
@@ -75,9 +81,8 @@ ticks, and stop at the state that the screens are given.
   begin, and the counteroffers that they've made, passed on or not.
 
 **The treaty**
-- A term in the outcome is agreed just if it's the latest version in both transcripts, unless someone
-  walked out as they heard it. Then it never is. Nobody is held to a term unless they said it or it
-  was delivered to them.
+- A term is agreed just if it's the latest version in both transcripts, and nobody walked out as they
+  heard it. Nobody is held to a term unless they said it or it was delivered to them.
 - The transcripts are made from every phrase that reached the interpreter. The outcome lists each
   topic that's in either one, once, with each side's latest version.
 - Unless someone walked out, one misunderstood term makes two different treaties. A peace needs both
@@ -87,18 +92,18 @@ ticks, and stop at the state that the screens are given.
 **The toasts**
 - There are two, hers and then his, just when the talks have ended without a walkout.
 - Each is to the first of its speaker's demands that they heard granted, or else the first that they
-  heard answered with its lesser version, or else to the end of the meeting. "First" goes by the
-  signing's list of demands, whose order is only tested.
-- What was withheld never shows: with the same demands, a speaker who has heard the same words after
-  the same waits drinks the same toast.
+  heard answered with its lesser version, or else to the end of the meeting. So they pass over a
+  term if no answer that names its version reached them, even if it's agreed. That they take their
+  demands in the order they made them is only tested.
+- Which toast they drink doesn't depend on anything that was withheld from them.
 
 **Time**
-- The talks always end if the ticks keep coming, whatever is or isn't pressed. No tick of the talks
-  panics or hangs.
-- A phrase slides for its round's time. A faithful one takes 22 ticks to say, and a softened one 40.
-- In play, each tick and each choice reaches the talks once, as it is. They do nothing in the briefing
-  or a pause, and talks that haven't ended can always be resumed. The report is up just when the
-  talks have ended, and its outcome is the judgment of those talks.
+- Unless they're left paused, the talks always end, whatever is or isn't pressed. No tick of the talks
+  crashes or hangs.
+- A phrase slides for its round's time. A faithful one takes 1.1 s to say, and a softened one 2 s.
+- In play, each tick and each choice counts once. The talks stand still in the briefing or a pause,
+  and can always be resumed until they've ended. The report is up just when they've ended, and its
+  verdict and score are for those talks.
 
 ## What's only tested
 - That every quarrel allows a lasting peace. A scripted player who knows the endings wins with each
@@ -106,7 +111,7 @@ ticks, and stop at the state that the screens are given.
   they've found which counteroffers to drop.
   slow/every_quarrel.stet plays all 3,538,944 quarrels that differ in more than their wording.
 - The rest of the deal: that it finishes, its rounds, its insults, the tone that each phrase has, and
-  that its demands are on five different topics. So that a peace has five terms is only tested.
+  that its demands are on five different topics, which is why a peace has five terms.
 - That the signing takes its topics in the order they were demanded. A plain model checks whole
   signings, with generated keys and delays.
 - That the signing's words and the toasts name their version, and that no acceptance or courtesy lets
@@ -122,7 +127,7 @@ ticks, and stop at the state that the screens are given.
 - That the screens show the meters, memory, terms and transcripts that they're given, and that no
   face, meter or remark shows what wasn't delivered. So are the labels, the reminder of a demand,
   and that the progress bar never goes back.
-- That a key lands on the phrase that the player saw up to 6 ticks before, or on none.
+- That a key lands on the phrase that the player saw up to 0.3 s before, or on none.
 - That each key makes its choice, in order, and that the clock ticks at the chosen pace and waits for a
   suspended program or a small terminal. test/run.stet types into the built program.
 
