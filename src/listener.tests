@@ -118,6 +118,25 @@ test "a sentence with no end costs as much if it was softened" {
   expect dignitary.mood().meters() == (30, 25)
 }
 
+test "a sentence with no end costs 12, and 7 for each faithful opening" {
+  (openings, cost) = each<(List<Tone>, Int)>(
+    ([:sober], 15),
+    ([:joke], 22),
+    ([:sober, :praise, :sober], 22),
+    ([:praise, :praise], 29),
+    ([:joke, :joke, :joke], 36),
+  )
+
+  var dignitary = Listener.new()
+  dignitary.hear_sentence(openings)
+  before = dignitary.mood().suspicion
+  expect before == 10 + 3 * openings.count(tone => tone is :sober)
+
+  // The next sentence's softened opening is 3 of the cost.
+  dignitary.hear_sentence([:sober])
+  expect dignitary.mood().meters() == (30, before + cost)
+}
+
 test "a sentence with no beginning costs as much if it's only a softened insult" {
   var dignitary = Listener.new()
   dignitary.hear(Words { text: "…", tone: :platitude })

@@ -1,7 +1,7 @@
 // Whole quarrels, played by scripted interpreters. These keep the game balanced.
 import /test/hindsight { play_with_hindsight }
 import ./interpreter { Choice, Entry }
-import ./players { Strategy, after_one_slip, before_signing, play }
+import ./players { Habit, Strategy, after_one_slip, before_signing, play }
 import ./script
 import ./speech { Phrase, Version, Words }
 
@@ -50,6 +50,21 @@ test "waiting for the ending beats guessing, in every quarrel" {
   for seed, hasty in outcomes(:hasty(each(Choice.all)), hasty_key) {
     expect hasty.score < patient[seed].score and hasty.verdict != :lasting_peace
   }
+}
+
+test "dropping every insult and demand, and never waiting, collapses the talks" {
+  strategy = Strategy.habitual(Habit { insult: :drop, demand: :drop })
+  for seed in 0..2000 {
+    result = judge(play(seed, strategy))
+    expect result.verdict == :walkout and result.score == 0
+  }
+}
+
+test "the advised play of quarrel 31 is a cold peace, whether it settles or insists" {
+  (key, hers, his) = each((Choice.faithful, 64, 47), (Choice.drop, 56, 39))
+  game = play(31, :patient(:faithful), key)
+  expect judge(game).verdict == :cold_peace
+  expect game.mood(:margravine).temper == hers and game.mood(:admiral).temper == his
 }
 
 test "no one key makes a treaty" {

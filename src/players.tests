@@ -4,11 +4,35 @@ import ./script
 import ./speech { Phrase, Side }
 import ./talks { Talks }
 
+// A key for each label of the four rounds.
+pub data Habit {
+  praise: Choice = :faithful,
+  joke: Choice = :faithful,
+  compliment: Choice = :faithful,
+  punchline: Choice = :faithful,
+  insult: Choice,
+  demand: Choice,
+}
+
+fn Habit.key(self, phrase: Phrase) -> Choice {
+  match phrase.original.tone {
+    :praise => @praise
+    :joke => @joke
+    :compliment => @compliment
+    :punchline => @punchline
+    :insult => @insult
+    :demand(_) => @demand
+    else => :faithful
+  }
+}
+
 pub type Strategy =
   // Presses one key for everything.
   | always(Choice)
   // These don't wait. They use this key for every opening, and the right one for the ending.
   | hasty(Choice)
+  // Doesn't wait either, but goes by each label, and passes on all of the signing.
+  | habitual(Habit)
   // Waits for the ending. This key is for a demand, and for an acceptance that would give it away.
   | patient(Choice)
 
@@ -42,6 +66,7 @@ pub fn Strategy.key(self, game: Talks) -> Choice? {
   for_demand = if self is :patient(choice) { choice } else { Choice.faithful }
   match self {
     :always(choice) => return choice
+    :habitual(habit) => return habit.key(next)
     _ if is_ending => return key_for_ending(next, for_demand, game)
     :hasty(choice) => return choice
     :patient(_) => {}

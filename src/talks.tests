@@ -228,3 +228,33 @@ test "a speaker chooses an ending by their own temper, and not the other side's"
   expect ending_after_insult(:margravine) == :insult
   expect ending_after_insult(:admiral) == :compliment
 }
+
+// Gives a key to each of a quarrel's first phrases as it arrives. Returns the talks once the last
+// has been acted on, and how far that moved its listener's temper and suspicion.
+fn after_keys(seed: Int, keys: [Choice]) -> (Talks, (Int, Int)) {
+  var game = Talks.new(script.deal(seed))
+  loop {
+    expect game.ending() is none
+    if keys.get(game.player.record.size + game.player.choices.size) is some(key) {
+      game.choose(key)
+    }
+
+    before = copy game
+    game.tick()
+    if game.player.record.get(keys.size - 1) is some(last) {
+      side = last.phrase.speaker.other()
+      (was, now) = (before.mood(side), game.mood(side))
+      return (game, (now.temper - was.temper, now.suspicion - was.suspicion))
+    }
+  }
+}
+
+fn last_heard(side: Side, game: Talks) -> Text {
+  game.listener(side).heard.last()?.words.text else panic("they've heard nothing")
+}
+
+test "dropping the goats' demand costs 7 more if their opening was faithful" {
+  (opening, cost) = each((Choice.faithful, 22), (Choice.soften, 15))
+  (game, shift) = after_keys(1, [opening, :drop, :faithful, :faithful, :soften])
+  expect last_heard(:admiral, game) == "I knew your father," and shift == (0, cost)
+}
