@@ -60,6 +60,16 @@ test "dropping every insult and demand, and never waiting, collapses the talks" 
   }
 }
 
+fn total_score(results: [Outcome]) -> Int { results.sum(result => result.score) }
+
+test "over many quarrels, waiting beats every habit of one key for each label" {
+  set_time_limit(120s)
+
+  // This is the patient player's worst score, since every compromise costs points.
+  patient = total_score(outcomes(:patient(:faithful), :faithful))
+  for habit in players.every_habit() { expect total_score(outcomes(:habitual(habit))) < patient }
+}
+
 test "the advised play of quarrel 31 is a cold peace, whether it settles or insists" {
   (key, hers, his) = each((Choice.faithful, 64, 47), (Choice.drop, 56, 39))
   game = play(31, :patient(:faithful), key)

@@ -14,6 +14,20 @@ pub data Habit {
   demand: Choice,
 }
 
+pub fn every_habit() -> List<Habit> {
+  List.filled_by(3.pow(6), number => {
+    keys = List.filled_by(6, digit => Choice.all[number / 3.pow(digit) % 3])
+    Habit {
+      praise: keys[0],
+      joke: keys[1],
+      compliment: keys[2],
+      punchline: keys[3],
+      insult: keys[4],
+      demand: keys[5],
+    }
+  })
+}
+
 fn Habit.key(self, phrase: Phrase) -> Choice {
   match phrase.original.tone {
     :praise => @praise

@@ -79,3 +79,17 @@ pub proof fn words_move_the_meters_as_stated(heard: [Delivery], next: Delivery) 
 
   buildup_counts_the_open_sentence(heard)
 }
+
+// Dropping an ending is instant, so it mustn't also be safer than softening it, or nobody would
+// need to wait. Whatever sentence comes next, a listener trusts no more for having been left
+// hanging.
+pub proof fn dropping_an_ending_is_never_safer(before: Mood, platitude: Words, next: Words) {
+  require before.buildup is not none
+  require platitude.tone is :platitude and not platitude.starts_sentence
+  require next.starts_sentence
+
+  claim every is_old_news: Bool {
+    before.after_words(next, is_old_news).suspicion
+      >= before.after_words(platitude, false).after_words(next, is_old_news).suspicion
+  }
+}
