@@ -15,8 +15,8 @@
 4. A term is agreed only if it's the latest version in both transcripts.
 5. A key that I press for a phrase never lands on a later one, even if I was still speaking, or if
    the phrase was forgotten a moment (0.3 s at the brisk pace) before.
-6. An opening never gives its ending away, and waiting for the ending plays better than guessing or
-   leaning on one key, between players who treat counteroffers alike.
+6. An opening never gives its ending away, and waiting for the ending plays better than never
+   waiting, guessing or leaning on one key, between players who treat counteroffers alike.
 7. The talks always come to an end, even if I do nothing.
 8. In every quarrel, some way of playing earns a lasting peace, with no key pressed sooner than 0.7 s
    after its phrase arrives, at the brisk pace.
@@ -69,12 +69,13 @@ Times are for the brisk pace. The stately and heated paces stretch or shrink the
   | Any other repeated demand | 18 | -6 |
   | A softened repeated demand | 2 | 0 |
 
-- It costs 12 more suspicion to begin a sentence while the listener's last one has no end, even if
-  that one was softened, or to go on with one when they have none open, whatever the words.
+- A sentence that's left with no end costs 12 + 7F more suspicion, when its listener hears the next
+  one begin. Going on with a sentence when they have none open costs 12 more, whatever the words.
 - Two kinds of broken sentence are free, since a listener knows only the words and the wait. One is
   the last sentence that they hear, if it has no end. The other is a sentence with no end followed by
   one with no beginning, which are heard as one.
-- An insult that's passed on lowers suspicion, since no interpreter would invent it.
+- An insult that's passed on lowers suspicion, since no interpreter would invent it. A sentence that
+  it leaves with no end can cost more than it wins back.
 - A dignitary who walks out as they hear a term has refused it, whether it came as a demand or an
   answer. A softened answer has no version to refuse. Other terms are still listed as the
   transcripts have them, though nothing is signed.

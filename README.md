@@ -63,12 +63,13 @@ does: an answer names its topic even if you dropped the only words that named it
   have the same keys and timing, and a listener is given the same words in both, their mood is the
   same while both last. The timing can come to differ in the signing, as when a demand is repeated.
 - The meters start where NOTES.md says, and words move them by just its amounts, after any mix of
-  faithful, softened and missing phrases. A broken sentence costs 12 suspicion whatever its words,
-  except for the two kinds that NOTES.md calls free. A softened demand adds 2 temper whatever led up
-  to it.
+  faithful, softened and missing phrases. A softened demand adds 2 temper whatever led up to it.
+- A sentence with no end costs 12 suspicion and 7 for each faithful opening, up to three, and words
+  with no beginning cost 12, except where NOTES.md calls them free. So once the next sentence begins,
+  dropping an ending has cost at least as much trust as a platitude would have, silence aside.
 - Silence is free for 3.5 s, and then costs 2 suspicion a second.
-- Only an insult or a term makes anyone angrier. An insult always wins back some trust and a softened
-  opening always costs some, as far as the meter goes.
+- Only an insult or a term makes anyone angrier. An insult wins back some trust unless it leaves
+  another sentence with no end, and a softened opening always costs some, as far as the meter goes.
 - A speaker chooses an ending by their own temper, as they begin it.
 - Someone walks out just when one of their own meters reaches 100.
 

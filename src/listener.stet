@@ -158,15 +158,24 @@ fn Buildup.after(self, tone: speech.Tone) -> Buildup? {
 // Anyone can hear that a sentence has lost its end or its beginning.
 const broken_sentence_suspicion = 12
 
+// The more a sentence has promised, the more its end is missed.
+fn Buildup.suspicion_if_unfinished(self) -> Int { broken_sentence_suspicion + 7 * @flourishes }
+
 fn Mood.after_words(self, words: Words, is_old_news: Bool) -> Mood {
   is_left_hanging = words.starts_sentence and @buildup is not none
   is_lost = not words.starts_sentence and @buildup is none
   buildup = if words.starts_sentence { Buildup {} } else { @buildup else Buildup {} }
   effect = effect_of(words.tone, buildup, is_old_news)
-  penalty = if is_left_hanging or is_lost { broken_sentence_suspicion } else { 0 }
+  for_no_end = if is_left_hanging and @buildup is some(open) {
+    open.suspicion_if_unfinished()
+  } else {
+    0
+  }
+
+  for_no_beginning = if is_lost { broken_sentence_suspicion } else { 0 }
   Mood {
     temper: moved(@temper, effect.temper),
-    suspicion: moved(@suspicion, effect.suspicion + penalty),
+    suspicion: moved(@suspicion, effect.suspicion + for_no_end + for_no_beginning),
     reaction: if is_left_hanging {
       :left_hanging
     } else if is_lost {
@@ -239,8 +248,12 @@ pub fn Listener.hear(edit self, words: Words) {
     @mood().temper <= (old self).mood().temper
   }
 
-  // An insult always wins back some trust, and a softened opening always costs some.
-  claim if words.tone is :insult { @mood().suspicion <= max((old self).mood().suspicion - 1, 0) }
+  // An insult wins back some trust unless it leaves another sentence hanging, and a softened
+  // opening always costs some.
+  claim if words.tone is :insult and @mood().reaction != :left_hanging {
+    @mood().suspicion <= max((old self).mood().suspicion - 1, 0)
+  }
+
   claim if words.tone is :sober {
     @mood().suspicion >= min((old self).mood().suspicion + 1, 100)
   }

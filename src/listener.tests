@@ -100,7 +100,7 @@ test "a sentence with no end is noticed when the next one starts" {
   dignitary.hear_sentence([:praise])
   dignitary.hear_sentence([:joke])
   expect dignitary.mood()
-    == Mood { suspicion: 22, reaction: :left_hanging, buildup: Buildup { flourishes: 1 } }
+    == Mood { suspicion: 29, reaction: :left_hanging, buildup: Buildup { flourishes: 1 } }
 }
 
 test "so is a sentence with no beginning" {
@@ -111,7 +111,7 @@ test "so is a sentence with no beginning" {
 
 fn Mood.meters(self) -> (Int, Int) { (@temper, @suspicion) }
 
-test "a sentence with no end costs as much if it was softened" {
+test "a sentence with no end still costs 12 if it was softened" {
   var dignitary = Listener.new()
   dignitary.hear_sentence([:sober])
   dignitary.hear_sentence([each(Tone.praise, Tone.joke)])

@@ -69,7 +69,7 @@ pub proof fn words_move_the_meters_as_stated(heard: [Delivery], next: Delivery) 
   spec lacks_beginning = not next.words.starts_sentence and open.is_empty()
   spec lead_up = if next.words.starts_sentence { [] } else { open }
   spec shift = stated_shift(next.words.tone, lead_up, heard)
-  spec penalty = if lacks_end or lacks_beginning { 12 } else { 0 }
+  spec penalty = Int(lacks_end) * (12 + 7 * flourishes_in(open)) + Int(lacks_beginning) * 12
   claim after.temper == (before.temper + shift.0).clamp(0, 100)
   claim after.suspicion == (before.suspicion + shift.1 + penalty).clamp(0, 100)
 
