@@ -53,7 +53,9 @@ test "waiting for the ending beats guessing, in every quarrel" {
 }
 
 test "dropping every insult and demand, and never waiting, collapses the talks" {
-  strategy = Strategy.habitual(Habit { insult: :drop, demand: :drop })
+  set_time_limit(120s)
+  strategy =
+    Strategy.habitual(Habit { insult: :drop, demand: :drop, joins_halves: each(false, true) })
   for seed in 0..2000 {
     result = judge(play(seed, strategy))
     expect result.verdict == :walkout and result.score == 0

@@ -12,6 +12,8 @@ pub data Habit {
   punchline: Choice = :faithful,
   insult: Choice,
   demand: Choice,
+  // Drops the first phrase of a speaker's next sentence whenever their last is unfinished.
+  joins_halves: Bool = false,
 }
 
 pub fn every_habit() -> List<Habit> {
@@ -28,7 +30,11 @@ pub fn every_habit() -> List<Habit> {
   })
 }
 
-fn Habit.key(self, phrase: Phrase) -> Choice {
+fn Habit.key(self, phrase: Phrase, game: Talks) -> Choice {
+  is_first_opening = phrase.original.starts_sentence and not phrase.original.tone.ends_sentence()
+  is_unfinished = game.mood(phrase.speaker.other()).buildup is not none
+  if @joins_halves and is_first_opening and is_unfinished { return :drop }
+
   match phrase.original.tone {
     :praise => @praise
     :joke => @joke
@@ -80,7 +86,7 @@ pub fn Strategy.key(self, game: Talks) -> Choice? {
   for_demand = if self is :patient(choice) { choice } else { Choice.faithful }
   match self {
     :always(choice) => return choice
-    :habitual(habit) => return habit.key(next)
+    :habitual(habit) => return habit.key(next, game)
     _ if is_ending => return key_for_ending(next, for_demand, game)
     :hasty(choice) => return choice
     :patient(_) => {}

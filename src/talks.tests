@@ -1,3 +1,5 @@
+import ./players { Strategy, has_reacted }
+
 // A key, and how many ticks pass before the next one.
 data Step { choice: Choice, wait: u8 }
 
@@ -229,19 +231,20 @@ test "a speaker chooses an ending by their own temper, and not the other side's"
   expect ending_after_insult(:admiral) == :compliment
 }
 
-// Gives a key to each of a quarrel's first phrases as it arrives. Returns the talks once the last
-// has been acted on, and how far that moved its listener's temper and suspicion.
-fn after_keys(seed: Int, keys: [Choice]) -> (Talks, (Int, Int)) {
-  var game = Talks.new(script.deal(seed))
+// Plays as advised, but with these keys from phrase number `first` on. Returns the talks once the
+// last has been acted on, and how far that moved its listener's temper and suspicion.
+fn after_keys(cues: List<Cue>, first: Int, keys: [Choice]) -> (Talks, (Int, Int)) {
+  var game = Talks.new(cues)
   loop {
     expect game.ending() is none
-    if keys.get(game.player.record.size + game.player.choices.size) is some(key) {
-      game.choose(key)
+    next = game.player.record.size + game.player.choices.size
+    if has_reacted(game) and Strategy.patient(:faithful).key(game) is some(advised) {
+      game.choose(keys.get(next - first) else advised)
     }
 
     before = copy game
     game.tick()
-    if game.player.record.get(keys.size - 1) is some(last) {
+    if game.player.record.get(first + keys.size - 1) is some(last) {
       side = last.phrase.speaker.other()
       (was, now) = (before.mood(side), game.mood(side))
       return (game, (now.temper - was.temper, now.suspicion - was.suspicion))
@@ -249,12 +252,49 @@ fn after_keys(seed: Int, keys: [Choice]) -> (Talks, (Int, Int)) {
   }
 }
 
-fn last_heard(side: Side, game: Talks) -> Text {
-  game.listener(side).heard.last()?.words.text else panic("they've heard nothing")
+fn heard_texts(side: Side, game: Talks) -> List<Text> {
+  game.listener(side).heard.map(delivery => delivery.words.text)
 }
 
 test "dropping the goats' demand costs 7 more if their opening was faithful" {
   (opening, cost) = each((Choice.faithful, 22), (Choice.soften, 15))
-  (game, shift) = after_keys(1, [opening, :drop, :faithful, :faithful, :soften])
-  expect last_heard(:admiral, game) == "I knew your father," and shift == (0, cost)
+  (game, shift) = after_keys(script.deal(1), 0, [opening, :drop, :faithful, :faithful, :soften])
+  expect heard_texts(:admiral, game).last() == "I knew your father," and shift == (0, cost)
+}
+
+// In quarrel 12, these soften the first words on the toll, and drop all else that he says before
+// his demand on the mountain. The three in the middle are for her praise of his hat.
+const up_to_the_mountain: List<Choice> = [
+  :soften,
+  :drop,
+  :drop,
+  :soften,
+  :soften,
+  :soften,
+  :drop,
+  :drop,
+]
+
+test "the toll's opening and the mountain's demand are two broken sentences" {
+  (game, shift) = after_keys(script.deal(12), 14, up_to_the_mountain + [:faithful])
+  heard = heard_texts(:margravine, game).last_items(2).join(" ")
+  expect heard.starts_with("I turn to the bridge toll, so ") and heard.contains("top third")
+  expect game.mood(:margravine).temper == 39 and shift == (18, 12 + 12 - 6)
+  expect game.mood(:margravine).reaction == :left_hanging
+}
+
+test "but a softened punchline can end the toll's sentence" {
+  var cues = script.deal(12)
+  others = List.filled_by(20, seed => script.deal(seed)).flat_map(dealt => dealt)
+  duel = others.first_where(cue => cue.phrase.original.text == "so I have challenged it to a duel!")
+  cues[22].phrase = duel?.phrase else panic("it wasn't dealt")
+  (game, shift) = after_keys(cues, 14, up_to_the_mountain + [:soften])
+  expect heard_texts(:margravine, game).last_items(2).join(" ")
+    == "I turn to the bridge toll, but that is by the way."
+  expect shift == (0, 5)
+}
+
+test "a sentence that loses only a middle phrase is still whole" {
+  (game, shift) = after_keys(script.deal(12), 14, [:soften, :drop, :faithful])
+  expect shift == (18 - 4, -6) and game.mood(:margravine).reaction == :grudging
 }
