@@ -1,4 +1,6 @@
-import ./speech { Term, Tone }
+import ./interpreter { Choice, Entry }
+import ./script
+import ./speech { Side, Term, Tone }
 
 const demand: Tone = :demand(Term { topic: :goose, version: :full })
 
@@ -176,4 +178,51 @@ test "a short silence is free, and a long one is remembered" {
 
   dignitary.hear_sentence([:praise])
   expect dignitary.mood().suspicion == 15 and not dignitary.is_impatient()
+}
+
+// Some words, and the place in the script of the sentence that they're from.
+data Fragment { words: Words, sentence: Int }
+
+// Returns what one side is given of a quarrel's four rounds.
+fn fragments(seed: Int, side: Side, other_temper: Int, keys: [Choice; 48]) -> List<Fragment> {
+  var given = List<Fragment>(), sentence = 0
+  for at, cue in script.deal(seed) {
+    sentence += Int(cue.phrase.original.starts_sentence)
+    entry = Entry { phrase: cue.phrase_at(other_temper), fate: :chosen(keys[at]) }
+    if entry.delivered_to(side) is some(words) { given.push(Fragment { words, sentence }) }
+  }
+
+  given
+}
+
+// This goes by the script, where a listener has only the words to go by.
+test "whatever is dropped, words are heard as one sentence just if they were said as one" (
+  seed: u32,
+  side: Side,
+  other_temper: Meter,
+  keys: [Choice; 48],
+) {
+  var mood = Mood {}, open = List<Fragment>()
+  for next in fragments(seed, side, other_temper, keys) {
+    words = next.words
+    is_whole = open.last() is some(last)
+      and (last.sentence == next.sentence or words.text == "but that is by the way.")
+    var cost = 0
+    if not is_whole {
+      if not open.is_empty() {
+        cost += 12 + 7 * open.count(part => part.words.tone != :sober)
+      }
+
+      if not words.starts_sentence { cost += 12 }
+      open.clear()
+    }
+
+    // Both meters are put back where no words can take them to either end.
+    mood = Mood { ..mood, temper: 30, suspicion: 30 }.after_words(words, is_old_news: false)
+    lead_up = open.map(part => part.words.tone)
+    (with_it, without) = (shift(lead_up + [words.tone]), shift(lead_up))
+    expect mood.meters() == (30 + with_it.0 - without.0, 30 + with_it.1 - without.1 + cost)
+    expect (mood.reaction is :left_hanging | :lost) == (cost > 0)
+    if words.tone.ends_sentence() { open.clear() } else { open.push(next) }
+  }
 }

@@ -17,7 +17,7 @@ pub data Habit {
 }
 
 pub fn every_habit() -> List<Habit> {
-  List.filled_by(3.pow(6), number => {
+  List.filled_by(2 * 3.pow(6), number => {
     keys = List.filled_by(6, digit => Choice.all[number / 3.pow(digit) % 3])
     Habit {
       praise: keys[0],
@@ -26,6 +26,7 @@ pub fn every_habit() -> List<Habit> {
       punchline: keys[3],
       insult: keys[4],
       demand: keys[5],
+      joins_halves: number >= 3.pow(6),
     }
   })
 }
