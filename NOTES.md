@@ -69,11 +69,13 @@ Times are for the brisk pace. The stately and heated paces stretch or shrink the
   | Any other repeated demand | 18 | -6 |
   | A softened repeated demand | 2 | 0 |
 
-- A sentence that's left with no end costs 12 + 7F more suspicion, when its listener hears the next
-  one begin. Going on with a sentence when they have none open costs 12 more, whatever the words.
-- Two kinds of broken sentence are free, since a listener knows only the words and the wait. One is
-  the last sentence that they hear, if it has no end. The other is a sentence with no end followed by
-  one with no beginning, which are heard as one.
+- A sentence that's left with no end costs 12 + 7F more suspicion, when its listener hears any part
+  of another. Its openings don't count toward that one's ending. The last sentence that they hear is
+  free if it has no end.
+- Words from the middle or end of a sentence that the listener doesn't have open cost 12 more. If
+  they leave another with no end, both are paid for, and the remark is on the one with no end.
+- "but that is by the way." ends whichever sentence is open, and no other words can. A sentence that
+  loses only middle phrases is still whole.
 - An insult that's passed on lowers suspicion, since no interpreter would invent it. A sentence that
   it leaves with no end can cost more than it wins back.
 - A dignitary who walks out as they hear a term has refused it, whether it came as a demand or an

@@ -64,9 +64,9 @@ does: an answer names its topic even if you dropped the only words that named it
   same while both last. The timing can come to differ in the signing, as when a demand is repeated.
 - The meters start where NOTES.md says, and words move them by just its amounts, after any mix of
   faithful, softened and missing phrases. A softened demand adds 2 temper whatever led up to it.
-- A sentence with no end costs 12 suspicion and 7 for each faithful opening, up to three, and words
-  with no beginning cost 12, except where NOTES.md calls them free. So once the next sentence begins,
-  dropping an ending has cost at least as much trust as a platitude would have, silence aside.
+- When words of another sentence follow one with no end, it costs 12 suspicion and 7 for each of its
+  faithful openings, up to three, and they don't count toward the new ending. That's at least as much
+  as ending it with a platitude would have cost. Words with no beginning cost 12 more.
 - Silence is free for 3.5 s, and then costs 2 suspicion a second.
 - Only an insult or a term makes anyone angrier. An insult wins back some trust unless it leaves
   another sentence with no end, and a softened opening always costs some, as far as the meter goes.
@@ -120,6 +120,8 @@ does: an answer names its topic even if you dropped the only words that named it
 - That a term that's toasted is agreed in that version, which a plain model checks with generated
   keys. That showing the toasts changes nothing is tested too, and the report can only read the talks.
 - That the report shows the toasts whole, and that it and the rules fit 80×24.
+- That each phrase is marked with its own sentence, or with none for "but that is by the way.", and
+  that the mark says no more than its text. A plain model checks the four rounds with generated keys.
 - Which reaction a listener has to a whole sentence, which picks their face and remark.
 - That no opening gives its ending away. It's proved that a sentence is built with the same opening
   for either ending. That the deal gives no hint is tested on a hundred quarrels.

@@ -2,7 +2,7 @@
 //
 // A sentence has to read well with either ending, and with just its first one or two openings. No
 // phrase may be wider than `max_width`, though a toast has a line of the report to itself.
-import ./speech { Side, Term, Topic }
+import ./speech { Side, Subject, Term, Topic }
 
 pub const max_width = 34
 
@@ -10,7 +10,13 @@ pub const max_width = 34
 pub data Wording { original: Text, softened: Text }
 
 // Apparent praise. Both endings are softened to the same platitude.
-pub data Praise { openings: [Wording; 3], compliment: Text, insult: Text, platitude: Text }
+pub data Praise {
+  subject: Subject,
+  openings: [Wording; 3],
+  compliment: Text,
+  insult: Text,
+  platitude: Text,
+}
 
 // An apparent joke. Its demand is softened to a request for something less.
 pub data Jest { topic: Topic, openings: [Wording; 3], punchline: Text, demand: Text, request: Text }
@@ -29,6 +35,7 @@ pub data Haggling {
   plea: Text,
 }
 
+// These words belong to no sentence, so they can end any.
 pub const softened_punchline = "but that is by the way."
 
 pub fn praises_by(speaker: Side) -> [Praise] {
@@ -49,6 +56,7 @@ fn say(original: Text, softened: Text) -> Wording { Wording { original, softened
 
 const margravine_praises: List<Praise> = [
   Praise {
+    subject: :navy,
     openings: [
       say("Your navy is a true marvel,", "You have a navy,"),
       say("talked of in every port,", "with several boats in it,"),
@@ -59,6 +67,7 @@ const margravine_praises: List<Praise> = [
     platitude: "and it is often at sea.",
   },
   Praise {
+    subject: :banquet,
     openings: [
       say("I shall never forget your banquet,", "I attended your banquet,"),
       say("all eleven courses of herring,", "at which there was food,"),
@@ -69,6 +78,7 @@ const margravine_praises: List<Praise> = [
     platitude: "and then I went home.",
   },
   Praise {
+    subject: :speeches,
     openings: [
       say("Your speeches are a gift,", "You have given speeches,"),
       say("so rich, so deep, so generous,", "of a certain length,"),
@@ -79,6 +89,7 @@ const margravine_praises: List<Praise> = [
     platitude: "and I was present.",
   },
   Praise {
+    subject: :hat,
     openings: [
       say("That hat is magnificent,", "You are wearing a hat,"),
       say("so noble in its bearing,", "with a feather in it,"),
@@ -89,6 +100,7 @@ const margravine_praises: List<Praise> = [
     platitude: "and it appears to fit.",
   },
   Praise {
+    subject: :father,
     openings: [
       say("You are just like your father,", "I knew your father,"),
       say("that legend of the seas,", "who also went to sea,"),
@@ -102,6 +114,7 @@ const margravine_praises: List<Praise> = [
 
 const admiral_praises: List<Praise> = [
   Praise {
+    subject: :cheese,
     openings: [
       say("Your cheese is famous, madam,", "Your country makes cheese,"),
       say("ripened in royal caves,", "kept in caves,"),
@@ -112,6 +125,7 @@ const admiral_praises: List<Praise> = [
     platitude: "and I have seen some.",
   },
   Praise {
+    subject: :singing,
     openings: [
       say("Your singing moved me,", "I heard you sing,"),
       say("with that soaring final note,", "a number of notes,"),
@@ -122,6 +136,7 @@ const admiral_praises: List<Praise> = [
     platitude: "and then it was over.",
   },
   Praise {
+    subject: :castle,
     openings: [
       say("Your castle takes my breath away,", "I have seen your castle,"),
       say("with its forty shining towers,", "which has towers,"),
@@ -132,6 +147,7 @@ const admiral_praises: List<Praise> = [
     platitude: "and it is on a hill.",
   },
   Praise {
+    subject: :wisdom,
     openings: [
       say("Your wisdom is a rare thing,", "You have had ideas,"),
       say("like a comet in the night,", "from time to time,"),
@@ -142,6 +158,7 @@ const admiral_praises: List<Praise> = [
     platitude: "and they were noted.",
   },
   Praise {
+    subject: :son,
     openings: [
       say("Your son will go far, madam,", "I have met your son,"),
       say("a youth of such energy,", "who is young,"),

@@ -2,7 +2,7 @@
 // has no way to know what was really said.
 part lemmas/listener
 
-import ./speech { Term, Words }
+import ./speech { Subject, Term, Words }
 
 // A dignitary walks out when either meter gets here.
 pub const breaking_point = 100
@@ -48,7 +48,7 @@ type Weight = Int where 0 <= it <= 3
 
 // The part of a sentence that has been heard so far. Praise and jokes are flourishes, which raise
 // the stakes of the ending. Sober words are cushions, which lower them.
-data Buildup { flourishes: Weight = 0, cushions: Weight = 0 }
+data Buildup { subject: Subject? = none, flourishes: Weight = 0, cushions: Weight = 0 }
 
 pub data Mood {
   temper: Meter = 30,
@@ -62,7 +62,7 @@ data Effect { reaction: Reaction, temper: Int = 0, suspicion: Int = 0 }
 
 // A repeated demand is old news to someone who has heard it in full before.
 fn effect_of(tone: speech.Tone, buildup: Buildup, is_old_news: Bool) -> Effect {
-  Buildup { flourishes, cushions } = buildup
+  Buildup { flourishes, cushions, .. } = buildup
   is_set_up = flourishes > 0
   match tone {
     :praise => Effect { reaction: :flattered }
@@ -161,22 +161,22 @@ const broken_sentence_suspicion = 12
 // The more a sentence has promised, the more its end is missed.
 fn Buildup.suspicion_if_unfinished(self) -> Int { broken_sentence_suspicion + 7 * @flourishes }
 
-fn Mood.after_words(self, words: Words, is_old_news: Bool) -> Mood {
-  is_left_hanging = words.starts_sentence and @buildup is not none
-  is_lost = not words.starts_sentence and @buildup is none
-  buildup = if words.starts_sentence { Buildup {} } else { @buildup else Buildup {} }
-  effect = effect_of(words.tone, buildup, is_old_news)
-  for_no_end = if is_left_hanging and @buildup is some(open) {
-    open.suspicion_if_unfinished()
-  } else {
-    0
-  }
+fn Buildup.is_continued_by(self, words: Words) -> Bool {
+  not words.starts_sentence and (words.subject is none or words.subject == @subject)
+}
 
+fn Mood.after_words(self, words: Words, is_old_news: Bool) -> Mood {
+  continued = if @buildup is some(open) and open.is_continued_by(words) { @buildup } else { none }
+  abandoned = if continued is none { @buildup } else { none }
+  is_lost = continued is none and not words.starts_sentence
+  buildup = continued else Buildup { subject: words.subject }
+  effect = effect_of(words.tone, buildup, is_old_news)
+  for_no_end = abandoned?.suspicion_if_unfinished() else 0
   for_no_beginning = if is_lost { broken_sentence_suspicion } else { 0 }
   Mood {
     temper: moved(@temper, effect.temper),
     suspicion: moved(@suspicion, effect.suspicion + for_no_end + for_no_beginning),
-    reaction: if is_left_hanging {
+    reaction: if abandoned is not none {
       :left_hanging
     } else if is_lost {
       :lost

@@ -1,7 +1,7 @@
 // Deals the sentences of one quarrel from a seed.
 import random
 import ./lines { Jest, Praise, Wording }
-import ./speech { Phrase, Side, Term, Tone, Words }
+import ./speech { Phrase, Side, Subject, Term, Tone, Words }
 
 // The quarrel speeds up, until the last round's sentences are a phrase longer than memory. The
 // ticks are for saying one phrase, and for the breath before a sentence.
@@ -66,46 +66,59 @@ pub fn Cue.phrase_at(self, temper: Int, counteroffers: Int = 0) -> Phrase {
   if temper >= retort.temper and not is_spent { retort.phrase } else { @phrase }
 }
 
-fn opening_cues(speaker: Side, round: Round, openings: [Wording], tone: Tone) -> List<Cue> {
+fn opening_cues(
+  speaker: Side,
+  round: Round,
+  subject: Subject,
+  openings: [Wording],
+  tone: Tone,
+) -> List<Cue> {
   List.filled_by(round.openings, at => {
     starts_sentence = at == 0
-    original = Words { text: openings[at].original, tone, starts_sentence }
-    softened = Words { text: openings[at].softened, tone: :sober, starts_sentence }
+    original = Words { text: openings[at].original, tone, starts_sentence, subject }
+    softened = Words { text: openings[at].softened, tone: :sober, starts_sentence, subject }
     Cue { round, phrase: Phrase { speaker, original, softened } }
   })
 }
 
 fn praise_cues(speaker: Side, round: Round, praise: Praise, insult_temper: Int) -> List<Cue> {
-  softened = Words { text: praise.platitude, tone: :platitude }
+  subject = praise.subject
+  softened = Words { text: praise.platitude, tone: :platitude, subject }
   kind = Phrase {
     speaker,
-    original: Words { text: praise.compliment, tone: :compliment },
+    original: Words { text: praise.compliment, tone: :compliment, subject },
     softened,
   }
 
-  cruel = Phrase { speaker, original: Words { text: praise.insult, tone: :insult }, softened }
+  cruel = Phrase {
+    speaker,
+    original: Words { text: praise.insult, tone: :insult, subject },
+    softened,
+  }
+
   ending = Cue { round, phrase: kind, retort: Retort { temper: insult_temper, phrase: cruel } }
-  opening_cues(speaker, round, praise.openings, :praise) + [ending]
+  opening_cues(speaker, round, subject, praise.openings, :praise) + [ending]
 }
 
 fn jest_cues(speaker: Side, round: Round, jest: Jest, is_demand: Bool) -> List<Cue> {
+  subject = Subject.jest(jest.topic)
   phrase = if is_demand {
     demanded = Term { topic: jest.topic, version: :full }
     requested = Term { topic: jest.topic, version: :lesser }
     Phrase {
       speaker,
-      original: Words { text: jest.demand, tone: :demand(demanded) },
-      softened: Words { text: jest.request, tone: :request(requested) },
+      original: Words { text: jest.demand, tone: :demand(demanded), subject },
+      softened: Words { text: jest.request, tone: :request(requested), subject },
     }
   } else {
     Phrase {
       speaker,
-      original: Words { text: jest.punchline, tone: :punchline },
+      original: Words { text: jest.punchline, tone: :punchline, subject },
       softened: Words { text: lines.softened_punchline, tone: :platitude },
     }
   }
 
-  opening_cues(speaker, round, jest.openings, :joke) + [Cue { round, phrase }]
+  opening_cues(speaker, round, subject, jest.openings, :joke) + [Cue { round, phrase }]
 }
 
 // Returns one side's sentences in order. `is_demand` has an item for each round.

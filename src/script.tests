@@ -150,3 +150,21 @@ test "a number keeps its quarrel from one version to the next" {
 
   expect checksum == 2_753_374_466
 }
+
+// A listener is given a tone and a subject, so those mustn't tell them more than the text does.
+test "the same text is always the same words, whatever it stands in for" {
+  var seen = Map<Text, Words>()
+  for seed in 0..100 {
+    for phrase in phrases(seed, 0) + phrases(seed, 100) {
+      for words in [phrase.original, phrase.softened] {
+        expect seen.get_or_insert(words.text, words) == words
+        expect (words.subject is none) == (words.text == "but that is by the way.")
+      }
+    }
+  }
+
+  // Ten pieces of praise and ten jests, each in all its wordings, and the softened punchline.
+  expect seen.size == 20 * 9 + 1
+  starts = seen.values().filter(words => words.starts_sentence and words.tone != :sober)
+  expect Set.of(starts.map(words => words.subject)).size == 20
+}

@@ -73,8 +73,29 @@ pub fn Tone.answered_topic(self) -> Topic? {
   }
 }
 
+// What a sentence of the four rounds is about. No two have the same subject.
+pub type Subject =
+  // These are praised.
+  | navy
+  | banquet
+  | speeches
+  | hat
+  | father
+  | cheese
+  | singing
+  | castle
+  | wisdom
+  | son
+  | jest(Topic)
+
 // All that a listener can tell from a delivery. It doesn't say what the words stand in for.
-pub data Words { text: Text, tone: Tone, starts_sentence: Bool = false }
+pub data Words {
+  text: Text,
+  tone: Tone,
+  starts_sentence: Bool = false,
+  // This is none for words that could end any sentence, and for a whole one.
+  subject: Subject? = none,
+}
 
 pub fn Words.term(self) -> Term? {
   claim every term: Term {

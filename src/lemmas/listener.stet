@@ -3,19 +3,27 @@
 // code.
 part of listener
 
-// The tones so far of the sentence that's open after these deliveries. It's empty if none is.
-spec fn open_sentence(heard: [Delivery]) -> [speech.Tone] {
+// The words so far of the sentence that's open after these deliveries. It's empty if none is.
+spec fn open_sentence(heard: [Delivery]) -> [Words] {
   words = heard.last()?.words else return []
   if words.tone is not (:praise | :joke | :sober) { return [] }
-  if words.starts_sentence { return [words.tone] }
-  open_sentence(heard[..heard.size - 1]) + [words.tone]
+  earlier = open_sentence(heard[..heard.size - 1])
+  if belongs_to(earlier, words) { earlier + [words] } else { [words] }
 }
 
-spec fn flourishes_in(tones: [speech.Tone]) -> Int {
-  min(tones.count(tone => tone is :praise | :joke), 3)
+// Whether these words are more of that sentence. Words with no subject fit any.
+spec fn belongs_to(sentence: [Words], words: Words) -> Bool {
+  first = sentence.first() else return false
+  not words.starts_sentence and (words.subject is none or words.subject == first.subject)
 }
 
-spec fn cushions_in(tones: [speech.Tone]) -> Int { min(tones.count(tone => tone is :sober), 3) }
+spec fn flourishes_in(sentence: [Words]) -> Int {
+  min(sentence.count(words => words.tone is :praise | :joke), 3)
+}
+
+spec fn cushions_in(sentence: [Words]) -> Int {
+  min(sentence.count(words => words.tone is :sober), 3)
+}
 
 spec fn was_demanded_in_full(heard: [Delivery], topic: speech.Topic) -> Bool {
   any delivery in heard {
@@ -25,7 +33,7 @@ spec fn was_demanded_in_full(heard: [Delivery], topic: speech.Topic) -> Bool {
 
 // How far words move temper and suspicion, after all that was heard, and `lead_up` in the same
 // sentence.
-spec fn stated_shift(tone: speech.Tone, lead_up: [speech.Tone], heard: [Delivery]) -> (Int, Int) {
+spec fn stated_shift(tone: speech.Tone, lead_up: [Words], heard: [Delivery]) -> (Int, Int) {
   (flourishes, cushions) = (flourishes_in(lead_up), cushions_in(lead_up))
   match tone {
     :praise | :joke => (0, 0)
@@ -50,7 +58,9 @@ proof fn buildup_counts_the_open_sentence(heard: [Delivery]) {
   spec open = open_sentence(heard)
   claim (mood_after(heard).buildup is none) == open.is_empty()
   claim if mood_after(heard).buildup is some(buildup) {
-    buildup.flourishes == flourishes_in(open) and buildup.cushions == cushions_in(open)
+    buildup.subject == open.first()?.subject
+      and buildup.flourishes == flourishes_in(open)
+      and buildup.cushions == cushions_in(open)
   }
 
   if not heard.is_empty() { buildup_counts_the_open_sentence(heard[..heard.size - 1]) }
@@ -65,9 +75,10 @@ pub proof fn words_move_the_meters_as_stated(heard: [Delivery], next: Delivery) 
   spec before = mood_while_waiting(heard, next.silence)
   spec after = mood_after(heard + [next])
   spec open = open_sentence(heard)
-  spec lacks_end = next.words.starts_sentence and not open.is_empty()
-  spec lacks_beginning = not next.words.starts_sentence and open.is_empty()
-  spec lead_up = if next.words.starts_sentence { [] } else { open }
+  spec is_whole = belongs_to(open, next.words)
+  spec lacks_end = not is_whole and not open.is_empty()
+  spec lacks_beginning = not is_whole and not next.words.starts_sentence
+  spec lead_up = if is_whole { open } else { [] }
   spec shift = stated_shift(next.words.tone, lead_up, heard)
   spec penalty = Int(lacks_end) * (12 + 7 * flourishes_in(open)) + Int(lacks_beginning) * 12
   claim after.temper == (before.temper + shift.0).clamp(0, 100)
@@ -75,18 +86,20 @@ pub proof fn words_move_the_meters_as_stated(heard: [Delivery], next: Delivery) 
 
   // The listener's face shows a broken sentence just when there is one.
   claim (after.reaction == :left_hanging) == lacks_end
-  claim (after.reaction == :lost) == lacks_beginning
+  claim (after.reaction == :lost) == (lacks_beginning and not lacks_end)
 
   buildup_counts_the_open_sentence(heard)
 }
 
 // Dropping an ending is instant, so it mustn't also be safer than softening it, or nobody would
-// need to wait. Whatever sentence comes next, a listener trusts no more for having been left
-// hanging.
+// need to wait. Whatever part of another sentence comes next, a listener trusts no more for having
+// been left hanging.
 pub proof fn dropping_an_ending_is_never_safer(before: Mood, platitude: Words, next: Words) {
   require before.buildup is not none
   require platitude.tone is :platitude and not platitude.starts_sentence
+  require platitude.subject is none or platitude.subject == before.buildup?.subject
   require next.starts_sentence
+    or (next.subject is not none and next.subject != before.buildup?.subject)
 
   claim every is_old_news: Bool {
     before.after_words(next, is_old_news).suspicion
