@@ -1,4 +1,5 @@
-import ./players { Strategy, has_reacted }
+import ./outcome
+import ./players { Strategy, has_reacted, play }
 
 // A key, and how many ticks pass before the next one.
 data Step { choice: Choice, wait: u8 }
@@ -297,4 +298,43 @@ test "but a softened punchline can end the toll's sentence" {
 test "a sentence that loses only a middle phrase is still whole" {
   (game, shift) = after_keys(script.deal(12), 14, [:soften, :drop, :faithful])
   expect shift == (18 - 4, -6) and game.mood(:margravine).reaction == :grudging
+}
+
+test "on the advised play of quarrel 5, he has heard the sea's new name before he grants it" {
+  game = play(5, :patient(:faithful), :faithful)
+  demand = game.admiral.heard.first_where(delivery => delivery.words.term()?.topic == :sea)
+  expect demand?.words.text is some(text) and text.contains("sea") and text.contains("Ottilie")
+  expect heard_texts(:margravine, game).has("Aye, the Ottilie Sea, poor thing.")
+
+  result = outcome.judge(game)
+  expect result.verdict == :lasting_peace
+  expect result.clauses.count(clause => clause.is_compromise()) == 2
+  expect game.mood(:margravine).temper == 38 and game.mood(:admiral).temper == 39
+}
+
+test "without its opening, the goats' demand still names them and their flagship" {
+  (game, shift) = after_keys(script.deal(1), 0, [:drop, :faithful])
+  heard = heard_texts(:admiral, game).join(" ")
+  expect heard.contains("goats") and heard.contains("flagship") and shift == (18, 6)
+}
+
+test "softened, it names them and a raft, and nothing of the flagship" {
+  (game, _) = after_keys(script.deal(1), 0, [:drop, :soften])
+  heard = heard_texts(:admiral, game).join(" ")
+  expect heard.contains("goats") and heard.contains("raft") and not heard.contains("flagship")
+}
+
+test "she answers on the mountain once she has heard of it, even after words on the toll" {
+  var game = after_keys(script.deal(12), 14, up_to_the_mountain + [:faithful]).0
+  expect heard_texts(:margravine, game).last() is some(text)
+    and text.contains("mountain's top third")
+  while game.ending() is none {
+    if has_reacted(game) and Strategy.patient(:faithful).key(game) is some(key) {
+      game.choose(if game.floor.round() == :signing { :faithful } else { key })
+    }
+
+    game.tick()
+  }
+
+  expect game.admiral.heard.any(delivery => delivery.words.tone.answered_topic() == :mountain)
 }
