@@ -61,6 +61,42 @@ test "each names its own version, and no lesser or vague one lets the full versi
   expect line.courtesy.lower_ascii().contains(name)
 }
 
+fn jest_on(topic: Topic) -> Jest {
+  Side.all.flat_map(speaker => copy jests_by(speaker)).first_where(jest => jest.topic == topic)
+    else panic("it has no jest")
+}
+
+// Any of the openings may have been withheld, and a demand still counts as heard.
+test "a demand's ending names its topic and its own version, as it's said and as it's softened" {
+  (topic, version) = (each(Topic.all), each(speech.Version.all))
+  (jest, (name, full, lesser)) = (jest_on(topic), key_words(topic))
+  text = if version is :full { jest.demand.lower_ascii() } else { jest.request.lower_ascii() }
+  expect text.starts_with("so ") and text.contains(name)
+  expect (text.contains(full), text.contains(lesser)) == (version == :full, version == :lesser)
+  if topic is :sea { expect text.contains("sea") }
+}
+
+// Returns each topic's name and full version that a text mentions. A lesser version isn't among
+// them, since anyone may think of it for a counteroffer.
+fn mentions(text: Str) -> Set<Text> {
+  known = Topic.all.flat_map(topic => [Text(key_words(topic).0), Text(key_words(topic).1)])
+  Set.of(known.filter(word => text.lower_ascii().contains(word)))
+}
+
+test "an answer mentions nothing that the one phrase which it answers didn't" {
+  topic = each(Topic.all)
+  (jest, line) = (jest_on(topic), haggling_over(topic))
+  (heard, answer) = each(
+    (jest.demand, line.grant),
+    (jest.demand, line.counteroffer),
+    (jest.request, line.acceptance),
+    (line.insistence, line.grant),
+    (line.plea, line.acceptance),
+  )
+
+  expect mentions(answer).difference(mentions(heard)).keys() == []
+}
+
 test "a toast names its topic and its own version, and not the other" {
   (topic, version) = (each(Topic.all), each(speech.Version.all))
   (text, (name, full, lesser)) = (toast_to(Term { topic, version }).lower_ascii(), key_words(topic))
