@@ -34,6 +34,8 @@ Times are for the brisk pace. The stately and heated paces stretch or shrink the
   sentence has four phrases, so its first must be dealt with before its ending is labeled. Then
   comes the signing.
 - Five of the eight jests are demands, each on its own topic. Softening one delivers a lesser term.
+  Either way, its ending makes the topic and version plain by itself, and the demand counts as heard
+  whenever that ending is delivered.
 - Each side makes two or three of the demands, and either side may be the one with three.
 - Each side's four pieces of praise include two insults, a third if their temper is 40 or more when
   they reach its ending, and a fourth at 65. So a number repeats a quarrel's openings, but how it's

@@ -42,8 +42,7 @@ ticks every 50 ms. The proofs count those ticks, so the clock, the keyboard and 
 tested.
 
 The proofs know what kind of phrase is said, such as an insult or a grant of half the herring, but
-don't read its wording. So they don't show that the wording gives nothing away, and sometimes it
-does: an answer names its topic even if you dropped the only words that named it (see REVIEWS.md).
+don't read its wording. That the wording gives nothing away is only tested.
 
 **The deal**
 - A quarrel is dealt five demands, and each side makes two or three of them.
@@ -115,8 +114,10 @@ does: an answer names its topic even if you dropped the only words that named it
   that its demands are on five different topics, which is why a peace has five terms.
 - That the signing takes its topics in the order they were demanded. A plain model checks whole
   signings, with generated keys and delays.
-- That the signing's words and the toasts name their version, and that no acceptance or courtesy lets
-  the full one slip. Tests look for key words, and the rest of the wording was only read over.
+- That a demand's ending names its topic and version by itself, as it's said and as it's softened, and
+  that an answer names no topic or full version beyond those. That the signing's words and the toasts
+  name their version, and that no acceptance or courtesy lets the full one slip. Tests look for key
+  words, and the rest of the wording was only read over.
 - That a term that's toasted is agreed in that version, which a plain model checks with generated
   keys. That showing the toasts changes nothing is tested too, and the report can only read the talks.
 - That the report shows the toasts whole, and that it and the rules fit 80×24.

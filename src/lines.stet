@@ -18,7 +18,8 @@ pub data Praise {
   platitude: Text,
 }
 
-// An apparent joke. Its demand is softened to a request for something less.
+// An apparent joke. Its demand is softened to a request for something less. A listener may hear
+// none of the openings, so each of those two names its topic and version.
 pub data Jest { topic: Topic, openings: [Wording; 3], punchline: Text, demand: Text, request: Text }
 
 // The signing's sentences on one topic. A speaker may have heard nothing but the term, so none
@@ -179,8 +180,8 @@ const margravine_jests: List<Jest> = [
       say("and teach her to yodel,", "and a matter of some weight,"),
     ],
     punchline: "but she bites, so keep her!",
-    demand: "so hand her over by Friday.",
-    request: "so might she visit on Sundays?",
+    demand: "so hand over the goose by Friday.",
+    request: "so might the goose visit Sundays?",
   },
   Jest {
     topic: :lighthouse,
@@ -190,8 +191,8 @@ const margravine_jests: List<Jest> = [
       say("till even my goats blush,", "and is very bright,"),
     ],
     punchline: "and I fear we are now engaged!",
-    demand: "so put it out at nine each night.",
-    request: "so might it have a lampshade?",
+    demand: "so douse your lighthouse at nine.",
+    request: "so perhaps a lighthouse lampshade?",
   },
   Jest {
     topic: :herring,
@@ -201,8 +202,8 @@ const margravine_jests: List<Jest> = [
       say("and a lemon as big as a barn,", "especially in winter,"),
     ],
     punchline: "but I am saving room for cake!",
-    demand: "so half the catch is now mine.",
-    request: "so could you spare a barrel?",
+    demand: "so half the herring is now mine.",
+    request: "so pray spare a barrel of herring.",
   },
   Jest {
     topic: :sea,
@@ -212,8 +213,8 @@ const margravine_jests: List<Jest> = [
       say("and both ringed with wrecks,", "at some cost in ink,"),
     ],
     punchline: "but one of me is quite enough!",
-    demand: "so reprint every chart by May.",
-    request: "so might one bay bear my name?",
+    demand: "so rename the sea Ottilie by May.",
+    request: "so might one sea bay bear my name?",
   },
   Jest {
     topic: :goats,
@@ -223,8 +224,8 @@ const margravine_jests: List<Jest> = [
       say("eating the rigging as they go,", "to the summer markets,"),
     ],
     punchline: "but they can't tie a knot!",
-    demand: "so I am taking your flagship.",
-    request: "so might we borrow a raft?",
+    demand: "so your flagship goes to my goats.",
+    request: "so might my goats borrow a raft?",
   },
 ]
 
@@ -237,8 +238,8 @@ const admiral_jests: List<Jest> = [
       say("loitering there all day,", "over our best beach,"),
     ],
     punchline: "so I have challenged it to a duel!",
-    demand: "so take off the top third.",
-    request: "so might you trim its trees?",
+    demand: "so lop your mountain's top third.",
+    request: "so pray trim the mountain's trees.",
   },
   Jest {
     topic: :toll,
@@ -248,8 +249,8 @@ const admiral_jests: List<Jest> = [
       say("having a parrot to support,", "for the third year,"),
     ],
     punchline: "so do come and join my crew!",
-    demand: "so abolish it this very day.",
-    request: "so might Mondays be half price?",
+    demand: "so abolish the toll this very day.",
+    request: "so might Monday's toll be halved?",
   },
   Jest {
     topic: :alphorns,
@@ -259,8 +260,8 @@ const admiral_jests: List<Jest> = [
       say("and sigh in the harbor,", "and confuse the whales,"),
     ],
     punchline: "so expect a very large wedding!",
-    demand: "so every horn must be burned.",
-    request: "so might they play softly?",
+    demand: "so every alphorn must be burned.",
+    request: "so might the alphorns play softly?",
   },
   Jest {
     topic: :snow,
@@ -270,8 +271,8 @@ const admiral_jests: List<Jest> = [
       say("and waters down the fish,", "and runs to our coast,"),
     ],
     punchline: "so I have arrested a puddle!",
-    demand: "so you owe us a crown a bucket.",
-    request: "so might you warn us first?",
+    demand: "so pay for snow, a crown a bucket.",
+    request: "so might you warn us of snowmelt?",
   },
   Jest {
     topic: :palace,
@@ -281,8 +282,8 @@ const admiral_jests: List<Jest> = [
       say("and sail about in the bath,", "for much of the year,"),
     ],
     punchline: "but I get landsick on stairs!",
-    demand: "so have your things out by noon.",
-    request: "so might I stay one weekend?",
+    demand: "so quit the palace; I'm moving in.",
+    request: "so might I have a palace weekend?",
   },
 ]
 

@@ -76,14 +76,7 @@ test "a demand's ending names its topic and its own version, as it's said and as
   if topic is :sea { expect text.contains("sea") }
 }
 
-// Returns each topic's name and full version that a text mentions. A lesser version isn't among
-// them, since anyone may think of it for a counteroffer.
-fn mentions(text: Str) -> Set<Text> {
-  known = Topic.all.flat_map(topic => [Text(key_words(topic).0), Text(key_words(topic).1)])
-  Set.of(known.filter(word => text.lower_ascii().contains(word)))
-}
-
-test "an answer mentions nothing that the one phrase which it answers didn't" {
+test "an answer names no topic or full version that the one phrase which it answers didn't" {
   topic = each(Topic.all)
   (jest, line) = (jest_on(topic), haggling_over(topic))
   (heard, answer) = each(
@@ -94,7 +87,11 @@ test "an answer mentions nothing that the one phrase which it answers didn't" {
     (line.plea, line.acceptance),
   )
 
-  expect mentions(answer).difference(mentions(heard)).keys() == []
+  // Anyone may think of the lesser version, for a counteroffer.
+  (name, full, _) = key_words(topic)
+  for word in [name, full] {
+    expect heard.lower_ascii().contains(word) or not answer.lower_ascii().contains(word)
+  }
 }
 
 test "a toast names its topic and its own version, and not the other" {

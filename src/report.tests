@@ -22,14 +22,14 @@ test "a softened demand shows as two beliefs and two wordings" {
   expect shown[0].starts_with("Two different treaties 0 terms agreed")
   expect shown.has("The Margravine believes The Admiral believes")
   expect shown.has("Goat ferry They get the flagship They borrow a raft ≠ differs")
-  expect shown.has("so I am taking your flagship. ≠ so might we borrow a raft?")
+  expect shown.has("so your flagship goes to my goats. ≠ so might my goats borrow a raft?")
 }
 
 test "a faithful demand shows as agreed" {
   shown = report_on(play(1, :patient(:faithful)), 80)
   expect shown[0].starts_with("A lasting peace 5 terms agreed")
   expect shown.has("The goose Vorn gets her by Friday Vorn gets her by Friday ✓ agreed")
-  expect shown.has("so hand her over by Friday. = so hand her over by Friday.")
+  expect shown.has("so hand over the goose by Friday. = so hand over the goose by Friday.")
   expect shown.has("Aye, my goose defects by Friday. = Aye, my goose defects by Friday.")
 }
 
@@ -53,14 +53,14 @@ test "a walkout says who left, and the transcripts scroll to its last phrase" {
   expect shown[1] == "The Admiral has you arrested as a spy. Nothing is signed."
   expect shown.has("Alphorns (it never came up) All of them are burned ✗ unheard")
   expect shown.has("The Margravine's transcript The Admiral's transcript ↑↓ scroll")
-  expect shown.has("(dropped) ✗ so every horn must be burned.")
+  expect shown.has("(dropped) ✗ so every alphorn must be burned.")
   expect shown.last() == "winking all night long, ha ha, ✗ (too late)"
 }
 
 test "the demand that someone walks out on isn't shown as agreed" {
   shown = report_on(play(5, :always(:faithful)), 23, end_key)
   expect shown[1] == "The Admiral overturns the table and leaves. Nothing is signed."
-  expect shown.last() == "so put it out at nine each night. = so put it out at nine each night."
+  expect shown.last() == "so douse your lighthouse at nine. = so douse your lighthouse at nine."
   expect shown[0] == "The talks collapse 3 terms agreed · Score 0"
   expect shown.has("Lighthouse It goes dark at nine (walked out on it) ✗ refused")
   expect shown.has("Goat ferry They get the flagship They get the flagship ✓ agreed")

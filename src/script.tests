@@ -148,7 +148,7 @@ test "a number keeps its quarrel from one version to the next" {
     }
   }
 
-  expect checksum == 2_753_374_466
+  expect checksum == 112_542_115
 }
 
 // A listener is given a tone and a subject, so those mustn't tell them more than the text does.

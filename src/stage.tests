@@ -67,7 +67,7 @@ test "the keys show what they would say for the next phrase that has none" {
   expect picture(game).contains("soften     I turn to my goats,")
   game.choose(:soften)
   expect picture(game).contains("✓ soften")
-    and picture(game).contains("soften     so might we borrow")
+    and picture(game).contains("soften     so might my goats borrow")
   game.tick()
   expect picture(game).contains("To Admiral     I turn to my goats,")
 }
@@ -84,7 +84,7 @@ test "the notice of a forgotten phrase outlasts the next delivery" {
   game.choose(:soften)
   game.choose(:faithful)
   game.tick()
-  expect picture(game).contains("To Admiral     so I am taking your flagship.")
+  expect picture(game).contains("To Admiral     so your flagship goes to my goats.")
   expect picture(game).contains("You forgot     {opening}")
 }
 
@@ -94,7 +94,7 @@ test "a notice goes once it's stale, and a dropped phrase has its own" {
   game.choose(:drop)
   while game.floor.finished == 4 { game.tick() }
   expect not picture(game).contains("You forgot")
-  expect picture(game).contains("You dropped    so I am taking your flagship.")
+  expect picture(game).contains("You dropped    so your flagship goes to my goats.")
   game.choose(:faithful)
   game.tick()
   expect not picture(game).contains("You dropped")
@@ -137,7 +137,7 @@ test "no phrase is marked while a key would be lost with the one that was forgot
     game.tick()
   }
 
-  expect picture(game).contains("▸ so I am taking your flagship.")
+  expect picture(game).contains("▸ so your flagship goes to my goats.")
 }
 
 test "a bar is only empty or full at its ends" {
