@@ -79,10 +79,24 @@ test "her toast and then his come under the verdict, whether to a full term, a l
     "Admiral: “To alphorns played softly. I've grown fond of a dull ache.”",
   ]
 
-  expect report_after(:patient(:drop))[2..4] == [
-    "Margravine: “To the end of this meeting, which I thought its best feature.”",
-    "Admiral: “To the end of this meeting! I've been on jollier shipwrecks.”",
-  ]
+  expect report_after(:patient(:drop))[2..4] == nothing_won
+}
+
+const nothing_won: List<Text> = [
+  "Margravine: “To the end of this meeting, which I thought its best feature.”",
+  "Admiral: “To the end of this meeting! I've been on jollier shipwrecks.”",
+]
+
+test "a nice chat doesn't say that they think they've won, above two toasts to nothing" {
+  shown = report_on(play(0, :patient(:drop)), 23)
+  expect shown[0].starts_with("A nice chat") and shown[2..4] == nothing_won
+  expect not shown[1].contains("won")
+}
+
+test "nor do two different treaties call them delighted" {
+  shown = report_on(play_signing(before_signing(10, [:faithful; 5]), [:soften; 5]), 23)
+  expect shown[0].starts_with("Two different treaties") and shown[2..4] == nothing_won
+  expect not shown[1].contains("delighted")
 }
 
 test "every toast fits on one line between the report's margins" {
