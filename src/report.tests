@@ -99,6 +99,16 @@ test "nor do two different treaties call them delighted" {
   expect not shown[1].contains("delighted")
 }
 
+// A verdict doesn't know what either side has been told, so that's left to the toasts.
+test "no verdict's line says whether anyone has won, or is glad or sorry" {
+  verdict = each(Verdict.all.filter(verdict => verdict != :walkout))
+  line = epilogue(Talks.new(script.deal(0)), verdict).lower_ascii()
+  winning = ["won", "win", "victor", "triumph", "lost", "lose", "defeat"]
+  feeling = ["delight", "pleased", "happ", "glad", "satisf", "sorry", "disappoint"]
+  expect not line.words().any(word => (winning[..] + feeling).any(stem => word.starts_with(stem)))
+  expect line.char_count() <= 78
+}
+
 test "every toast fits on one line between the report's margins" {
   speaker = each(Side.all)
   term = Term { topic: each(speech.Topic.all), version: each(speech.Version.all) }
