@@ -1,11 +1,7 @@
 # Notes
 
 ## Open questions about the spec
-- Has a dignitary "won" a term that they were never told they'd won? If I soften or drop a grant, the
-  term can still be agreed, yet its maker hears just what they'd hear of a withheld counteroffer.
-  Toasting one and not the other would break rule 10. So only an answer that reached them with its
-  version counts, and a toast can pass over a term that the report shows as agreed. The other way to
-  keep rule 10 is to toast whatever they believe, but then nobody would ever have won nothing.
+None.
 
 ## Rules that must always hold
 1. A listener reacts only to the words that I delivered, and to how long I kept them waiting. What
@@ -128,4 +124,6 @@ Times are for the brisk pace. The stately and heated paces stretch or shrink the
   full. Failing that, they put a brave face on the first that they've won in its lesser version.
   Failing that, they drink to the end of the meeting.
 - They've won a demand in full if they heard it granted, and in its lesser version if they heard a
-  counteroffer or an acceptance. A softened answer wins them nothing, and nor does a missing one.
+  counteroffer or an acceptance. A softened answer wins them nothing, and nor does a missing one. So a
+  toast can pass over a term that the report shows as agreed.
+- The line under the verdict fits any toasts, so it never says what either side thinks they've won.

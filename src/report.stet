@@ -44,6 +44,7 @@ table color_of(verdict: Verdict) -> tui.Color {
   :lasting_peace                               => :green
 }
 
+// Each line has to fit any toasts that can follow it, so none says what anyone thinks they've won.
 fn epilogue(game: Talks, verdict: Verdict) -> Text {
   match verdict {
     :walkout => match game.ending() {
@@ -52,9 +53,8 @@ fn epilogue(game: Talks, verdict: Verdict) -> Text {
       some(:lost_trust(side)) => "The {side.title} has you arrested as a spy. Nothing is signed."
       some(:concluded) | none => panic("a walkout has someone who walked out")
     }
-    :two_treaties =>
-      "Both sign, delighted. You have until they compare copies to leave the country."
-    :no_treaty => "Each goes home sure of having won, and the other has heard nothing about it."
+    :two_treaties => "Both sign. You have until they compare copies to leave the country."
+    :no_treaty => "Neither has heard a single demand, so there is nothing to sign but the menu."
     :partial_treaty => "They sign. Each will be surprised by what the other doesn't do next."
     :cold_peace => "They sign the same treaty, with separate pens. Nobody stays for dinner."
     :lasting_peace =>

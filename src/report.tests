@@ -132,8 +132,8 @@ fn every_ending() -> List<(Talks, Text, Text)> {
   [
     (insulted, "The talks collapse", "The Margravine overturns the table"),
     (ignored, "The talks collapse", "The Admiral has you arrested"),
-    (after_one_slip(:soften), "Two different treaties", "Both sign, delighted."),
-    (play(0, :patient(:drop)), "A nice chat", "Each goes home sure of having won"),
+    (after_one_slip(:soften), "Two different treaties", "Both sign. You have until"),
+    (play(0, :patient(:drop)), "A nice chat", "Neither has heard a single demand"),
     (after_one_slip(:drop), "A treaty with holes in it", "They sign. Each will be surprised"),
     (play(1, :hasty(:soften)), "A cold peace", "They sign the same treaty, with separate pens."),
     (play(1, :patient(:faithful)), "A lasting peace", "They sign the same treaty, and go in"),
