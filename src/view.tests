@@ -171,6 +171,13 @@ test "the rules say what a lasting peace needs and earns, and nothing is cut off
   expect sitting.screen().words().list() == shown.words().list()
 }
 
+test "the rules give the hint for the last round, before the talks and in a pause" {
+  var sitting = Sitting.new()
+  shown = sitting.press(each("", "  ")).words().list().join(" ")
+  expect shown.contains("In the last round, sentences are longer than your memory.")
+  expect shown.contains("read an ending as it slides, before it has a label.")
+}
+
 // Plays four rounds as the briefing advises, and passes on all of the signing.
 fn Sitting.settle_quarrel_ten(edit self) {
   @app = App.new(10)
