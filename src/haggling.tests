@@ -1,4 +1,4 @@
-// The signing, played in real time: first that of quarrel 10, and then any.
+// The signing, played in real time: first those of quarrels 10 and 31, and then any.
 import ./interpreter { Choice, Entry }
 import ./outcome { Verdict, judge }
 import ./players { Strategy, before_signing, play_signing }
@@ -86,6 +86,17 @@ test "dropping every answer wins all in full, but the cold peace scores less tha
   expect tempers(game).1 == 53
   expect_peace(game, :cold_peace, 0, 500)
   expect judge(game).score < judge(quarrel_ten(:faithful, [])).score
+}
+
+test "reading the last round's two jokes as they slide wins quarrel 31" {
+  early = before_signing(31, [:faithful; 5], :reading)
+  jokes =
+    early.player.record[32..].filter(entry => entry.phrase.original.tone is :joke | :punchline)
+  expect jokes.map(entry => entry.fate == :chosen(:faithful)) == [true; 8]
+
+  game = play_signing(early, [:faithful, :drop, :drop, :faithful, :drop])
+  expect tempers(game) == (45, 48)
+  expect_peace(game, :lasting_peace, 1, 660)
 }
 
 test "softening the alphorn demand leaves a cold peace, with only the herring won in full" {

@@ -56,6 +56,8 @@ pub type Strategy =
   | habitual(Habit)
   // Waits for the ending. This key is for a demand, and for an acceptance that would give it away.
   | patient(Choice)
+  // Waits too, and passes on every demand. In the last round, it reads an ending as it slides.
+  | reading
 
 // About the time that a person takes to read an ending and press a key.
 const reaction_ticks = 14
@@ -90,10 +92,17 @@ pub fn Strategy.key(self, game: Talks) -> Choice? {
     :habitual(habit) => return habit.key(next, game)
     _ if is_ending => return key_for_ending(next, for_demand, game)
     :hasty(choice) => return choice
-    :patient(_) => {}
+    :patient(_) | :reading => {}
   }
 
-  ending = pending.first_where(phrase => phrase.original.tone.ends_sentence()) else {
+  is_reading = self is :reading and game.floor.round() == :last_words
+  seen = if is_reading and game.floor.sliding is some(phrase) {
+    pending + [phrase]
+  } else {
+    copy pending
+  }
+
+  ending = seen.first_where(phrase => phrase.original.tone.ends_sentence()) else {
     return if pending.size == capacity { Choice.soften } else { none }
   }
 
@@ -137,10 +146,14 @@ pub fn after_one_slip(slip: Choice) -> Talks {
 }
 
 // Plays four rounds patiently, with a key for each demand.
-pub fn before_signing(seed: Int, for_demands: [Choice; 5]) -> Talks {
+pub fn before_signing(
+  seed: Int,
+  for_demands: [Choice; 5],
+  strategy: Strategy = :patient(:faithful),
+) -> Talks {
   var game = Talks.new(script.deal(seed)), made = 0
   while game.ending() is none and game.floor.round() != :signing {
-    if has_reacted(game) and Strategy.patient(:faithful).key(game) is some(choice) {
+    if has_reacted(game) and strategy.key(game) is some(choice) {
       is_demand = game.player.undecided()?.original.tone is some(:demand(_))
       game.choose(if is_demand { for_demands[made] } else { choice })
       made += Int(is_demand)
