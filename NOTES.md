@@ -91,7 +91,9 @@ Times are for the brisk pace. The stately and heated paces stretch or shrink the
 - Always softening the first phrase of a four-phrase sentence isn't enough for one in about 4% of
   quarrels, whichever answers are then passed on or dropped. There a player can pass on all of a
   last-round joke or compliment, by reading its ending as it slides or remembering it from an
-  earlier try.
+  earlier try. The rules page says that these sentences are longer than memory, and that an ending
+  can be read as it slides. In about one quarrel in 10,000, waiting to read it costs just too much
+  suspicion, and it takes a retry with the endings known.
 - The talks wait during a pause, while the program is suspended and while the terminal is too small.
 - A new quarrel is the one with the next number. Nothing is saved.
 
