@@ -120,14 +120,19 @@ don't read its wording. That the wording gives nothing away is only tested.
   words, and the rest of the wording was only read over.
 - That a term that's toasted is agreed in that version, which a plain model checks with generated
   keys. That showing the toasts changes nothing is tested too, and the report can only read the talks.
-- That the report shows the toasts whole, and that it and the rules fit 80×24.
+- That the report shows the toasts whole, and that it and the rules fit 80×24. A search for key words
+  checks that the line above the toasts doesn't say who has won.
 - That each phrase is marked with its own sentence, or with none for "but that is by the way.", and
   that the mark says no more than its text. A plain model checks the four rounds with generated keys.
 - Which reaction a listener has to a whole sentence, which picks their face and remark.
 - That no opening gives its ending away. It's proved that a sentence is built with the same opening
   for either ending. That the deal gives no hint is tested on a hundred quarrels.
 - That waiting beats guessing or leaning on one key. Scripted players check it on twenty quarrels,
-  where the one who waits drops every counteroffer, or both pass them all on.
+  where the one who waits drops every counteroffer, or both pass them all on. Over those twenty, waiting
+  also scores more in total than any habit of one key for each label, though a lucky guess can win a
+  single quarrel. Dropping every insult and demand collapses each of quarrels 0 to 1999.
+- That the briefing's advice can win. A player who follows it, reads the last round's endings as they
+  slide and retries the signing can get a lasting peace in each of quarrels 0 to 1999.
 - That the screens show the meters, memory, terms and transcripts that they're given, and that no
   face, meter or remark shows what wasn't delivered. So are the labels, the reminder of a demand,
   and that the progress bar never goes back.

@@ -1,4 +1,6 @@
 # Reviews
+The bugs and questions in these two reviews have all been dealt with since. NOTES.md has the rules as
+they are today.
 
 ## 2027-01-09, at 2a13b8d
 One small bug, in the wording of the signing. No wrong verdict, score or term was found, and no panic.
