@@ -6,7 +6,7 @@
   quarrels 0 to 1999. The advised play averages 735 if it settles, and 947 if it insists. But a
   guess can fit one quarrel. A tuned guesser who drops some demands, and so wins them in full, beats
   the advised play that settles in up to half of those quarrels, and one beats the play that insists
-  in 141. Ruling that out would take other amounts than those below.
+  in 141. The amounts below are the owner's, so that stays.
 
 ## Rules that must always hold
 1. A listener reacts only to the words that I delivered, and to how long I kept them waiting. What
