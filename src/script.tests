@@ -137,18 +137,17 @@ test "a phrase has the tone that its words were written for, softened or not" (
 test "a seed repeats its quarrel" { expect deal(7) == deal(7) and deal(7) != deal(8) }
 
 // People pass numbers on, so each has to keep its quarrel. If you reword a line on purpose, change
-// the checksum. The numbers that are left out once gave one side four demands.
+// the checksum.
 test "a number keeps its quarrel from one version to the next" {
   var checksum: u32 = 0
   for seed in 0..100 {
-    if seed is 6 | 14 | 16 | 17 | 22 | 47 | 50 | 52 | 68 { continue }
     for cue in deal(seed) {
       checksum = crc.crc32(checksum, cue.phrase.original.text)
       if cue.retort is some(retort) { checksum = crc.crc32(checksum, "{retort.temper}") }
     }
   }
 
-  expect checksum == 112_542_115
+  expect checksum == 1_366_466_659
 }
 
 // A listener is given a tone and a subject, so those mustn't tell them more than the text does.
