@@ -1,19 +1,15 @@
 // The signing, played in real time: first those of quarrels 10 and 31, and then any.
 import ./interpreter { Choice, Entry }
 import ./outcome { Verdict, judge }
-import ./players { Strategy, before_signing, play_signing }
+import ./players { Player, before_signing, play_signing, quarrel_ten, signing_start, typed }
 import ./script { Cue }
 import ./speech { Phrase, Side, Term, Tone, Topic, Words }
 import ./talks { Talks }
 import ./treaty { Clause }
 
-// Plays the herring demand with the first key, and the signing with the rest.
-fn quarrel_ten(for_herring: Choice, keys: List<Choice>) -> Talks {
-  play_signing(before_signing(10, [:faithful, :faithful, :faithful, :faithful, for_herring]), keys)
-}
-
 fn said(game: Talks) -> List<(Side, Tone)> {
-  game.player.minutes()[48..].map(entry => (entry.phrase.speaker, entry.phrase.original.tone))
+  game.player.minutes()[signing_start..]
+    .map(entry => (entry.phrase.speaker, entry.phrase.original.tone))
 }
 
 fn tempers(game: Talks) -> (Int, Int) {
@@ -48,18 +44,18 @@ const haggled: List<(Side, Tone)> = [
 ]
 
 test "the signing begins with the tempers that the herring demand left" {
-  (key, his) = each((Choice.faithful, 37), (Choice.soften, 33), (Choice.drop, 31))
-  expect tempers(before_signing(10, [:faithful, :faithful, :faithful, :faithful, key])) == (25, his)
+  (demands, his) = each(("fffff", 37), ("ffffs", 33), ("ffffd", 31))
+  expect tempers(before_signing(10, typed(demands))) == (25, his)
 }
 
 test "counteroffers that are passed on are compromises, and nobody makes a third" {
-  game = quarrel_ten(:faithful, [])
+  game = quarrel_ten()
   expect said(game) == haggled and tempers(game) == (37, 41)
   expect_peace(game, :lasting_peace, 3, 580)
 }
 
 test "counteroffers that are dropped let the maker insist, and win in full" {
-  game = quarrel_ten(:faithful, [:faithful, :drop, :drop])
+  game = quarrel_ten(signing: "fdd")
   expect said(game)[..3] == haggled[..3] and tempers(game) == (13, 45)
   expect said(game)[3..] == [
     (:margravine, :grant(:mountain)),
@@ -74,58 +70,58 @@ test "counteroffers that are dropped let the maker insist, and win in full" {
 }
 
 test "one counteroffer can be dropped while others are passed on" {
-  game = quarrel_ten(:faithful, [:faithful, :faithful, :drop])
+  game = quarrel_ten(signing: "ffd")
   expect clause_on(:sea, game).is_compromise() and clause_on(:mountain, game).is_compromise()
   expect_peace(game, :lasting_peace, 2, 620)
 }
 
 test "dropping every answer wins all in full, but the cold peace scores less than settling" {
-  game = quarrel_ten(:faithful, [:drop, :drop, :drop, :drop, :drop])
+  game = quarrel_ten(signing: "ddddd")
   expect said(game)[5..10].all(((_, tone)) => tone is :insistence(_))
   expect said(game)[10..].map(((_, tone)) => tone is :grant(_)) == [true; 5]
   expect tempers(game).1 == 53
   expect_peace(game, :cold_peace, 0, 500)
-  expect judge(game).score < judge(quarrel_ten(:faithful, [])).score
+  expect judge(game).score < judge(quarrel_ten()).score
 }
 
 test "reading the last round's two jokes as they slide wins quarrel 31" {
-  early = before_signing(31, [:faithful; 5], :reading)
+  early = before_signing(31, strategy: :reading)
   jokes =
     early.player.record[32..].filter(entry => entry.phrase.original.tone is :joke | :punchline)
   expect jokes.map(entry => entry.fate == :chosen(:faithful)) == [true; 8]
 
-  game = play_signing(early, [:faithful, :drop, :drop, :faithful, :drop])
+  game = play_signing(early, typed("fddfd"))
   expect tempers(game) == (45, 48)
   expect_peace(game, :lasting_peace, 1, 660)
 }
 
 test "softening the alphorn demand leaves a cold peace, with only the herring won in full" {
-  game = play_signing(before_signing(10, [:soften, :faithful, :faithful, :faithful, :faithful]), [])
+  game = quarrel_ten(demands: "s")
   expect not clause_on(:herring, game).is_compromise()
   expect_peace(game, :cold_peace, 4, 340)
 }
 
 test "a counteroffer that's softened counts as an answer, and leaves two treaties" {
-  game = quarrel_ten(:faithful, [:faithful, :soften])
+  game = quarrel_ten(signing: "fs")
   expect said(game) == haggled
   expect_two_names_for_the_sea(game)
 }
 
 test "a repeated demand that's dropped isn't repeated again" {
-  game = quarrel_ten(:faithful, [:faithful, :drop, :faithful, :faithful, :faithful, :drop])
+  game = quarrel_ten(signing: "fdfffd")
   expect said(game) == haggled + [(:margravine, :insistence(:sea))]
   expect_two_names_for_the_sea(game)
 }
 
 test "a repeated demand that's softened is accepted, as a compromise" {
-  game = quarrel_ten(:faithful, [:faithful, :drop, :faithful, :faithful, :faithful, :soften])
+  game = quarrel_ten(signing: "fdfffs")
   expect said(game) == haggled + [(:margravine, :insistence(:sea)), (:admiral, :acceptance(:sea))]
   expect tempers(game) == (37, 43)
   expect_peace(game, :lasting_peace, 3, 580)
 }
 
 test "a grant that's dropped is asked for again, and granted with no counteroffer" {
-  game = quarrel_ten(:faithful, [:drop])
+  game = quarrel_ten(signing: "d")
   expect said(game)
     == haggled + [(:admiral, :insistence(:alphorns)), (:margravine, :grant(:alphorns))]
   expect tempers(game) == (45, 41)
@@ -133,29 +129,28 @@ test "a grant that's dropped is asked for again, and granted with no counteroffe
 }
 
 test "a demand that was softened is accepted, which its maker finds odd" {
-  game = quarrel_ten(:soften, [])
+  game = quarrel_ten(demands: "ffffs")
   expect said(game)[..4].all(((_, tone)) => tone is :grant(_))
   expect said(game)[4..] == [(:admiral, :acceptance(:herring))] and tempers(game) == (25, 25)
   expect_peace(game, :lasting_peace, 1, 660)
 }
 
 test "a demand that was dropped gets no answer, and is repeated" {
-  game = quarrel_ten(:drop, [])
+  game = quarrel_ten(demands: "ffffd")
   expect said(game)[..4].all(((_, tone)) => tone is :grant(_) and tone != :grant(:herring))
   expect said(game)[4..] == [(:margravine, :insistence(:herring)), (:admiral, :grant(:herring))]
   expect tempers(game) == (13, 41)
   expect_peace(game, :lasting_peace, 0, 700)
 }
 
-// Returns a side's temper and suspicion just before and just after they hear something, if each key
-// of the signing is f.
-fn meters_around(tone: Tone, side: Side, for_herring: Choice) -> ((Int, Int), (Int, Int)) {
-  var game = before_signing(10, [:faithful, :faithful, :faithful, :faithful, for_herring])
+// Returns a side's temper and suspicion just before and just after they hear something in the
+// signing of quarrel 10, given the keys for its demands.
+fn meters_around(tone: Tone, side: Side, demands: Str) -> ((Int, Int), (Int, Int)) {
+  var game = before_signing(10, typed(demands)), player = Player { strategy: :always(:faithful) }
   loop {
     expect game.ending() is none
     before = game.mood(side)
-    game.choose(:faithful)
-    game.tick()
+    player.step(edit game)
     after = game.mood(side)
     if game.listener(side).heard.last()?.words.tone == tone {
       return ((before.temper, before.suspicion), (after.temper, after.suspicion))
@@ -164,14 +159,14 @@ fn meters_around(tone: Tone, side: Side, for_herring: Choice) -> ((Int, Int), (I
 }
 
 test "the barrel that she never asked for costs 8 temper and 12 suspicion" {
-  (before, after) = meters_around(:acceptance(:herring), :margravine, :soften)
+  (before, after) = meters_around(:acceptance(:herring), :margravine, "ffffs")
   expect after == (before.0 + 8, before.1 + 12)
 }
 
 test "an unfinished sentence is noticed at the first answer, and its demand comes as news" {
-  (before, after) = meters_around(:grant(:alphorns), :admiral, :drop)
+  (before, after) = meters_around(:grant(:alphorns), :admiral, "ffffd")
   expect after == (before.0 - 4, before.1 - 4 + 12)
-  (calm, roused) = meters_around(:insistence(:herring), :admiral, :drop)
+  (calm, roused) = meters_around(:insistence(:herring), :admiral, "ffffd")
   expect calm.0 == 23 and roused.0 == 41
 }
 
@@ -207,21 +202,21 @@ fn line(speaker: Side, tone: Tone) -> Cue {
 
 test "an answer depends on its speaker's temper as they begin it, and not as it arrives" {
   // If his counteroffer on the goats is held until she has begun, she's still at 25.
-  var game = before_signing(10, [:faithful; 5])
-  for (said_so_far, key) in [(49, Choice.faithful), (50, Choice.drop)] {
-    while game.floor.finished < said_so_far { game.tick() }
+  var game = before_signing(10)
+  for at, key in typed("fd") {
+    while game.floor.finished <= signing_start + at { game.tick() }
     game.choose(key)
   }
 
   while game.floor.sliding?.speaker != :margravine { game.tick() }
   game.choose(:faithful)
-  while game.floor.finished < 52 { game.tick() }
+  while game.floor.finished < signing_start + 4 { game.tick() }
   expect tempers(game).0 == 33 and said(game)[3] == (:margravine, :grant(:mountain))
 }
 
 test "a part waits for an empty memory and a silent interpreter, and then for a breath" {
-  var game = before_signing(10, [:faithful; 5])
-  expect game.player.record.size == 48 and game.player.busy_ticks == 0
+  var game = before_signing(10)
+  expect game.player.record.size == signing_start and game.player.busy_ticks == 0
 
   // The first two answers are forgotten, and the rest are held.
   for _ in 0..5 * (20 + 38) + 100 { game.tick() }
@@ -246,13 +241,13 @@ fn told_on(topic: Topic, entries: [Entry]) -> Choice? {
 // A plain model of the three parts, from the ticket. It's given the fate of each phrase, and the
 // speaker's temper as each of the signing's began, and returns all that's to be said.
 fn model(minutes: [Entry], tempers_then: [Int]) -> List<(Side, Tone)> {
-  demands = minutes[..48].filter_map(entry => {
+  demands = minutes[..signing_start].filter_map(entry => {
     (entry.phrase.speaker, try entry.phrase.original.term()?.topic)
   })
 
   var expected = List<(Side, Tone)>()
   for (maker, topic) in demands {
-    key = told_on(topic, minutes[..48]) else continue
+    key = told_on(topic, minutes[..signing_start]) else continue
     made = expected.count(((side, tone)) => side != maker and tone is :counteroffer(_))
     is_haggling = tempers_then.get(expected.size) is some(temper) and temper >= 30 and made < 2
     expected.push(
@@ -269,12 +264,12 @@ fn model(minutes: [Entry], tempers_then: [Int]) -> List<(Side, Tone)> {
     )
   }
 
-  answers = minutes[48..].first_items(expected.size)
+  answers = minutes[signing_start..].first_items(expected.size)
   for (maker, topic) in demands {
     if told_on(topic, answers) is none { expected.push((maker, :insistence(topic))) }
   }
 
-  repeats = minutes[48 + answers.size..].first_items(expected.size - answers.size)
+  repeats = minutes[signing_start + answers.size..].first_items(expected.size - answers.size)
   for (maker, topic) in demands {
     key = told_on(topic, repeats) else continue
     expected.push((maker.other(), if key == :soften { :acceptance(topic) } else { :grant(topic) }))
@@ -326,27 +321,16 @@ test "an answer is the same whatever was withheld from its speaker" (seed: u8, k
   })
 
   var real = Talks.new(cues), other = Talks.new(others)
+  var player = Player { for_demands: keys, for_counteroffers: :faithful }
   while other.ending() is none {
-    if Strategy.patient(:faithful).key(real) is some(advised) {
-      next = real.player.undecided()?.original.tone
-      at = demands.find_where(
-        demand => next == :demand(Term { topic: demand.topic, version: :full })
-      )
-      key = if at is some(number) {
-        keys[number]
-      } else if real.floor.finished > 48 {
-        :faithful
-      } else {
-        advised
-      }
-
+    if player.press(real) is some(key) {
       real.choose(key)
       other.choose(key)
     }
 
     real.tick()
     other.tick()
-    if real.floor.finished >= 48 { expect real.floor.sliding == other.floor.sliding }
+    if real.floor.finished >= signing_start { expect real.floor.sliding == other.floor.sliding }
     for side in Side.all { expect real.mood(side) == other.mood(side) }
   }
 }

@@ -30,7 +30,7 @@ test "so can a quarrel with each hand, whether that side opens or replies" {
 
 // Whether any mix of f and d on the first five answers leads to a lasting peace.
 fn can_win(seed: Int, strategy: Strategy) -> Bool {
-  early = before_signing(seed, [:faithful; 5], strategy)
+  early = before_signing(seed, strategy: strategy)
   for mix in 0..32 {
     keys = List.filled_by(5, at => if (mix >> at) & 1 == 1 { Choice.drop } else { Choice.faithful })
     if judge(play_signing(copy early, keys)).verdict == :lasting_peace { return true }

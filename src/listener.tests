@@ -1,4 +1,5 @@
 import ./interpreter { Choice, Entry }
+import ./players { signing_start }
 import ./script
 import ./speech { Side, Term, Tone }
 
@@ -184,7 +185,12 @@ test "a short silence is free, and a long one is remembered" {
 data Fragment { words: Words, sentence: Int }
 
 // Returns what one side is given of a quarrel's four rounds.
-fn fragments(seed: Int, side: Side, other_temper: Int, keys: [Choice; 48]) -> List<Fragment> {
+fn fragments(
+  seed: Int,
+  side: Side,
+  other_temper: Int,
+  keys: [Choice; signing_start],
+) -> List<Fragment> {
   var given = List<Fragment>(), sentence = 0
   for at, cue in script.deal(seed) {
     sentence += Int(cue.phrase.original.starts_sentence)
@@ -200,7 +206,7 @@ test "whatever is dropped, words are heard as one sentence just if they were sai
   seed: u32,
   side: Side,
   other_temper: Meter,
-  keys: [Choice; 48],
+  keys: [Choice; signing_start],
 ) {
   var mood = Mood {}, open = List<Fragment>()
   for next in fragments(seed, side, other_temper, keys) {

@@ -27,7 +27,7 @@ fn demands_by(side: Side, game: Talks) -> Size {
 test "quarrel 10 ends in a lasting peace if it's played as the briefing advises" {
   game = play(10, :patient(:faithful))
   expect demands_by(:margravine, game) == 3 and judge(game).verdict == :lasting_peace
-  early = before_signing(10, [:faithful; 5])
+  early = before_signing(10)
   expect early.mood(:margravine).temper == 25 and early.mood(:admiral).temper == 37
 }
 

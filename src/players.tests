@@ -1,6 +1,7 @@
-// Scripted interpreters, which see only what's on the screen.
+// Scripted interpreters, which see only what's on the screen, and the one loop that plays them.
 import ./interpreter { Choice, capacity }
-import ./script
+import ./listener { Mood }
+import ./script { Cue }
 import ./speech { Phrase, Side }
 import ./talks { Talks }
 
@@ -59,9 +60,6 @@ pub type Strategy =
   // Waits too, and passes on every demand. In the last round, it reads an ending as it slides.
   | reading
 
-// About the time that a person takes to read an ending and press a key.
-const reaction_ticks = 14
-
 // A side's temper, and what they'll add to it when the counteroffers that I dropped come back.
 fn strain(side: Side, game: Talks) -> Int {
   dropped = game.player.record.count(
@@ -82,7 +80,7 @@ fn key_for_ending(phrase: Phrase, for_demand: Choice, game: Talks) -> Choice {
 }
 
 // Returns the key for the next undecided phrase, or none to wait.
-pub fn Strategy.key(self, game: Talks) -> Choice? {
+fn Strategy.key(self, game: Talks) -> Choice? {
   pending = game.player.memory[game.player.choices.size..]
   next = try pending.first()
   is_ending = next.original.tone.ends_sentence()
@@ -109,72 +107,118 @@ pub fn Strategy.key(self, game: Talks) -> Choice? {
   if ending.original.tone is :compliment | :punchline { :faithful } else { :soften }
 }
 
-// Returns whether a player is ready to press a key, which is a moment after each phrase arrives.
-pub fn has_reacted(game: Talks) -> Bool {
-  game.floor.is_done() or game.floor.ticks >= reaction_ticks
+// The four rounds have this many phrases, so it's also the number of the signing's first.
+pub const signing_start = 48
+
+// A player presses a key this long after the phrase that it waits for, which is 0.7 s at the brisk
+// pace. That's about what a person needs.
+const reaction_ticks = 14
+
+// Someone who follows a strategy, except where they're given other keys. With none of these fields
+// set, they play as the briefing advises.
+pub data Player {
+  strategy: Strategy = :patient(:faithful),
+  // The keys for the first few demands.
+  for_demands: List<Choice> = [],
+  for_counteroffers: Choice? = none,
+  // The key for the first demand, and for any repeat or acceptance of it.
+  slip: Choice? = none,
+  // The keys for a run of phrases, which begins with number `keys_from`.
+  keys: List<Choice> = [],
+  keys_from: Int = 0,
+  // How long they've had a key in mind.
+  waited: Int = 0,
 }
+
+// Returns the key that they have in mind for the next undecided phrase, or none to wait.
+fn Player.key(self, game: Talks) -> Choice? {
+  usual = try @strategy.key(game)
+  number = game.player.record.size + game.player.choices.size
+  if @keys.get(number - @keys_from) is some(key) { return key }
+
+  words = game.player.memory[game.player.choices.size].original
+  demand = game.signing.demands.find_where(demand => demand.topic == words.term()?.topic)
+  match words.tone {
+    :demand(_) | :insistence(_) | :acceptance(_) if demand == 0 and @slip is not none => @slip
+    :demand(_) if demand is some(at) => @for_demands.get(at) else usual
+    :counteroffer(_) => @for_counteroffers else usual
+    else => usual
+  }
+}
+
+// Returns the key that they press before the next tick, if any. Keys that waited for the same
+// phrase come one after another.
+pub fn Player.press(edit self, game: Talks) -> Choice? {
+  key = @key(game)
+  @waited = if key is none { 0 } else { @waited + 1 }
+  if @waited > reaction_ticks { key } else { none }
+}
+
+// Lets them press a key if it's time, and then lets a tick pass.
+pub fn Player.step(edit self, edit game: Talks) {
+  if @press(game) is some(key) { game.choose(key) }
+  game.tick()
+}
+
+// Plays until the talks end, or until `is_done` says so before a tick.
+pub fn Player.play_until(take self, take game: Talks, is_done: fn(Talks) -> Bool) -> Talks {
+  while game.ending() is none and not is_done(game) { @step(edit game) }
+  game
+}
+
+pub fn Player.finish(take self, take game: Talks) -> Talks { @play_until(game, _ => false) }
+
+pub fn quarrel(seed: Int) -> Talks { Talks.new(script.deal(seed)) }
 
 // If there's a key for counteroffers, it's used in place of the player's judgment.
 pub fn play(seed: Int, strategy: Strategy, for_counteroffers: Choice? = none) -> Talks {
-  var game = Talks.new(script.deal(seed))
-  while game.ending() is none {
-    if has_reacted(game) and strategy.key(game) is some(choice) {
-      is_counteroffer = game.player.undecided()?.original.tone is some(:counteroffer(_))
-      game.choose(if is_counteroffer { for_counteroffers else choice } else { choice })
-    }
-
-    game.tick()
-  }
-
-  game
+  Player { strategy, for_counteroffers }.finish(quarrel(seed))
 }
 
-// Plays patiently, but uses this key for the first demand, and for all that's said about it later.
-pub fn after_one_slip(slip: Choice) -> Talks {
-  var game = Talks.new(script.deal(0))
-  topic = game.signing.demands[0].topic
-  while game.ending() is none {
-    is_slip = game.player.undecided()?.original.term()?.topic == topic
-    if Strategy.patient(if is_slip { slip } else { :faithful }).key(game) is some(choice) {
-      game.choose(choice)
-    }
+pub fn after_one_slip(slip: Choice) -> Talks { Player { slip }.finish(quarrel(0)) }
 
-    game.tick()
-  }
-
-  game
-}
-
-// Plays four rounds patiently, with a key for each demand.
 pub fn before_signing(
   seed: Int,
-  for_demands: [Choice; 5],
+  for_demands: [Choice] = [],
   strategy: Strategy = :patient(:faithful),
 ) -> Talks {
-  var game = Talks.new(script.deal(seed)), made = 0
-  while game.ending() is none and game.floor.round() != :signing {
-    if has_reacted(game) and strategy.key(game) is some(choice) {
-      is_demand = game.player.undecided()?.original.tone is some(:demand(_))
-      game.choose(if is_demand { for_demands[made] } else { choice })
-      made += Int(is_demand)
-    }
-
-    game.tick()
-  }
-
-  game
+  Player { strategy, for_demands }.play_until(quarrel(seed), game => game.floor.round() == :signing)
 }
 
-// Presses these keys, and then f for the rest, each 0.7 s after its phrase arrives.
+// Presses these keys for the signing's first phrases, and f for the rest.
 pub fn play_signing(take game: Talks, keys: [Choice]) -> Talks {
-  var pressed = 0
-  while game.ending() is none {
-    game.tick()
-    if game.player.undecided() is none { continue }
-    for _ in 0..reaction_ticks { game.tick() }
-    game.choose(keys.get(pressed) else :faithful)
-    pressed += 1
-  }
+  Player { strategy: :always(:faithful), keys, keys_from: signing_start }.finish(game)
+}
 
-  game
+// Plays as advised, but with these keys from phrase number `first` on. Returns the talks once the
+// last has been acted on, and how far that moved its listener's temper and suspicion.
+pub fn after_keys(cues: List<Cue>, first: Int, keys: [Choice]) -> (Talks, (Int, Int)) {
+  last = first + keys.size - 1
+  side = cues[last].phrase.speaker.other()
+  var was = Mood {}
+  game = Player { keys, keys_from: first }.play_until(Talks.new(cues), game => {
+    if game.player.record.size > last { return true }
+    was = game.mood(side)
+    false
+  })
+
+  expect game.player.record.size > last
+  now = game.mood(side)
+  (game, (now.temper - was.temper, now.suspicion - was.suspicion))
+}
+
+// Reads keys as a player would type them, such as "ffd".
+pub fn typed(keys: Str) -> List<Choice> {
+  keys.char_list().map(key => match key {
+    'f' => Choice.faithful
+    's' => :soften
+    'd' => :drop
+    else => panic("only f, s and d are choices")
+  })
+}
+
+// Quarrel 10 has demands on the alphorns (his), the sea, the goats, the mountain (his) and the
+// herring. It's played as advised, and any demand or phrase of the signing with no key here gets f.
+pub fn quarrel_ten(demands: Str = "", signing: Str = "") -> Talks {
+  play_signing(before_signing(10, typed(demands)), typed(signing))
 }

@@ -1,4 +1,4 @@
-import ./players { Strategy, after_one_slip, before_signing, play, play_signing }
+import ./players { Strategy, after_one_slip, play, quarrel_ten }
 import ./script
 
 // Returns the report's lines, with each run of spaces made into one.
@@ -73,8 +73,7 @@ test "every topic and version fits its column" {
 }
 
 test "her toast and then his come under the verdict, whether to a full term, a lesser one or none" {
-  early = before_signing(10, [:soften, :faithful, :faithful, :faithful, :faithful])
-  expect report_on(play_signing(early, []), 23)[2..4] == [
+  expect report_on(quarrel_ten(demands: "s"), 23)[2..4] == [
     "Margravine: “To half the herring! Now to find out how one milks them.”",
     "Admiral: “To alphorns played softly. I've grown fond of a dull ache.”",
   ]
@@ -94,7 +93,7 @@ test "a nice chat doesn't say that they think they've won, above two toasts to n
 }
 
 test "nor do two different treaties call them delighted" {
-  shown = report_on(play_signing(before_signing(10, [:faithful; 5]), [:soften; 5]), 23)
+  shown = report_on(quarrel_ten(signing: "sssss"), 23)
   expect shown[0].starts_with("Two different treaties") and shown[2..4] == nothing_won
   expect not shown[1].contains("delighted")
 }

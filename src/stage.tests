@@ -1,4 +1,4 @@
-import ./players { Strategy, before_signing, has_reacted }
+import ./players { Player, Strategy, before_signing, signing_start, typed }
 import ./script { Cue }
 
 // This quarrel opens with a jest from the Margravine.
@@ -198,11 +198,10 @@ fn expect_memory(game: Talks, shown: Text) {
 
 test "all through a quarrel, the screen shows the real meters, memory and deliveries" {
   strategy = each(Strategy.patient(:faithful), Strategy.always(:faithful), Strategy.always(:drop))
-  var game = Talks.new(script.deal(seed)), now = 0, latest = ""
+  var game = Talks.new(script.deal(seed)), player = Player { strategy }, now = 0, latest = ""
   while game.ending() is none {
-    if has_reacted(game) and strategy.key(game) is some(choice) { game.choose(choice) }
     before = copy game
-    game.tick()
+    player.step(edit game)
     for side in Side.all {
       if game.listener(side).heard.get(before.listener(side).heard.size) is some(delivery) {
         latest = "To {side.title.pad_end(12)}{delivery.words.text}"
@@ -243,7 +242,7 @@ test "no face, meter or remark shows what was dropped, forgotten or softened awa
 }
 
 test "every answer has the same label, and a reminder of the demand while its key is chosen" {
-  var game = before_signing(10, [:faithful, :faithful, :faithful, :soften, :faithful])
+  var game = before_signing(10, typed("fffsf"))
   var labels = List<Text>(), reminders = List<Text>()
   for _ in 0..5 {
     while game.player.memory.is_empty() { game.tick() }
@@ -256,7 +255,7 @@ test "every answer has the same label, and a reminder of the demand while its ke
   }
 
   expect labels.all(label => label == "ANSWER │")
-  expect game.player.record[48..].map(entry => entry.phrase.original.tone)[..4]
+  expect game.player.record[signing_start..].map(entry => entry.phrase.original.tone)[..4]
     == [:grant(:alphorns), :counteroffer(:sea), :counteroffer(:goats), :acceptance(:mountain)]
   expect reminders == [
     "He demanded Alphorns: All of them are burned",
@@ -268,7 +267,7 @@ test "every answer has the same label, and a reminder of the demand while its ke
 }
 
 test "the reminder is for the answer that the next key goes to" {
-  var game = before_signing(10, [:faithful; 5])
+  var game = before_signing(10)
   while game.player.memory.size < 2 { game.tick() }
   expect picture(game).contains("He demanded    Alphorns")
   game.choose(:faithful)
@@ -278,14 +277,12 @@ test "the reminder is for the answer that the next key goes to" {
 test "the heading names each part of the signing, and the progress bar never goes back" {
   var game = Talks.new(script.deal(10)), titles = List<Text>(), filled = List<Int>()
   key = each(Choice.faithful, Choice.drop)
-  while game.ending() is none {
-    // Dropping every answer of the first part makes the longest signing.
-    if has_reacted(game) and Strategy.patient(:faithful).key(game) is some(choice) {
-      game.choose(if game.signing.part() == :answers { key } else { choice })
-    }
 
+  // Dropping every answer of the first part makes the longest signing.
+  var player = Player { keys: [key; 5], keys_from: signing_start }
+  while game.ending() is none {
     before = (game.floor.finished, game.floor.phrase_count())
-    game.tick()
+    player.step(edit game)
     if game.ending() is not none or before == (game.floor.finished, game.floor.phrase_count()) {
       continue
     }
@@ -295,10 +292,10 @@ test "the heading names each part of the signing, and the progress bar never goe
       heading.trim_prefix(" THREE PHRASES BEHIND").replace("█", "").replace("░", "").trim()
     )
     filled.push(heading.count("█"))
-    expect (heading.count("░") == 0) == (game.floor.finished == 48 + 15)
+    expect (heading.count("░") == 0) == (game.floor.finished == signing_start + 15)
   }
 
-  expect filled.is_sorted() and filled[48] < filled[filled.size - 1]
+  expect filled.is_sorted() and filled[signing_start] < filled[filled.size - 1]
   expect titles[..5]
     == ["Pleasantries", "Business", "After the wine", "Last words", "The signing: Answers"]
   expect titles[5..]

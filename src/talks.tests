@@ -1,5 +1,5 @@
 import ./outcome
-import ./players { Strategy, has_reacted, play }
+import ./players { Player, after_keys, play }
 
 // A key, and how many ticks pass before the next one.
 data Step { choice: Choice, wait: u8 }
@@ -232,27 +232,6 @@ test "a speaker chooses an ending by their own temper, and not the other side's"
   expect ending_after_insult(:admiral) == :compliment
 }
 
-// Plays as advised, but with these keys from phrase number `first` on. Returns the talks once the
-// last has been acted on, and how far that moved its listener's temper and suspicion.
-fn after_keys(cues: List<Cue>, first: Int, keys: [Choice]) -> (Talks, (Int, Int)) {
-  var game = Talks.new(cues)
-  loop {
-    expect game.ending() is none
-    next = game.player.record.size + game.player.choices.size
-    if has_reacted(game) and Strategy.patient(:faithful).key(game) is some(advised) {
-      game.choose(keys.get(next - first) else advised)
-    }
-
-    before = copy game
-    game.tick()
-    if game.player.record.get(first + keys.size - 1) is some(last) {
-      side = last.phrase.speaker.other()
-      (was, now) = (before.mood(side), game.mood(side))
-      return (game, (now.temper - was.temper, now.suspicion - was.suspicion))
-    }
-  }
-}
-
 fn heard_texts(side: Side, game: Talks) -> List<Text> {
   game.listener(side).heard.map(delivery => delivery.words.text)
 }
@@ -325,16 +304,9 @@ test "softened, it names them and a raft, and nothing of the flagship" {
 }
 
 test "she answers on the mountain once she has heard of it, even after words on the toll" {
-  var game = after_keys(script.deal(12), 14, up_to_the_mountain + [:faithful]).0
-  expect heard_texts(:margravine, game).last() is some(text)
+  (early, _) = after_keys(script.deal(12), 14, up_to_the_mountain + [:faithful])
+  expect heard_texts(:margravine, early).last() is some(text)
     and text.contains("mountain's top third")
-  while game.ending() is none {
-    if has_reacted(game) and Strategy.patient(:faithful).key(game) is some(key) {
-      game.choose(if game.floor.round() == :signing { :faithful } else { key })
-    }
-
-    game.tick()
-  }
-
+  game = Player { for_counteroffers: :faithful }.finish(early)
   expect game.admiral.heard.any(delivery => delivery.words.tone.answered_topic() == :mountain)
 }

@@ -1,6 +1,6 @@
 import ./interpreter { Choice, Entry }
 import ./outcome { judge }
-import ./players { before_signing, play, play_signing }
+import ./players { before_signing, play, play_signing, quarrel_ten }
 import ./script
 import ./speech { Topic }
 import ./treaty
@@ -8,36 +8,22 @@ import ./treaty
 fn full(topic: Topic) -> Term? { Term { topic, version: :full } }
 fn lesser(topic: Topic) -> Term? { Term { topic, version: :lesser } }
 
-fn choices(keys: Str) -> List<Choice> {
-  keys.char_list().map(key => match key {
-    'f' => Choice.faithful
-    's' => :soften
-    else => :drop
-  })
-}
-
-// Its demands are on the alphorns (his), the sea, the goats, the mountain (his) and the herring.
-fn quarrel_ten(keys: Str, for_alphorns: Choice = :faithful) -> Talks {
-  early = before_signing(10, [for_alphorns, :faithful, :faithful, :faithful, :faithful])
-  play_signing(early, choices(keys))
-}
-
 fn expect_toasts(game: Talks, hers: Term?, his: Term?) {
   expect after(game)
     == [Toast { speaker: :margravine, won: hers }, Toast { speaker: :admiral, won: his }]
 }
 
 test "a full win is toasted ahead of any compromise that came before it" {
-  expect_toasts(quarrel_ten("fffff"), full(:herring), full(:alphorns))
-  expect_toasts(quarrel_ten("ffd"), full(:goats), full(:alphorns))
+  expect_toasts(quarrel_ten(), full(:herring), full(:alphorns))
+  expect_toasts(quarrel_ten(signing: "ffd"), full(:goats), full(:alphorns))
 }
 
 test "the first demand that was made is toasted, whenever it was granted" {
-  expect_toasts(quarrel_ten(each("fdd", "ddddd")), full(:sea), full(:alphorns))
+  expect_toasts(quarrel_ten(signing: each("fdd", "ddddd")), full(:sea), full(:alphorns))
 }
 
 test "with no full win, the first compromise is toasted" {
-  expect_toasts(quarrel_ten("fffff", for_alphorns: :soften), full(:herring), lesser(:alphorns))
+  expect_toasts(quarrel_ten(demands: "s"), full(:herring), lesser(:alphorns))
 }
 
 test "with nothing won, they drink to the end of the meeting" {
@@ -51,13 +37,13 @@ test "there are no toasts if no key is pressed" (seed: u32) {
 }
 
 test "there are no toasts before the end, or after someone storms out" {
-  expect after(before_signing(10, [:faithful; 5])).is_empty()
+  expect after(before_signing(10)).is_empty()
   expect after(play(1, :always(:faithful))).is_empty()
 }
 
 test "a toast doesn't give away whether a softened answer was a yes or a no" {
   // He counters on the sea, and grants the herring. She hears a courtesy about each.
-  game = quarrel_ten("fsffs")
+  game = quarrel_ten(signing: "fsffs")
   statuses = [Topic.sea, :herring].map(topic => {
     judge(game).clauses.first_where(clause => clause.topic == topic)?.status()
   })

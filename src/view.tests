@@ -1,11 +1,11 @@
 // A Session runs the view with no terminal.
-import ./players { Strategy, has_reacted }
+import ./players { Player }
 import ./speech { Side }
 
 type Sitting { app: App, session: ui.Session }
 
-fn Sitting.new(size: (Int, Int) = (80, 24)) -> Sitting {
-  var sitting = Sitting { app: App.new(1), session: ui.Session.new(size) }
+fn Sitting.new(seed: u32 = 1) -> Sitting {
+  var sitting = Sitting { app: App.new(seed), session: ui.Session.new((80, 24)) }
   _ = sitting.screen()
   sitting
 }
@@ -24,6 +24,15 @@ fn Sitting.wait(edit self, time: Duration) {
   for _ in 0..time.ms() / @app.pace.tick.ms() {
     @session.advance(@app.pace.tick)
     _ = @screen()
+  }
+}
+
+// Begins the talks, and has this player see them through.
+fn Sitting.play(edit self, take player: Player) {
+  @app.play()
+  while @app.screen is :playing {
+    if player.press(@app.game) is some(key) { @app.choose(key) }
+    @app.tick()
   }
 }
 
@@ -178,27 +187,9 @@ test "the rules give the hint for the last round, before the talks and in a paus
   expect shown.contains("read an ending as it slides, before it has a label.")
 }
 
-// Plays four rounds as the briefing advises, and passes on all of the signing.
-fn Sitting.settle_quarrel_ten(edit self) {
-  @app = App.new(10)
-  @app.play()
-  while @app.screen is :playing {
-    if @app.game.floor.round() == :signing {
-      if @app.game.player.undecided() is not none {
-        for _ in 0..14 { @app.tick() }
-        @app.choose(:faithful)
-      }
-    } else if has_reacted(@app.game) and Strategy.patient(:faithful).key(@app.game) is some(key) {
-      @app.choose(key)
-    }
-
-    @app.tick()
-  }
-}
-
 test "at 80×24 the report has room for the toasts, and the transcripts still scroll to their end" {
-  var sitting = Sitting.new()
-  sitting.settle_quarrel_ten()
+  var sitting = Sitting.new(10)
+  sitting.play(Player { for_counteroffers: :faithful })
   before = copy sitting.app
   shown = sitting.screen().lines().map(line => line.words().list().join(" "))
   goodwill =
