@@ -1,31 +1,22 @@
 // The signing, played in real time: first those of quarrels 10 and 31, and then any.
+import ./helpers { clause_on, meters_left, one_liner, tempers }
 import ./interpreter { Choice, Entry }
 import ./outcome { Verdict, judge }
 import ./players { Player, before_signing, play_signing, quarrel_ten, signing_start, typed }
 import ./script { Cue }
 import ./speech { Phrase, Side, Term, Tone, Topic, Words }
 import ./talks { Talks }
-import ./treaty { Clause }
 
 fn said(game: Talks) -> List<(Side, Tone)> {
   game.player.minutes()[signing_start..]
     .map(entry => (entry.phrase.speaker, entry.phrase.original.tone))
 }
 
-fn tempers(game: Talks) -> (Int, Int) {
-  (game.mood(:margravine).temper, game.mood(:admiral).temper)
-}
-
-fn clause_on(topic: Topic, game: Talks) -> Clause {
-  judge(game).clauses.first_where(clause => clause.topic == topic) else panic("it never came up")
-}
-
 fn expect_peace(game: Talks, verdict: Verdict, compromises: Int, points: Int) {
   result = judge(game)
-  goodwill = Side.all.sum(side => 200 - game.mood(side).temper - game.mood(side).suspicion)
   expect result.verdict == verdict and result.agreed == 5
   expect result.clauses.count(clause => clause.is_compromise()) == compromises
-  expect result.score == points + goodwill
+  expect result.score == points + meters_left(game)
 }
 
 fn expect_two_names_for_the_sea(game: Talks) {
@@ -174,30 +165,22 @@ test "someone whose temper is 92 walks out on a counteroffer" {
   // His lines take her to 92, and her demand takes him to 48.
   goats = Term { topic: :goats, version: :full }
   var game = Talks.new([
-    line(:admiral, :insult),
-    line(:admiral, :insult),
-    line(:admiral, :acceptance(:sea)),
-    line(:admiral, :plea(:toll)),
-    line(:admiral, :plea(:snow)),
-    line(:admiral, :plea(:palace)),
-    line(:margravine, :demand(goats)),
+    one_liner(:admiral, :insult),
+    one_liner(:admiral, :insult),
+    one_liner(:admiral, :acceptance(:sea)),
+    one_liner(:admiral, :plea(:toll)),
+    one_liner(:admiral, :plea(:snow)),
+    one_liner(:admiral, :plea(:palace)),
+    one_liner(:margravine, :demand(goats)),
   ])
 
-  while game.floor.finished < 8 {
-    game.choose(:faithful)
-    game.tick()
-  }
-
+  player = Player { strategy: :always(:faithful) }
+  game = player.play_until(game, now => now.floor.finished == 8)
   expect tempers(game) == (92, 48) and game.player.memory[0].original.tone == :counteroffer(:goats)
-  game = play_signing(game, [:faithful])
+  game = player.finish(game)
   expect game.ending() == :stormed_out(:margravine)
   expect judge(game).verdict == :walkout and judge(game).score == 0
   expect clause_on(:goats, game).status() == :refused
-}
-
-fn line(speaker: Side, tone: Tone) -> Cue {
-  words = Words { text: "…", tone, starts_sentence: true }
-  Cue { round: :last_words, phrase: Phrase { speaker, original: words, softened: words } }
 }
 
 test "an answer depends on its speaker's temper as they begin it, and not as it arrives" {

@@ -1,9 +1,10 @@
 // Whole quarrels, played by scripted interpreters. These keep the game balanced.
 import /test/hindsight { play_with_hindsight }
+import ./helpers { meters_left, one_liner }
 import ./interpreter { Choice, Entry }
-import ./players { Habit, Strategy, after_one_slip, before_signing, play }
+import ./players { Habit, Strategy, after_one_slip, before_signing, left_alone, play }
 import ./script
-import ./speech { Phrase, Version, Words }
+import ./speech { Version }
 
 const seeds = 20
 
@@ -154,7 +155,7 @@ test "a term stands if its listener only leaves in the silence after it" {
 test "dropping every demand both times leaves no treaty" {
   game = play(0, :patient(:drop))
   expect judge(game).verdict == :no_treaty and judge(game).agreed == 0
-  expect judge(game).score == 400 - meter_total(game)
+  expect judge(game).score == meters_left(game)
 }
 
 fn compromises(game: Talks) -> Int {
@@ -163,42 +164,36 @@ fn compromises(game: Talks) -> Int {
   )
 }
 
-fn meter_total(game: Talks) -> Int {
-  Side.all.sum(side => game.mood(side).temper + game.mood(side).suspicion)
-}
-
 test "dropping one demand both times leaves a hole" {
   game = after_one_slip(:drop)
   expect judge(game).verdict == :partial_treaty and judge(game).agreed == 4
-  expect judge(game).score == 400 - 40 * compromises(game) + 400 - meter_total(game)
+  expect judge(game).score == 400 - 40 * compromises(game) + meters_left(game)
 }
 
 test "softening one demand and its answer makes two treaties, and costs 50" {
   game = after_one_slip(:soften)
   expect judge(game).verdict == :two_treaties and judge(game).agreed == 4
-  expect judge(game).score == 400 - 40 * compromises(game) - 50 + 400 - meter_total(game)
+  expect judge(game).score == 400 - 40 * compromises(game) - 50 + meters_left(game)
 }
 
 test "suspicion alone makes a peace cold, from 50, and costs the 200" {
   speaker = each(Side.all)
   (suspicion, verdict, points) =
     each((49, Verdict.lasting_peace, 300), (50, Verdict.cold_peace, 100))
-  words = Words { text: "Give me the goose.", tone: :insistence(:goose), starts_sentence: true }
-  phrase = Phrase { speaker, original: words, softened: words }
-  var game = Talks.new([script.Cue { round: :signing, phrase }])
+  var game = Talks.new([one_liner(speaker, :insistence(:goose))])
 
   // Hearing the demand wins back 6.
   while game.mood(speaker.other()).suspicion < suspicion + 6 { game.tick() }
   game.choose(:faithful)
-  while game.ending() is none { game.tick() }
+  game = left_alone(game)
   mood = game.mood(speaker.other())
   expect mood.temper < 50 and mood.suspicion == suspicion
-  expect judge(game).verdict == verdict and judge(game).score == points + 400 - meter_total(game)
+  expect judge(game).verdict == verdict and judge(game).score == points + meters_left(game)
 }
 
 test "the score is the terms, the goodwill and 200 for a lasting peace, or 0 after a walkout" {
   game = play(0, :patient(:faithful))
   expect judge(game).verdict == :lasting_peace
-  expect judge(game).score == 500 - 40 * compromises(game) + 200 + 400 - meter_total(game)
+  expect judge(game).score == 500 - 40 * compromises(game) + 200 + meters_left(game)
   expect judge(play(0, :always(:faithful))).score == 0
 }

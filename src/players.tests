@@ -177,6 +177,17 @@ pub fn play(seed: Int, strategy: Strategy, for_counteroffers: Choice? = none) ->
 
 pub fn after_one_slip(slip: Choice) -> Talks { Player { slip }.finish(quarrel(0)) }
 
+// Passes on every phrase of a script that was written for a test.
+pub fn passing_on(cues: List<Cue>) -> Talks {
+  Player { strategy: :always(:faithful) }.finish(Talks.new(cues))
+}
+
+// Presses no more keys.
+pub fn left_alone(take game: Talks) -> Talks {
+  while game.ending() is none { game.tick() }
+  game
+}
+
 pub fn before_signing(
   seed: Int,
   for_demands: [Choice] = [],

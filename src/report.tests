@@ -1,5 +1,5 @@
-import ./players { Strategy, after_one_slip, play, quarrel_ten }
-import ./script
+import ./helpers { one_liner }
+import ./players { Strategy, after_one_slip, left_alone, passing_on, play, quarrel, quarrel_ten }
 
 // Returns the report's lines, with each run of spaces made into one.
 fn report_on(game: Talks, rows: Int, keys: Str = "") -> List<Text> {
@@ -34,15 +34,7 @@ test "a faithful demand shows as agreed" {
 }
 
 test "a term that's agreed in its lesser version shows as a compromise, and scores 60" {
-  words = speech.Words { text: "A raft.", tone: :counteroffer(:goats), starts_sentence: true }
-  phrase = speech.Phrase { speaker: :admiral, original: words, softened: words }
-  var game = Talks.new([script.Cue { round: :signing, phrase }])
-  while game.ending() is none {
-    game.choose(:faithful)
-    game.tick()
-  }
-
-  shown = report_on(game, 23)
+  shown = report_on(passing_on([one_liner(:admiral, :counteroffer(:goats))]), 23)
   expect shown[0] == "A lasting peace 1 term agreed · Score {60 + 200 + 400 - 38 - 10 - 30 - 10}"
   expect shown[4] == "Margravine: temper 38, suspicion 10 Admiral: temper 30, suspicion 10"
   expect shown.has("Goat ferry They borrow a raft They borrow a raft ✓ compromise")
@@ -101,7 +93,7 @@ test "nor do two different treaties call them delighted" {
 // A verdict doesn't know what either side has been told, so that's left to the toasts.
 test "no verdict's line says whether anyone has won, or is glad or sorry" {
   verdict = each(Verdict.all.filter(verdict => verdict != :walkout))
-  line = epilogue(Talks.new(script.deal(0)), verdict).lower_ascii()
+  line = epilogue(quarrel(0), verdict).lower_ascii()
   winning = ["won", "win", "victor", "triumph", "lost", "lose", "defeat"]
   feeling = ["delight", "pleased", "happ", "glad", "satisf", "sorry", "disappoint"]
   expect not line.words().any(word => (winning[..] + feeling).any(stem => word.starts_with(stem)))
@@ -118,15 +110,9 @@ test "every toast fits on one line between the report's margins" {
   expect shown.starts_with("{speaker.title}: “To ") and shown.ends_with("”")
 }
 
-fn left_alone() -> Talks {
-  var game = Talks.new(script.deal(1))
-  while game.ending() is none { game.tick() }
-  game
-}
-
 // A quarrel for each way that the talks can end, with the start of its title and of its epilogue.
 fn every_ending() -> List<(Talks, Text, Text)> {
-  (insulted, ignored) = (play(1, :always(:faithful)), left_alone())
+  (insulted, ignored) = (play(1, :always(:faithful)), left_alone(quarrel(1)))
   expect insulted.mood(:margravine).temper == 100 and ignored.mood(:admiral).suspicion == 100
   [
     (insulted, "The talks collapse", "The Margravine overturns the table"),

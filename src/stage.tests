@@ -1,4 +1,4 @@
-import ./players { Player, Strategy, before_signing, signing_start, typed }
+import ./players { Player, Strategy, before_signing, quarrel, signing_start, typed }
 import ./script { Cue }
 
 // This quarrel opens with a jest from the Margravine.
@@ -20,13 +20,13 @@ fn position_of(text: Str, game: Talks) -> (Int, Int)? {
 }
 
 fn after_phrases(count: Int) -> Talks {
-  var game = Talks.new(script.deal(seed))
+  var game = quarrel(seed)
   while game.floor.finished < count { game.tick() }
   game
 }
 
 test "a phrase slides from its speaker into memory, and is always whole" {
-  var game = Talks.new(script.deal(seed)), path = List<(Int, Int)>()
+  var game = quarrel(seed), path = List<(Int, Int)>()
   while game.floor.finished == 0 {
     game.tick()
     if game.floor.sliding is not none {
@@ -104,10 +104,10 @@ test "a notice goes once it's stale, and a dropped phrase has its own" {
 data Burst { wait: u8, keys: [Choice?; 4] }
 
 test "whatever is pressed, a forgotten phrase is named for long enough to read" (
-  quarrel: u8,
+  number: u8,
   bursts: List<Burst>,
 ) {
-  var game = Talks.new(script.deal(quarrel)), lost: Text? = none, age = 0
+  var game = quarrel(number), lost: Text? = none, age = 0
   for burst in bursts {
     for _ in 0..burst.wait {
       if game.ending() is not none { return }
@@ -198,7 +198,7 @@ fn expect_memory(game: Talks, shown: Text) {
 
 test "all through a quarrel, the screen shows the real meters, memory and deliveries" {
   strategy = each(Strategy.patient(:faithful), Strategy.always(:faithful), Strategy.always(:drop))
-  var game = Talks.new(script.deal(seed)), player = Player { strategy }, now = 0, latest = ""
+  var game = quarrel(seed), player = Player { strategy }, now = 0, latest = ""
   while game.ending() is none {
     before = copy game
     player.step(edit game)
@@ -275,7 +275,7 @@ test "the reminder is for the answer that the next key goes to" {
 }
 
 test "the heading names each part of the signing, and the progress bar never goes back" {
-  var game = Talks.new(script.deal(10)), titles = List<Text>(), filled = List<Int>()
+  var game = quarrel(10), titles = List<Text>(), filled = List<Int>()
   key = each(Choice.faithful, Choice.drop)
 
   // Dropping every answer of the first part makes the longest signing.

@@ -1,5 +1,6 @@
+import ./helpers { heard_texts }
 import ./outcome
-import ./players { Player, after_keys, play }
+import ./players { Player, after_keys, passing_on, play, quarrel }
 
 // A key, and how many ticks pass before the next one.
 data Step { choice: Choice, wait: u8 }
@@ -27,7 +28,7 @@ test "the talks end, and a phrase leaves memory only in its turn" (seed: u8, ste
 }
 
 test "an interpreter who does nothing is thrown out" {
-  var game = Talks.new(script.deal(each(0..3)))
+  var game = quarrel(each(0..3))
   game.run_for(ample_ticks)
   expect game.ending() is some(:lost_trust(_))
   expect game.player.record.size > 0 and game.player.record.all(entry => entry.fate == :forgotten)
@@ -69,18 +70,14 @@ test "the same words are trusted less when they come late, and the speaker doesn
 }
 
 test "quarrel 5 begins with a demand, which barely moves the Margravine if it's all softened" {
-  var game = Talks.new(script.deal(5))
-  while game.player.record.size < 2 {
-    game.choose(:soften)
-    game.tick()
-  }
-
+  player = Player { strategy: :always(:soften) }
+  game = player.play_until(quarrel(5), now => now.player.record.size == 2)
   expect game.margravine.heard.last()?.words.tone is some(:request(_))
   expect game.mood(:margravine).temper == 32 and game.mood(:margravine).suspicion == 13
 }
 
 test "a key on the last tick before an overflow saves the phrase" {
-  var game = Talks.new(script.deal(1)), before = copy game
+  var game = quarrel(1), before = copy game
   while game.player.record.is_empty() {
     before = copy game
     game.tick()
@@ -131,7 +128,7 @@ test "each key lands on the phrase that the player saw, or on none" (
   seed: u8,
   glances: List<Glance>,
 ) {
-  var game = Talks.new(script.deal(seed))
+  var game = quarrel(seed)
   for glance in glances {
     game.run_to(glance)
     seen = game.player
@@ -154,13 +151,7 @@ test "each key lands on the phrase that the player saw, or on none" (
 }
 
 test "a dignitary who is insulted often enough storms out" {
-  insults = [one_sentence(:insult); 4].flat_map(sentence => sentence)
-  var game = Talks.new(insults)
-  while game.ending() is none {
-    game.choose(:faithful)
-    game.tick()
-  }
-
+  game = passing_on([one_sentence(:insult); 4].flat_map(sentence => sentence))
   expect game.ending() == :stormed_out(:margravine) and game.player.record.size == 6
 }
 
@@ -217,12 +208,8 @@ fn ending_after_insult(speaker: Side) -> speech.Tone {
     retort: script.Retort { temper: 40, phrase: cruel },
   }
 
-  var game = Talks.new(one_sentence(:insult) + [opening, reply])
-  while not game.floor.is_done() {
-    game.choose(:faithful)
-    game.tick()
-  }
-
+  start = Talks.new(one_sentence(:insult) + [opening, reply])
+  game = Player { strategy: :always(:faithful) }.play_until(start, now => now.floor.is_done())
   expect game.mood(:admiral).temper < 40 <= game.mood(:margravine).temper
   game.player.minutes()[3].phrase.original.tone
 }
@@ -230,10 +217,6 @@ fn ending_after_insult(speaker: Side) -> speech.Tone {
 test "a speaker chooses an ending by their own temper, and not the other side's" {
   expect ending_after_insult(:margravine) == :insult
   expect ending_after_insult(:admiral) == :compliment
-}
-
-fn heard_texts(side: Side, game: Talks) -> List<Text> {
-  game.listener(side).heard.map(delivery => delivery.words.text)
 }
 
 test "dropping the goats' demand costs 7 more if their opening was faithful" {

@@ -1,7 +1,7 @@
+import ./helpers { clause_on }
 import ./interpreter { Choice, Entry }
 import ./outcome { judge }
-import ./players { before_signing, play, play_signing, quarrel_ten }
-import ./script
+import ./players { before_signing, left_alone, play, play_signing, quarrel, quarrel_ten }
 import ./speech { Topic }
 import ./treaty
 
@@ -31,8 +31,7 @@ test "with nothing won, they drink to the end of the meeting" {
 }
 
 test "there are no toasts if no key is pressed" (seed: u32) {
-  var game = Talks.new(script.deal(seed))
-  while game.ending() is none { game.tick() }
+  game = left_alone(quarrel(seed))
   expect judge(game).verdict == :walkout and judge(game).score == 0 and after(game).is_empty()
 }
 
@@ -44,11 +43,8 @@ test "there are no toasts before the end, or after someone storms out" {
 test "a toast doesn't give away whether a softened answer was a yes or a no" {
   // He counters on the sea, and grants the herring. She hears a courtesy about each.
   game = quarrel_ten(signing: "fsffs")
-  statuses = [Topic.sea, :herring].map(topic => {
-    judge(game).clauses.first_where(clause => clause.topic == topic)?.status()
-  })
-
-  expect statuses == [some(:misunderstood), some(:agreed)]
+  expect clause_on(:sea, game).status() == :misunderstood
+  expect clause_on(:herring, game).status() == :agreed
   expect_toasts(game, lesser(:goats), full(:alphorns))
 }
 

@@ -1,6 +1,6 @@
 // A Session runs the view with no terminal.
+import ./helpers { meters_left }
 import ./players { Player }
-import ./speech { Side }
 
 type Sitting { app: App, session: ui.Session }
 
@@ -192,9 +192,7 @@ test "at 80×24 the report has room for the toasts, and the transcripts still sc
   sitting.play(Player { for_counteroffers: :faithful })
   before = copy sitting.app
   shown = sitting.screen().lines().map(line => line.words().list().join(" "))
-  goodwill =
-    Side.all.sum(side => 200 - before.game.mood(side).temper - before.game.mood(side).suspicion)
-  expect shown[0] == "A lasting peace 5 terms agreed · Score {580 + goodwill}"
+  expect shown[0] == "A lasting peace 5 terms agreed · Score {580 + meters_left(before.game)}"
   expect shown[2] == "Margravine: “To half the herring! Now to find out how one milks them.”"
   expect shown[3] == "Admiral: “To burning every alphorn! The first warm tone they ever had.”"
   expect shown[4].starts_with("Margravine: temper 37, suspicion ")
