@@ -1,5 +1,8 @@
-import ./helpers { one_liner }
-import ./players { Strategy, after_one_slip, left_alone, passing_on, play, quarrel, quarrel_ten }
+import ./helpers { heard_texts, meters_left, one_liner, tempers }
+import ./players {
+  Habit, Player, Strategy, after_one_slip, before_signing, left_alone, passing_on, play,
+  play_signing, quarrel, quarrel_ten, signing_start, typed,
+}
 
 // Returns the report's lines, with each run of spaces made into one.
 fn report_on(game: Talks, rows: Int, keys: Str = "") -> List<Text> {
@@ -58,6 +61,53 @@ test "the demand that someone walks out on isn't shown as agreed" {
   expect shown.has("Goat ferry They get the flagship They get the flagship ✓ agreed")
 }
 
+test "a walkout before any demand has a line in place of the table of terms" {
+  habit = Habit {
+    praise: :drop,
+    joke: :drop,
+    compliment: :soften,
+    punchline: :soften,
+    insult: :soften,
+    demand: :soften,
+  }
+
+  game = play(160, :habitual(habit))
+  shown = report_on(game, 23)
+  expect game.floor.round() == :business
+  expect shown[0] == "The talks collapse 0 terms agreed · Score 0"
+  expect shown[1] == "The Margravine has you arrested as a spy. Nothing is signed."
+  expect tempers(game) == (30, 30) and game.mood(:margravine).suspicion == 100
+  expect shown.has("Nobody got as far as a demand.")
+    and not shown.any(line => line.contains("believes"))
+}
+
+test "softening all of quarrel 3 leaves five terms that differ, and -104 points show as 0" {
+  game = play(3, :always(:soften))
+  shown = report_on(game, 23)
+  expect shown[0] == "Two different treaties 0 terms agreed · Score 0"
+  expect shown[4] == "Margravine: temper 34, suspicion 99 Admiral: temper 36, suspicion 85"
+  expect shown.count(line => line.ends_with("≠ differs")) == 5
+  expect meters_left(game) - 5 * 50 == -104
+}
+
+test "someone who walks out on a softened answer has refused nothing" {
+  player = Player { strategy: :always(:soften), keys: [:faithful], keys_from: signing_start }
+  game = player.finish(quarrel(3))
+  expect heard_texts(:margravine, game).has("Aye, endure my goose on Sundays.")
+  expect heard_texts(:margravine, game).last() == "The lighthouse is a shining topic."
+
+  shown = report_on(game, 23)
+  expect shown[0] == "The talks collapse 1 term agreed · Score 0"
+  expect shown[1] == "The Margravine has you arrested as a spy. Nothing is signed."
+
+  // With no toasts, the meters come next.
+  expect shown[2].starts_with("Margravine: temper 42, suspicion 100")
+  expect shown.any(line => line.starts_with("The goose") and line.ends_with("✓ compromise"))
+  for title in ["Lighthouse", "Herring", "Bridge toll", "The palace"] {
+    expect shown.any(line => line.starts_with(title) and line.ends_with("≠ differs"))
+  }
+}
+
 test "every topic and version fits its column" {
   topic = each(speech.Topic.all)
   expect topic.title.char_count() <= topic_width
@@ -71,6 +121,15 @@ test "her toast and then his come under the verdict, whether to a full term, a l
   ]
 
   expect report_after(:patient(:drop))[2..4] == nothing_won
+}
+
+test "five demands that are first heard in the signing are all won in full, in a cold peace" {
+  game = play_signing(before_signing(0, typed("ddddd")), [])
+  shown = report_on(game, 23)
+  expect shown[0].starts_with("A cold peace 5 terms agreed") and tempers(game) == (26, 54)
+  expect shown.count(line => line.ends_with("✓ agreed")) == 5
+  expect shown[2].starts_with("Margravine: “To my goats' flagship!")
+  expect shown[3].starts_with("Admiral: “To a third off the mountain!")
 }
 
 const nothing_won: List<Text> = [

@@ -274,6 +274,10 @@ test "the reminder is for the answer that the next key goes to" {
   expect picture(game).contains("She demanded   Sea's name")
 }
 
+fn title_in(heading: Str) -> Text {
+  heading.trim_prefix(" THREE PHRASES BEHIND").replace("█", "").replace("░", "").trim()
+}
+
 test "the heading names each part of the signing, and the progress bar never goes back" {
   var game = quarrel(10), titles = List<Text>(), filled = List<Int>()
   key = each(Choice.faithful, Choice.drop)
@@ -288,9 +292,7 @@ test "the heading names each part of the signing, and the progress bar never goe
     }
 
     heading = picture(game).lines()[0]
-    titles.push_unique(
-      heading.trim_prefix(" THREE PHRASES BEHIND").replace("█", "").replace("░", "").trim()
-    )
+    titles.push_unique(title_in(heading))
     filled.push(heading.count("█"))
     expect (heading.count("░") == 0) == (game.floor.finished == signing_start + 15)
   }
@@ -300,4 +302,14 @@ test "the heading names each part of the signing, and the progress bar never goe
     == ["Pleasantries", "Business", "After the wine", "Last words", "The signing: Answers"]
   expect titles[5..]
     == if key is :drop { ["The signing: Insisting", "The signing: Last answers"] } else { [] }
+}
+
+test "the heading skips the answers if no demand was heard" {
+  var game = quarrel(0), player = Player { for_demands: typed("ddddd") }, titles = List<Text>()
+  while game.ending() is none {
+    if game.floor.ticks == 0 { titles.push_unique(title_in(picture(game).lines()[0])) }
+    player.step(edit game)
+  }
+
+  expect titles[3..] == ["Last words", "The signing: Insisting", "The signing: Last answers"]
 }

@@ -1,6 +1,7 @@
 // A Session runs the view with no terminal.
-import ./helpers { meters_left }
+import ./helpers { meters_left, tempers }
 import ./players { Player }
+import ./speech { Side }
 
 type Sitting { app: App, session: ui.Session }
 
@@ -34,6 +35,26 @@ fn Sitting.play(edit self, take player: Player) {
     if player.press(@app.game) is some(key) { @app.choose(key) }
     @app.tick()
   }
+}
+
+// This is the example in README.md.
+test "in quarrel 1, a softened joke and a faithful demand take the Admiral's temper to 44" {
+  var sitting = Sitting.new()
+  _ = sitting.press(" ")
+  for (text, key) in [
+    ("My goats dream of going to sea,", "s"),
+    ("so your flagship goes to my goats.", "f"),
+  ] {
+    while sitting.app.game.player.undecided()?.original.text != text { sitting.wait(50ms) }
+    sitting.wait(700ms)
+    expect sitting.app.game.mood(:admiral).temper == 30
+    _ = sitting.press(key)
+    sitting.wait(50ms)
+  }
+
+  expect sitting.screen().contains("Hmph. A shot across my bows.")
+  expect tempers(sitting.app.game) == (30, 44)
+    and sitting.app.game.mood(:margravine).suspicion == 10
 }
 
 test "f, s and d go to the phrases in order, in either case" {
@@ -77,6 +98,13 @@ test "n and r start over from a pause, but do nothing during the talks" {
   expect sitting.app == App.new(seed)
 }
 
+test "the quarrel after 4294967295 is quarrel 0" {
+  var sitting = Sitting.new(4_294_967_295)
+  expect sitting.press("  ").contains("Quarrel 4294967295 is paused")
+  expect sitting.press("n").lines()[0].trim().ends_with("Quarrel 0")
+  expect sitting.app == App.new(0)
+}
+
 test "keys don't hurry the talks" {
   var sitting = Sitting.new()
   _ = sitting.press(" " + "f".repeat(200))
@@ -115,6 +143,22 @@ test "the arrows choose how long a tick lasts" {
   var sitting = Sitting.new()
   _ = sitting.press("{keys} ")
   expect sitting.session.next_timeout() == tick
+}
+
+test "choosing a pace in a pause leaves the talks as they were" {
+  var sitting = Sitting.new()
+  _ = sitting.press(" ")
+  while sitting.app.game.player.memory.is_empty() { sitting.wait(50ms) }
+  before = copy sitting.app.game
+  _ = sitting.press(" ")
+  _ = sitting.press("\x1b[C")
+  expect sitting.press(" ").contains("▸ My goats dream of going to sea,")
+  expect sitting.app.game == before and before.player.choices.is_empty()
+  for side in Side.all {
+    expect before.mood(side).temper == 30 and before.mood(side).suspicion == 10
+  }
+
+  expect sitting.app.pace == :heated and sitting.session.next_timeout() == 35ms
 }
 
 test "the report outlasts stray keys, and leads to the same quarrel or the next" {
