@@ -85,12 +85,8 @@ pub fn Floor.extend(edit self, cues: [Cue]) {
 }
 
 // Lets a tick pass, and returns the phrase that has reached the interpreter, if one has. A speaker
-// settles on a phrase as they begin it, by their temper and their counteroffers so far.
-pub fn Floor.tick(
-  edit self,
-  temper_of: fn(Side) -> Int,
-  counteroffers_by: fn(Side) -> Int,
-) -> Phrase? {
+// settles on a phrase as they begin it, and `phrase_for` says which of its cue's that is.
+pub fn Floor.tick(edit self, phrase_for: fn(Cue) -> Phrase) -> Phrase? {
   claim if (old self).is_done() {
     self == old self
   } else {
@@ -103,9 +99,8 @@ pub fn Floor.tick(
   @ticks += 1
   if @sliding is none {
     if cue.phrase.original.starts_sentence and @ticks < cue.round.breath_ticks { return none }
-    speaker = cue.phrase.speaker
-    @sliding = cue.phrase_at(temper_of(speaker), counteroffers_by(speaker))
-    @speaker = speaker
+    @sliding = phrase_for(cue)
+    @speaker = cue.phrase.speaker
     @ticks = 0
     return none
   }

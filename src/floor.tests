@@ -3,7 +3,7 @@ fn arrivals(seed: Int, temper: Int) -> List<(Int, Phrase)> {
   var stage = Floor.new(script.deal(seed)), arrived = List<(Int, Phrase)>(), now = 0
   while not stage.is_done() {
     now += 1
-    if stage.tick(_ => temper, _ => 0) is some(phrase) { arrived.push((now, phrase)) }
+    if stage.tick(cue => cue.phrase_at(temper)) is some(phrase) { arrived.push((now, phrase)) }
   }
 
   arrived
@@ -28,7 +28,7 @@ test "the round is that of the phrase on its way, and the last one lasts" {
   var stage = Floor.new(cues)
   for cue in cues {
     expect stage.round() == cue.round
-    while stage.tick(_ => 0, _ => 0) is none {}
+    while stage.tick(next => next.phrase) is none {}
   }
 
   expect stage.is_done() and stage.round() == :last_words

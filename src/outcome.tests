@@ -19,7 +19,7 @@ test "a patient interpreter gets every term agreed, and mostly a lasting peace" 
   expect results.count(result => result.verdict == :lasting_peace) > seeds / 2
 }
 
-fn demands_by(side: Side, game: Talks) -> Size {
+fn count_demands(side: Side, game: Talks) -> Size {
   game.player.minutes().count(entry => {
     entry.phrase.speaker == side and entry.phrase.original.tone is :demand(_)
   })
@@ -27,7 +27,7 @@ fn demands_by(side: Side, game: Talks) -> Size {
 
 test "quarrel 10 ends in a lasting peace if it's played as the briefing advises" {
   game = play(10, :patient(:faithful))
-  expect demands_by(:margravine, game) == 3 and judge(game).verdict == :lasting_peace
+  expect count_demands(:margravine, game) == 3 and judge(game).verdict == :lasting_peace
   early = before_signing(10)
   expect early.mood(:margravine).temper == 25 and early.mood(:admiral).temper == 37
 }
@@ -35,7 +35,7 @@ test "quarrel 10 ends in a lasting peace if it's played as the briefing advises"
 test "quarrels 14, 16 and 47 can end in a lasting peace, with 0.7 s for each key" {
   game = play_with_hindsight(script.deal(each(14, 16, 47)), delay: 14)
   expect judge(game).verdict == :lasting_peace and judge(game).agreed == 5
-  expect Side.all.map(side => demands_by(side, game)).sorted() == [2, 3]
+  expect Side.all.map(side => count_demands(side, game)).sorted() == [2, 3]
 }
 
 test "waiting for the ending beats guessing, in every quarrel" {

@@ -62,9 +62,12 @@ pub type Strategy =
 
 // A side's temper, and what they'll add to it when the counteroffers that I dropped come back.
 fn strain(side: Side, game: Talks) -> Int {
-  dropped = game.player.record.count(
-    entry => entry.phrase.is_counteroffer_by(side) and entry.fate == :chosen(:drop)
-  )
+  dropped = game.player.record.count(entry => {
+    entry.phrase.speaker == side
+      and entry.phrase.original.tone is :counteroffer(_)
+      and entry.fate == :chosen(:drop)
+  })
+
   game.mood(side).temper + 8 * dropped
 }
 

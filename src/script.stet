@@ -24,16 +24,18 @@ pub const demand_count = 5
 // always sting, and the interpreter has a say in the others.
 const insult_tempers: List<Int> = [0, 0, 40, 65]
 
-// A speaker makes no more counteroffers than this, however angry they are.
-const max_counteroffers = 2
-
-// What a speaker says instead, if their temper is at least this high.
-pub data Retort { temper: Int, phrase: Phrase }
+// What a speaker may say in place of a cue's phrase.
+pub type Retort =
+  // They say this if their temper is at least this high.
+  | insult(temper: Int, phrase: Phrase)
+  // `signing.phrase_for` decides whether they say this.
+  | counteroffer(Phrase)
 
 pub data Cue { round: Round, phrase: Phrase, retort: Retort? = none }
 
 pub spec fn Cue.allows(self, phrase: Phrase) -> Bool {
-  phrase == @phrase or phrase == @retort?.phrase
+  phrase == @phrase
+    or (@retort is some(:insult(_, instead) | :counteroffer(instead)) and phrase == instead)
 }
 
 // Whether two cues have the same speaker, length and pause, whatever their words.
@@ -43,27 +45,24 @@ pub spec fn Cue.is_timed_like(self, other: Cue) -> Bool {
     and @phrase.original.starts_sentence == other.phrase.original.starts_sentence
 }
 
-spec fn demands_by(side: Side, cues: [Cue]) -> Int {
+spec fn count_demands(side: Side, cues: [Cue]) -> Int {
   cues.count(cue => cue.phrase.speaker == side and cue.phrase.original.tone is :demand(_))
 }
 
-spec fn demands_in(side: Side, sentences: [List<Cue>]) -> Int {
-  sentences.sum(sentence => demands_by(side, sentence))
+spec fn count_demands_across(side: Side, sentences: [List<Cue>]) -> Int {
+  sentences.sum(sentence => count_demands(side, sentence))
 }
 
-// Returns what's said by a speaker who has this temper, and has made this many counteroffers.
-pub fn Cue.phrase_at(self, temper: Int, counteroffers: Int = 0) -> Phrase {
-  claim if @retort is some(retort)
-      and retort.temper <= temper
-      and (counteroffers < 2 or retort.phrase.original.tone is not :counteroffer(_)) {
-    result == retort.phrase
+// Returns what's said in the four rounds by a speaker who has this temper.
+pub fn Cue.phrase_at(self, temper: Int) -> Phrase {
+  claim if @retort is some(:insult(least, insult)) and least <= temper {
+    result == insult
   } else {
     result == @phrase
   }
 
-  retort = @retort else return @phrase
-  is_spent = retort.phrase.original.tone is :counteroffer(_) and counteroffers >= max_counteroffers
-  if temper >= retort.temper and not is_spent { retort.phrase } else { @phrase }
+  some(:insult(least, insult)) = @retort else return @phrase
+  if temper >= least { insult } else { @phrase }
 }
 
 fn opening_cues(
@@ -96,7 +95,7 @@ fn praise_cues(speaker: Side, round: Round, praise: Praise, insult_temper: Int) 
     softened,
   }
 
-  ending = Cue { round, phrase: kind, retort: Retort { temper: insult_temper, phrase: cruel } }
+  ending = Cue { round, phrase: kind, retort: Retort.insult(insult_temper, cruel) }
   opening_cues(speaker, round, subject, praise.openings, :praise) + [ending]
 }
 
@@ -124,15 +123,15 @@ fn jest_cues(speaker: Side, round: Round, jest: Jest, is_demand: Bool) -> List<C
 // Returns one side's sentences in order. `is_demand` has an item for each round.
 fn sentences_by(speaker: Side, is_demand: [Bool], edit rng: random.Rng) -> List<List<Cue>> {
   claim result.size == 8
-  claim demands_in(speaker, result) == is_demand[..4].count(is_one => is_one)
-  claim demands_in(speaker.other(), result) == 0
+  claim count_demands_across(speaker, result) == is_demand[..4].count(is_one => is_one)
+  claim count_demands_across(speaker.other(), result) == 0
 
   praises = rng.sample(lines.praises_by(speaker), dealt_rounds.size)
   jests = rng.sample(lines.jests_by(speaker), dealt_rounds.size)
   tempers = rng.sample(insult_tempers, dealt_rounds.size)
   var sentences = List<List<Cue>>()
   for at, round in dealt_rounds {
-    invariant demands_in(speaker, sentences) == is_demand[..at].count(is_one => is_one)
+    invariant count_demands_across(speaker, sentences) == is_demand[..at].count(is_one => is_one)
 
     var pair = [
       praise_cues(speaker, round, praises[at], tempers[at]),
@@ -140,13 +139,13 @@ fn sentences_by(speaker: Side, is_demand: [Bool], edit rng: random.Rng) -> List<
     ]
 
     // Only the jest can be a demand, and the shuffle doesn't change how many there are.
-    prove every side: Side { demands_by(side, pair[0]) == 0 }
-    prove demands_by(speaker, pair[1]) == Int(is_demand[at])
-    prove demands_by(speaker.other(), pair[1]) == 0
-    prove demands_in(speaker, pair) == Int(is_demand[at])
-    prove demands_in(speaker.other(), pair) == 0
+    prove every side: Side { count_demands(side, pair[0]) == 0 }
+    prove count_demands(speaker, pair[1]) == Int(is_demand[at])
+    prove count_demands(speaker.other(), pair[1]) == 0
+    prove count_demands_across(speaker, pair) == Int(is_demand[at])
+    prove count_demands_across(speaker.other(), pair) == 0
     rng.shuffle(edit pair)
-    prove demands_in(speaker, pair) == Int(is_demand[at])
+    prove count_demands_across(speaker, pair) == Int(is_demand[at])
     sentences.extend(pair)
   }
 
@@ -169,8 +168,8 @@ fn place_demands(edit rng: random.Rng) -> List<Bool> {
 
 // Returns every phrase of a quarrel before the signing. The two sides take turns, a sentence each.
 pub fn deal(seed: Int) -> List<Cue> {
-  claim demands_by(:margravine, result) + demands_by(:admiral, result) == 5
-  claim every side: Side { 2 <= demands_by(side, result) <= 3 }
+  claim count_demands(:margravine, result) + count_demands(:admiral, result) == 5
+  claim every side: Side { 2 <= count_demands(side, result) <= 3 }
 
   var rng = random.new(seed)
   rounds = dealt_rounds.size
@@ -181,7 +180,8 @@ pub fn deal(seed: Int) -> List<Cue> {
   var cues = List<Cue>()
   for at, sentence in sentences {
     invariant every side: Side {
-      demands_by(side, cues) == demands_in(side, sentences[..at]) + demands_in(side, replies[..at])
+      count_demands(side, cues)
+        == count_demands_across(side, sentences[..at]) + count_demands_across(side, replies[..at])
     }
 
     cues.extend(sentence)

@@ -143,7 +143,7 @@ test "a number keeps its quarrel from one version to the next" {
   for seed in 0..100 {
     for cue in deal(seed) {
       checksum = crc.crc32(checksum, cue.phrase.original.text)
-      if cue.retort is some(retort) { checksum = crc.crc32(checksum, "{retort.temper}") }
+      if cue.retort is some(:insult(temper, _)) { checksum = crc.crc32(checksum, "{temper}") }
     }
   }
 

@@ -2,6 +2,7 @@
 // what a dignitary says in it comes from what they've heard.
 part lemmas/signing
 
+import ./interpreter { Interpreter }
 import ./lines
 import ./listener { Delivery, has_heard }
 import ./script { Cue, Retort }
@@ -12,9 +13,6 @@ pub table Part | title: Str {
   insisting    | "Insisting"
   last_answers | "Last answers"
 }
-
-// A dignitary who is this angry counters a full demand, if they have a counteroffer left.
-const haggling_temper = 30
 
 pub data Demand { maker: Side, topic: Topic }
 
@@ -68,7 +66,7 @@ pub fn Part.cue_on(self, demand: Demand, heard: [Delivery]) -> Cue? {
       if has_heard(heard, :request(Term { topic, version: :lesser })) { return say(acceptance) }
       if not has_heard(heard, :demand(Term { topic, version: :full })) { return none }
       counteroffer = answer(speaker, topic, line.counteroffer, :counteroffer(topic))
-      say(grant, Retort { temper: haggling_temper, phrase: counteroffer })
+      say(grant, :counteroffer(counteroffer))
     }
     :insisting => {
       if heard.any(delivery => delivery.words.tone.answered_topic() == topic) { return none }
@@ -95,6 +93,38 @@ pub fn Part.cues(self, demands: [Demand], hers: [Delivery], his: [Delivery]) -> 
   demands.filter_map(demand => {
     @cue_on(demand, if @speaker_on(demand) is :margravine { hers } else { his })
   })
+}
+
+// A dignitary who is this angry counters a full demand, until they've made this many counteroffers.
+const haggling_temper = 30
+const max_counteroffers = 2
+
+fn is_counteroffer_by(side: Side, phrase: Phrase) -> Bool {
+  phrase.speaker == side and phrase.original.tone is :counteroffer(_)
+}
+
+// A speaker counts each counteroffer that they've made, whatever became of it.
+fn counteroffers_by(side: Side, player: Interpreter) -> Int {
+  claim result == player.received()
+    .count(phrase => phrase.speaker == side and phrase.original.tone is :counteroffer(_))
+
+  player.record.count(entry => is_counteroffer_by(side, entry.phrase))
+    + player.memory.count(phrase => is_counteroffer_by(side, phrase))
+}
+
+// Returns what a cue's speaker says if they begin it with this temper, once the player has been
+// given all that was said before. It takes any cue, and nothing else chooses a counteroffer.
+pub fn phrase_for(cue: Cue, temper: Int, player: Interpreter) -> Phrase {
+  claim if cue.retort is some(:counteroffer(counteroffer)) {
+    is_haggling = temper >= 30 and counteroffers_by(cue.phrase.speaker, player) < 2
+    result == if is_haggling { counteroffer } else { cue.phrase }
+  } else {
+    result == cue.phrase_at(temper)
+  }
+
+  some(:counteroffer(counteroffer)) = cue.retort else return cue.phrase_at(temper)
+  has_one_left = counteroffers_by(cue.phrase.speaker, player) < max_counteroffers
+  if temper >= haggling_temper and has_one_left { counteroffer } else { cue.phrase }
 }
 
 // How far the signing has got.

@@ -1,3 +1,5 @@
+import ./helpers { one_liner }
+
 const goats = Demand { maker: :margravine, topic: :goats }
 const full: Tone = :demand(Term { topic: :goats, version: :full })
 const lesser: Tone = :request(Term { topic: :goats, version: :lesser })
@@ -6,10 +8,16 @@ fn hearing(tones: [Tone]) -> List<Delivery> {
   tones.map(tone => Delivery { words: Words { text: "…", tone }, silence: 0 })
 }
 
-// Returns what's said on the goats by someone who has heard these.
+// Returns what's said on the goats by someone who has heard these, and made this many
+// counteroffers.
 fn said(part: Part, tones: List<Tone>, temper: Int, counteroffers: Int) -> Tone? {
   cue = try part.cue_on(goats, hearing(tones))
-  cue.phrase_at(temper, counteroffers).original.tone
+  var player = Interpreter.new()
+  for _ in 0..counteroffers {
+    player.receive(one_liner(:admiral, :counteroffer(:sea)).phrase)
+  }
+
+  phrase_for(cue, temper, player).original.tone
 }
 
 test said {
@@ -56,7 +64,7 @@ test "each phrase is a whole sentence, in the words that were written for its to
   )
 
   cue = part.cue_on(Demand { maker, topic }, hearing([heard])) else panic("nothing was said")
-  Phrase { speaker, original, softened } = cue.phrase_at(temper)
+  Phrase { speaker, original, softened } = phrase_for(cue, temper, Interpreter.new())
   expect cue.round == :signing and (speaker == maker) == (part is :insisting)
   expect original.text == text and original.starts_sentence and original.tone.ends_sentence()
   expect softened

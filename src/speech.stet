@@ -121,7 +121,3 @@ pub fn Words.term(self) -> Term? {
 
 // What a dignitary said, and what the interpreter could say in its place.
 pub data Phrase { speaker: Side, original: Words, softened: Words }
-
-pub fn Phrase.is_counteroffer_by(self, side: Side) -> Bool {
-  @speaker == side and @original.tone is :counteroffer(_)
-}

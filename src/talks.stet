@@ -166,15 +166,6 @@ spec fn fate_due(player: Interpreter, arrived: [Phrase]) -> Fate? {
   if player.memory.size + arrived.size > 3 { :forgotten } else { none }
 }
 
-// A speaker counts each counteroffer that they've made, whatever became of it.
-fn counteroffers_by(side: Side, player: Interpreter) -> Int {
-  claim result == player.received()
-    .count(phrase => phrase.speaker == side and phrase.original.tone is :counteroffer(_))
-
-  player.record.count(entry => entry.phrase.is_counteroffer_by(side))
-    + player.memory.count(phrase => phrase.is_counteroffer_by(side))
-}
-
 pub fn Talks.tick(edit self) {
   claim if (old self).ending() is not none { identical(self, old self) }
   claim if (old self).ending() is none { @ticks_left() < (old self).ticks_left() }
@@ -199,10 +190,8 @@ pub fn Talks.tick(edit self) {
   // so far, and then sticks to it.
   claim if @floor.sliding is some(phrase) {
     cue = @floor.script()[@floor.finished]
-    side = cue.phrase.speaker
-    phrase
-      == ((old @floor).sliding
-        else cue.phrase_at(@mood(side).temper, counteroffers_by(side, @player)))
+    temper = @mood(cue.phrase.speaker).temper
+    phrase == ((old @floor).sliding else signing.phrase_for(cue, temper, @player))
   }
 
   // The script only grows by the signing's next part, which begins just when every phrase has left
@@ -247,11 +236,11 @@ pub fn Talks.tick(edit self) {
     if entry.delivered_to(:admiral) is some(words) { @admiral.hear(words) }
   }
 
-  tempers = (@margravine.mood().temper, @admiral.mood().temper)
-  arrived = @floor.tick(
-    side => if side is :margravine { tempers.0 } else { tempers.1 },
-    side => counteroffers_by(side, @player),
-  )
+  arrived = @floor.tick(cue => {
+    mood = if cue.phrase.speaker is :margravine { @margravine.mood() } else { @admiral.mood() }
+    signing.phrase_for(cue, mood.temper, @player)
+  })
+
   if arrived is some(phrase) { @player.receive(phrase) }
 
   if is_lull(@floor, @player) {

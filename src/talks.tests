@@ -23,7 +23,7 @@ test "the talks end, and a phrase leaves memory only in its turn" (seed: u8, ste
   game.run_for(ample_ticks)
   expect game.ending() is not none
   for at, entry in game.player.minutes().first_items(cues.size) {
-    expect entry.phrase == cues[at].phrase or entry.phrase == cues[at].retort?.phrase
+    expect entry.phrase == cues[at].phrase or entry.phrase == cues[at].phrase_at(100)
   }
 }
 
@@ -202,11 +202,7 @@ fn ending_after_insult(speaker: Side) -> speech.Tone {
     phrase: Phrase { ..one_sentence(:insult)[0].phrase, speaker },
   }
 
-  reply = Cue {
-    round: :pleasantries,
-    phrase: kind,
-    retort: script.Retort { temper: 40, phrase: cruel },
-  }
+  reply = Cue { round: :pleasantries, phrase: kind, retort: script.Retort.insult(40, cruel) }
 
   start = Talks.new(one_sentence(:insult) + [opening, reply])
   game = Player { strategy: :always(:faithful) }.play_until(start, now => now.floor.is_done())

@@ -12,7 +12,7 @@ pub type Kind = praise(insult_temper: Int) | joke | demand
 pub fn hand_of(side: Side, cues: [Cue]) -> List<Kind> {
   cues.filter_map(cue => {
     if cue.phrase.speaker != side { return none }
-    if cue.retort is some(retort) { return Kind.praise(retort.temper) }
+    if cue.retort is some(:insult(temper, _)) { return Kind.praise(temper) }
     match cue.phrase.original.tone {
       :punchline => Kind.joke
       :demand(_) => Kind.demand

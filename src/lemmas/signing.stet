@@ -42,9 +42,13 @@ pub proof fn dignitaries_speak_as_stated(
   demand: Demand,
   heard: [Delivery],
   temper: Int,
-  counteroffers: Int,
+  player: Interpreter,
 ) {
-  spec said = part.cue_on(demand, heard)?.phrase_at(temper, counteroffers)
+  spec said = part.cue_on(demand, heard).map(cue => phrase_for(cue, temper, player))
+  spec counteroffers = player.received().count(phrase => {
+    phrase.speaker == part.speaker_on(demand) and phrase.original.tone is :counteroffer(_)
+  })
+
   claim said?.original.tone == stated_tone(part, demand.topic, heard, temper, counteroffers)
   claim if said is some(phrase) {
     phrase.speaker == part.speaker_on(demand)
@@ -62,10 +66,10 @@ pub proof fn answers_only_what_reached_them(
   hers: [Delivery],
   his: [Delivery],
   temper: Int,
-  counteroffers: Int,
+  player: Interpreter,
 ) {
   claim every cue in part.cues(demands, hers, his) {
-    phrase = cue.phrase_at(temper, counteroffers)
+    phrase = phrase_for(cue, temper, player)
     heard = if phrase.speaker is :margravine { hers } else { his }
     match phrase.original.tone {
       :grant(topic) | :counteroffer(topic) =>
