@@ -4,7 +4,7 @@ import ./interpreter { Choice, Entry }
 import ./outcome { Verdict, judge }
 import ./players { Player, before_signing, play_signing, quarrel_ten, signing_start, typed }
 import ./script { Cue }
-import ./speech { Phrase, Side, Term, Tone, Topic, Words }
+import ./speech { Phrase, Side, Tone, Topic, Words }
 import ./talks { Talks }
 
 fn said(game: Talks) -> List<(Side, Tone)> {
@@ -163,7 +163,6 @@ test "an unfinished sentence is noticed at the first answer, and its demand come
 
 test "someone whose temper is 92 walks out on a counteroffer" {
   // His lines take her to 92, and her demand takes him to 48.
-  goats = Term { topic: :goats, version: :full }
   var game = Talks.new([
     one_liner(:admiral, :insult),
     one_liner(:admiral, :insult),
@@ -171,7 +170,7 @@ test "someone whose temper is 92 walks out on a counteroffer" {
     one_liner(:admiral, :plea(:toll)),
     one_liner(:admiral, :plea(:snow)),
     one_liner(:admiral, :plea(:palace)),
-    one_liner(:margravine, :demand(goats)),
+    one_liner(:margravine, :demand(:goats)),
   ])
 
   player = Player { strategy: :always(:faithful) }

@@ -2,7 +2,7 @@
 // has no way to know what was really said.
 part lemmas/listener
 
-import ./speech { Subject, Term, Words }
+import ./speech { Subject, Words }
 
 // A dignitary walks out when either meter gets here.
 pub const breaking_point = 100
@@ -202,7 +202,7 @@ pub spec fn mood_after(heard: [Delivery]) -> Mood {
   last = heard.last() else return Mood {}
   earlier = heard[..heard.size - 1]
   is_old_news = last.words.tone is :insistence(topic)
-    and earlier.any(delivery => delivery.words.tone == :demand(Term { topic, version: :full }))
+    and earlier.any(delivery => delivery.words.tone == :demand(topic))
   mood_after(earlier).after_silence(last.silence).after_words(last.words, is_old_news)
 }
 
@@ -258,8 +258,7 @@ pub fn Listener.hear(edit self, words: Words) {
     @mood().suspicion >= min((old self).mood().suspicion + 1, 100)
   }
 
-  is_old_news =
-    words.tone is :insistence(topic) and has_heard(@heard, :demand(Term { topic, version: :full }))
+  is_old_news = words.tone is :insistence(topic) and has_heard(@heard, :demand(topic))
   @last_mood = @mood().after_words(words, is_old_news)
   @heard.push(Delivery { words, silence: @silence })
   @silence = 0

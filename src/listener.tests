@@ -1,9 +1,7 @@
 import ./interpreter { Choice, Entry }
 import ./players { signing_start }
 import ./script
-import ./speech { Side, Term, Tone }
-
-const demand: Tone = :demand(Term { topic: :goose, version: :full })
+import ./speech { Side, Tone }
 
 fn Listener.hear_sentence(edit self, tones: [Tone]) {
   for at, tone in tones { @hear(Words { text: "…", tone, starts_sentence: at == 0 }) }
@@ -28,7 +26,7 @@ test "an insult that's softened too late spares the temper, but is noticed" {
 }
 
 test "a demand stings more after a joke, and a punchline needs one" {
-  expect hearing([:joke, demand]).temper > hearing([:sober, demand]).temper
+  expect hearing([:joke, :demand(:goose)]).temper > hearing([:sober, :demand(:goose)]).temper
   expect hearing([:joke, :punchline]).reaction == :laughing
   expect hearing([:sober, :punchline]).reaction == :baffled
 }
@@ -43,31 +41,29 @@ fn shift(tones: List<Tone>) -> (Int, Int) {
   (mood.temper - 50, mood.suspicion - 50)
 }
 
-const request: Tone = :request(Term { topic: :goose, version: :lesser })
-
 // These are the numbers that the game was balanced with, so change them here too when you tune it.
 test shift {
-  [:praise, :compliment]                   => (-6, -3)
-  [:praise, :praise, :praise, :compliment] => (-14, -9)
-  [:sober, :compliment]                    => (-2, 3)
-  [:praise, :insult]                       => (30, -20)
-  [:praise, :praise, :praise, :insult]     => (42, -20)
-  [:sober, :sober, :sober, :insult]        => (18, -11)
-  [:joke, :joke, :punchline]               => (-6, -10)
-  [:sober, :punchline]                     => (0, 11)
-  [:joke, :joke, demand]                   => (32, -6)
-  [:sober, :joke, demand]                  => (21, -3)
-  [:sober, :sober, :sober, demand]         => (6, 3)
-  [:joke, request]                         => (2, 0)
-  [:praise, :praise, :platitude]           => (0, 23)
-  [:sober, :platitude]                     => (0, 8)
-  [:sober, :sober, :sober, :platitude]     => (0, 10)
-  [:grant(:goose)]                         => (-4, -4)
-  [:counteroffer(:goose)]                  => (8, 0)
-  [:acceptance(:goose)]                    => (8, 12)
-  [:courtesy(:goose)]                      => (0, 9)
-  [:insistence(:goose)]                    => (18, -6)
-  [:plea(:goose)]                          => (2, 0)
+  [:praise, :compliment]                    => (-6, -3)
+  [:praise, :praise, :praise, :compliment]  => (-14, -9)
+  [:sober, :compliment]                     => (-2, 3)
+  [:praise, :insult]                        => (30, -20)
+  [:praise, :praise, :praise, :insult]      => (42, -20)
+  [:sober, :sober, :sober, :insult]         => (18, -11)
+  [:joke, :joke, :punchline]                => (-6, -10)
+  [:sober, :punchline]                      => (0, 11)
+  [:joke, :joke, :demand(:goose)]           => (32, -6)
+  [:sober, :joke, :demand(:goose)]          => (21, -3)
+  [:sober, :sober, :sober, :demand(:goose)] => (6, 3)
+  [:joke, :request(:goose)]                 => (2, 0)
+  [:praise, :praise, :platitude]            => (0, 23)
+  [:sober, :platitude]                      => (0, 8)
+  [:sober, :sober, :sober, :platitude]      => (0, 10)
+  [:grant(:goose)]                          => (-4, -4)
+  [:counteroffer(:goose)]                   => (8, 0)
+  [:acceptance(:goose)]                     => (8, 12)
+  [:courtesy(:goose)]                       => (0, 9)
+  [:insistence(:goose)]                     => (18, -6)
+  [:plea(:goose)]                           => (2, 0)
 }
 
 test "a reaction depends only on the words, and on whether any opening was faithful" {
@@ -78,8 +74,8 @@ test "a reaction depends only on the words, and on whether any opening was faith
     (:compliment, :charmed, :pleased),
     (:insult, :mocked, :offended),
     (:punchline, :laughing, :baffled),
-    (demand, Reaction.ambushed, Reaction.grudging),
-    (request, Reaction.obliging, Reaction.obliging),
+    (Tone.demand(:goose), Reaction.ambushed, Reaction.grudging),
+    (Tone.request(:goose), Reaction.obliging, Reaction.obliging),
     (:platitude, :let_down, :doubtful),
     (:grant(:goose), :triumphant, :triumphant),
     (:counteroffer(:goose), :rebuffed, :rebuffed),
@@ -147,14 +143,14 @@ test "a sentence with no beginning costs as much if it's only a softened insult"
 }
 
 test "a softened demand adds just 2 temper after a softened opening too" {
-  expect hearing([:sober, request]).meters() == (32, 13)
+  expect hearing([:sober, :request(:goose)]).meters() == (32, 13)
 }
 
 test "a repeated demand stings less only if that same demand was heard in full" {
   (earlier, temper, suspicion, reaction) = each(
-    (demand, 8, 0, Reaction.nagged),
-    (request, 18, -6, Reaction.startled),
-    (Tone.demand(Term { topic: :sea, version: :full }), 18, -6, Reaction.startled),
+    (Tone.demand(:goose), 8, 0, Reaction.nagged),
+    (Tone.request(:goose), 18, -6, Reaction.startled),
+    (Tone.demand(:sea), 18, -6, Reaction.startled),
   )
 
   var dignitary = Listener.new()

@@ -7,7 +7,7 @@ import ./lines
 import ./outcome { Outcome, Verdict }
 import ./speech { Side, Term }
 import ./stage
-import ./talks { Ending, Talks }
+import ./talks { Talks }
 import ./toasts { Toast }
 import ./treaty { Clause }
 

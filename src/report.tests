@@ -203,8 +203,7 @@ fn expected_transcript_row(entry: Entry) -> Text {
 }
 
 fn expected_belief_row(demand: Entry, minutes: [Entry]) -> Text? {
-  :demand(demanded) = demand.phrase.original.tone else return none
-  topic = demanded.topic
+  :demand(topic) = demand.phrase.original.tone else return none
   beliefs = Side.all.map(side => {
     terms = treaty.transcript(side, minutes).filter_map(words => words.term())
     terms.last_where(term => term.topic == topic)?.wording() else "(it never came up)"

@@ -1,7 +1,7 @@
 // Deals the sentences of one quarrel from a seed.
 import random
 import ./lines { Jest, Praise, Wording }
-import ./speech { Phrase, Side, Subject, Term, Tone, Words }
+import ./speech { Phrase, Side, Subject, Tone, Words }
 
 // The quarrel speeds up, until the last round's sentences are a phrase longer than memory. The
 // ticks are for saying one phrase, and for the breath before a sentence.
@@ -102,12 +102,10 @@ fn praise_cues(speaker: Side, round: Round, praise: Praise, insult_temper: Int) 
 fn jest_cues(speaker: Side, round: Round, jest: Jest, is_demand: Bool) -> List<Cue> {
   subject = Subject.jest(jest.topic)
   phrase = if is_demand {
-    demanded = Term { topic: jest.topic, version: :full }
-    requested = Term { topic: jest.topic, version: :lesser }
     Phrase {
       speaker,
-      original: Words { text: jest.demand, tone: :demand(demanded), subject },
-      softened: Words { text: jest.request, tone: :request(requested), subject },
+      original: Words { text: jest.demand, tone: :demand(jest.topic), subject },
+      softened: Words { text: jest.request, tone: :request(jest.topic), subject },
     }
   } else {
     Phrase {

@@ -114,9 +114,7 @@ fn written_for(speaker: Side) -> List<(Text, Tone, Text, Tone)> {
   for jest in lines.jests_by(speaker) {
     for line in jest.openings { written.push((line.original, :joke, line.softened, :sober)) }
     written.push((jest.punchline, :punchline, lines.softened_punchline, :platitude))
-    demanded = Term { topic: jest.topic, version: :full }
-    requested = Term { topic: jest.topic, version: :lesser }
-    written.push((jest.demand, :demand(demanded), jest.request, :request(requested)))
+    written.push((jest.demand, :demand(jest.topic), jest.request, :request(jest.topic)))
   }
 
   written

@@ -19,16 +19,14 @@ pub data Demand { maker: Side, topic: Topic }
 // Returns a script's demands, in the order they're made.
 pub fn demands_in(cues: [Cue]) -> List<Demand> {
   claim every demand: Demand {
-    result.has(demand) == cues.any(
-      cue => cue.phrase.speaker == demand.maker
-        and cue.phrase.original.tone is :demand(term)
-        and term.topic == demand.topic
-    )
+    result.has(demand) == cues.any(cue => {
+      cue.phrase.speaker == demand.maker and cue.phrase.original.tone == :demand(demand.topic)
+    })
   }
 
   cues.filter_map(cue => {
-    :demand(term) = cue.phrase.original.tone else return none
-    Demand { maker: cue.phrase.speaker, topic: term.topic }
+    :demand(topic) = cue.phrase.original.tone else return none
+    Demand { maker: cue.phrase.speaker, topic }
   })
 }
 
@@ -63,8 +61,8 @@ pub fn Part.cue_on(self, demand: Demand, heard: [Delivery]) -> Cue? {
   acceptance = answer(speaker, topic, line.acceptance, :acceptance(topic))
   match self {
     :answers => {
-      if has_heard(heard, :request(Term { topic, version: :lesser })) { return say(acceptance) }
-      if not has_heard(heard, :demand(Term { topic, version: :full })) { return none }
+      if has_heard(heard, :request(topic)) { return say(acceptance) }
+      if not has_heard(heard, :demand(topic)) { return none }
       counteroffer = answer(speaker, topic, line.counteroffer, :counteroffer(topic))
       say(grant, :counteroffer(counteroffer))
     }

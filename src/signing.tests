@@ -1,8 +1,6 @@
 import ./helpers { one_liner }
 
 const goats = Demand { maker: :margravine, topic: :goats }
-const full: Tone = :demand(Term { topic: :goats, version: :full })
-const lesser: Tone = :request(Term { topic: :goats, version: :lesser })
 
 fn hearing(tones: [Tone]) -> List<Delivery> {
   tones.map(tone => Delivery { words: Words { text: "…", tone }, silence: 0 })
@@ -21,22 +19,22 @@ fn said(part: Part, tones: List<Tone>, temper: Int, counteroffers: Int) -> Tone?
 }
 
 test said {
-  :answers, [full], 29, 0                                     => :grant(:goats)
-  :answers, [full], 30, 0                                     => :counteroffer(:goats)
-  :answers, [full], 30, 1                                     => :counteroffer(:goats)
-  :answers, [full], 99, 2                                     => :grant(:goats)
-  :answers, [lesser], 99, 0                                   => :acceptance(:goats)
-  :answers, [:joke, :demand(Term { topic: :sea, version: :full })], 0, 0 => none
-  :insisting, [], 0, 0                                        => :insistence(:goats)
-  :insisting, [:grant(:sea), :courtesy(:sea)], 99, 0          => :insistence(:goats)
-  :insisting, [:grant(:goats)], 0, 0                          => none
-  :insisting, [:counteroffer(:goats)], 0, 0                   => none
-  :insisting, [:acceptance(:goats)], 0, 0                     => none
-  :insisting, [:courtesy(:goats)], 0, 0                       => none
-  :last_answers, [full, :insistence(:goats)], 99, 0           => :grant(:goats)
-  :last_answers, [lesser, :insistence(:goats)], 99, 0         => :grant(:goats)
-  :last_answers, [full, :plea(:goats)], 99, 0                 => :acceptance(:goats)
-  :last_answers, [full, :insistence(:sea), :plea(:sea)], 0, 0 => none
+  :answers, [:demand(:goats)], 29, 0                           => :grant(:goats)
+  :answers, [:demand(:goats)], 30, 0                           => :counteroffer(:goats)
+  :answers, [:demand(:goats)], 30, 1                           => :counteroffer(:goats)
+  :answers, [:demand(:goats)], 99, 2                           => :grant(:goats)
+  :answers, [:request(:goats)], 99, 0                          => :acceptance(:goats)
+  :answers, [:joke, :demand(:sea)], 0, 0                       => none
+  :insisting, [], 0, 0                                         => :insistence(:goats)
+  :insisting, [:grant(:sea), :courtesy(:sea)], 99, 0           => :insistence(:goats)
+  :insisting, [:grant(:goats)], 0, 0                           => none
+  :insisting, [:counteroffer(:goats)], 0, 0                    => none
+  :insisting, [:acceptance(:goats)], 0, 0                      => none
+  :insisting, [:courtesy(:goats)], 0, 0                        => none
+  :last_answers, [:demand(:goats), :insistence(:goats)], 99, 0 => :grant(:goats)
+  :last_answers, [:request(:goats), :insistence(:goats)], 99, 0 => :grant(:goats)
+  :last_answers, [:demand(:goats), :plea(:goats)], 99, 0       => :acceptance(:goats)
+  :last_answers, [:demand(:goats), :insistence(:sea), :plea(:sea)], 0, 0 => none
 }
 
 test "a part takes its topics in the order they were demanded, from whoever has to speak" {
@@ -53,11 +51,10 @@ test "a part takes its topics in the order they were demanded, from whoever has 
 test "each phrase is a whole sentence, in the words that were written for its tone" {
   (topic, maker) = (each(Topic.all), each(Side.all))
   line = lines.haggling_over(topic)
-  demanded: Tone = :demand(Term { topic, version: :full })
   (part, heard, temper, text) = each(
-    (Part.answers, demanded, 0, line.grant),
-    (Part.answers, demanded, 30, line.counteroffer),
-    (Part.answers, Tone.request(Term { topic, version: :lesser }), 0, line.acceptance),
+    (Part.answers, Tone.demand(topic), 0, line.grant),
+    (Part.answers, Tone.demand(topic), 30, line.counteroffer),
+    (Part.answers, Tone.request(topic), 0, line.acceptance),
     (Part.insisting, Tone.joke, 0, line.insistence),
     (Part.last_answers, Tone.insistence(topic), 0, line.grant),
     (Part.last_answers, Tone.plea(topic), 0, line.acceptance),

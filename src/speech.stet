@@ -42,12 +42,13 @@ pub type Tone =
   | praise
   | joke
   | sober
-  // These end it.
+  // These end it. A demand is for a topic's full version, and is softened to a request for its
+  // lesser one.
   | compliment
   | insult
   | punchline
-  | demand(Term)
-  | request(Term)
+  | demand(Topic)
+  | request(Topic)
   | platitude
   // The rest are whole sentences of the signing. These answer a demand, and the last is softened.
   | grant(Topic)
@@ -101,19 +102,22 @@ pub fn Words.term(self) -> Term? {
   claim every term: Term {
     topic = term.topic
     (result == term)
-      == (@tone == :demand(term)
-        or @tone == :request(term)
-        or if term.version is :full {
-          @tone == :grant(topic) or @tone == :insistence(topic)
-        } else {
-          @tone == :counteroffer(topic) or @tone == :acceptance(topic) or @tone == :plea(topic)
-        })
+      == if term.version is :full {
+        @tone == :demand(topic) or @tone == :grant(topic) or @tone == :insistence(topic)
+      } else {
+        @tone == :request(topic)
+          or @tone == :counteroffer(topic)
+          or @tone == :acceptance(topic)
+          or @tone == :plea(topic)
+      }
   }
 
   match @tone {
-    :demand(term) | :request(term) => term
-    :grant(topic) | :insistence(topic) => Term { topic, version: :full }
-    :counteroffer(topic) | :acceptance(topic) | :plea(topic) => Term { topic, version: :lesser }
+    :demand(topic) | :grant(topic) | :insistence(topic) => Term { topic, version: :full }
+    :request(topic) | :counteroffer(topic) | :acceptance(topic) | :plea(topic) => Term {
+      topic,
+      version: :lesser,
+    }
     :praise | :joke | :sober | :compliment | :insult | :punchline | :platitude | :courtesy(_) =>
       none
   }

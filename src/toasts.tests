@@ -54,11 +54,10 @@ fn model(speaker: Side, game: Talks) -> Term? {
   minutes = game.player.minutes()
   var wins = List<Term>()
   for Entry { phrase, .. } in minutes {
-    :demand(demanded) = phrase.original.tone else continue
-    clause = treaty.clause(minutes, [], demanded.topic)
+    :demand(topic) = phrase.original.tone else continue
+    clause = treaty.clause(minutes, [], topic)
     is_told = minutes.any(entry => {
-      entry.phrase.original.tone.answered_topic() == demanded.topic
-        and entry.fate == :chosen(:faithful)
+      entry.phrase.original.tone.answered_topic() == topic and entry.fate == :chosen(:faithful)
     })
 
     if phrase.speaker == speaker and clause.status() == :agreed and is_told {

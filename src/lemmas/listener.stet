@@ -26,9 +26,7 @@ spec fn cushions_in(sentence: [Words]) -> Int {
 }
 
 spec fn was_demanded_in_full(heard: [Delivery], topic: speech.Topic) -> Bool {
-  any delivery in heard {
-    delivery.words.tone == :demand(Term { topic, version: :full })
-  }
+  any delivery in heard { delivery.words.tone == :demand(topic) }
 }
 
 // How far words move temper and suspicion, after all that was heard, and `lead_up` in the same

@@ -23,9 +23,8 @@ spec fn stated_tone(
 ) -> Tone? {
   tones = tones_of(heard)
   match part {
-    :answers if tones.has(:request(Term { topic, version: :lesser })) => :acceptance(topic)
-    :answers if tones.has(:demand(Term { topic, version: :full })) => if temper >= 30
-        and counteroffers < 2 {
+    :answers if tones.has(:request(topic)) => :acceptance(topic)
+    :answers if tones.has(:demand(topic)) => if temper >= 30 and counteroffers < 2 {
       :counteroffer(topic)
     } else {
       :grant(topic)
