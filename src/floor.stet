@@ -47,7 +47,7 @@ pub spec fn Floor.is_in_step_with(self, other: Floor) -> Bool {
 pub spec fn Floor.is_a_tick_after(self, before: Floor) -> Bool {
   cue = before.cues.get(before.finished) else return self == Floor { ..before, cues: @cues }
   was_sliding = before.sliding is not none
-  breath = if cue.phrase.original.starts_sentence { cue.round.breath_ticks } else { 1 }
+  breath = if cue.phrase.original.starts_sentence() { cue.round.breath_ticks } else { 1 }
   is_over = before.ticks + 1 >= if was_sliding { cue.round.phrase_ticks } else { breath }
   (@sliding is not none) == (was_sliding != is_over)
     and @ticks == (if is_over { 0 } else { before.ticks + 1 })
@@ -98,7 +98,7 @@ pub fn Floor.tick(edit self, phrase_for: fn(Cue) -> Phrase) -> Phrase? {
   cue = try @cues.get(@finished)
   @ticks += 1
   if @sliding is none {
-    if cue.phrase.original.starts_sentence and @ticks < cue.round.breath_ticks { return none }
+    if cue.phrase.original.starts_sentence() and @ticks < cue.round.breath_ticks { return none }
     @sliding = phrase_for(cue)
     @speaker = cue.phrase.speaker
     @ticks = 0

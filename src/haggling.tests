@@ -298,7 +298,7 @@ test "an answer is the same whatever was withheld from its speaker" (seed: u8, k
   others = cues.map(cue => {
     at = demands.find_where(demand => demand.topic == cue.phrase.original.term()?.topic)
       else return cue
-    original = Words { text: "ha ha.", tone: :punchline }
+    original = Words { text: "ha ha.", tone: :punchline, place: cue.phrase.original.place }
     if keys[at] == :drop { Cue { ..cue, phrase: Phrase { ..cue.phrase, original } } } else { cue }
   })
 

@@ -7,7 +7,7 @@ import ./treaty { Clause }
 
 // Returns a sentence of one phrase, which softening doesn't change.
 pub fn one_liner(speaker: Side, tone: Tone) -> Cue {
-  words = Words { text: "…", tone, starts_sentence: true }
+  words = Words { text: "…", tone, place: :whole }
   Cue { round: :signing, phrase: Phrase { speaker, original: words, softened: words } }
 }
 

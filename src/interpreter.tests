@@ -1,8 +1,8 @@
 fn phrase_saying(text: Str) -> Phrase {
   Phrase {
     speaker: :admiral,
-    original: Words { text, tone: :praise },
-    softened: Words { text: "soft {text}", tone: :sober },
+    original: Words { text, tone: :praise, place: :first(:hat) },
+    softened: Words { text: "soft {text}", tone: :sober, place: :first(:hat) },
   }
 }
 

@@ -46,23 +46,26 @@ pub type Reaction =
 // Three phrases are enough to set up any ending, and more add nothing.
 type Weight = Int where 0 <= it <= 3
 
-// The part of a sentence that has been heard so far. Praise and jokes are flourishes, which raise
-// the stakes of the ending. Sober words are cushions, which lower them.
-data Buildup { subject: Subject? = none, flourishes: Weight = 0, cushions: Weight = 0 }
+// The openings of a sentence that have been heard so far. Praise and jokes are flourishes, which
+// raise the stakes of the ending. Sober words are cushions, which lower them.
+data Buildup { flourishes: Weight = 0, cushions: Weight = 0 }
+
+// A sentence that's waiting for its ending.
+data OpenSentence { subject: Subject, buildup: Buildup }
 
 pub data Mood {
   temper: Meter = 30,
   suspicion: Meter = 10,
   reaction: Reaction = :neutral,
   // This is none between sentences.
-  buildup: Buildup? = none,
+  open: OpenSentence? = none,
 }
 
 data Effect { reaction: Reaction, temper: Int = 0, suspicion: Int = 0 }
 
 // A repeated demand is old news to someone who has heard it in full before.
 fn effect_of(tone: speech.Tone, buildup: Buildup, is_old_news: Bool) -> Effect {
-  Buildup { flourishes, cushions, .. } = buildup
+  Buildup { flourishes, cushions } = buildup
   is_set_up = flourishes > 0
   match tone {
     :praise => Effect { reaction: :flattered }
@@ -146,13 +149,17 @@ pub proof fn cushions_lower_the_stakes(
   claim if tone is :insult | :demand(_) { padded.temper < bare.temper }
 }
 
-fn Buildup.after(self, tone: speech.Tone) -> Buildup? {
-  if tone.ends_sentence() { return none }
-  if tone is :sober {
+// Returns the sentence that's open once these words have followed the buildup, if one is.
+fn Buildup.followed_by(self, words: Words) -> OpenSentence? {
+  if words.tone.ends_sentence() { return none }
+  :first(subject) | :later(subject) = words.place else return none
+  buildup = if words.tone is :sober {
     Buildup { ..self, cushions: min(@cushions + 1, 3) }
   } else {
     Buildup { ..self, flourishes: min(@flourishes + 1, 3) }
   }
+
+  OpenSentence { subject, buildup }
 }
 
 // Anyone can hear that a sentence has lost its end or its beginning.
@@ -161,17 +168,17 @@ const broken_sentence_suspicion = 12
 // The more a sentence has promised, the more its end is missed.
 fn Buildup.suspicion_if_unfinished(self) -> Int { broken_sentence_suspicion + 7 * @flourishes }
 
-fn Buildup.is_continued_by(self, words: Words) -> Bool {
-  not words.starts_sentence and (words.subject is none or words.subject == @subject)
+fn OpenSentence.is_continued_by(self, words: Words) -> Bool {
+  words.place is :any_ending or words.place == :later(@subject)
 }
 
 fn Mood.after_words(self, words: Words, is_old_news: Bool) -> Mood {
-  continued = if @buildup is some(open) and open.is_continued_by(words) { @buildup } else { none }
-  abandoned = if continued is none { @buildup } else { none }
-  is_lost = continued is none and not words.starts_sentence
-  buildup = continued else Buildup { subject: words.subject }
+  continued = if @open is some(open) and open.is_continued_by(words) { @open } else { none }
+  abandoned = if continued is none { @open } else { none }
+  is_lost = continued is none and not words.starts_sentence()
+  buildup = continued?.buildup else Buildup {}
   effect = effect_of(words.tone, buildup, is_old_news)
-  for_no_end = abandoned?.suspicion_if_unfinished() else 0
+  for_no_end = abandoned?.buildup.suspicion_if_unfinished() else 0
   for_no_beginning = if is_lost { broken_sentence_suspicion } else { 0 }
   Mood {
     temper: moved(@temper, effect.temper),
@@ -183,7 +190,7 @@ fn Mood.after_words(self, words: Words, is_old_news: Bool) -> Mood {
     } else {
       effect.reaction
     },
-    buildup: buildup.after(words.tone),
+    open: buildup.followed_by(words),
   }
 }
 

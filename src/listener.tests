@@ -3,8 +3,13 @@ import ./players { signing_start }
 import ./script
 import ./speech { Side, Tone }
 
+// Returns the phrase at this position of a sentence about a hat.
+fn words_at(at: Int, tone: Tone) -> Words {
+  Words { text: "…", tone, place: if at == 0 { :first(:hat) } else { :later(:hat) } }
+}
+
 fn Listener.hear_sentence(edit self, tones: [Tone]) {
-  for at, tone in tones { @hear(Words { text: "…", tone, starts_sentence: at == 0 }) }
+  for at, tone in tones { @hear(words_at(at, tone)) }
 }
 
 fn hearing(tones: [Tone]) -> Mood {
@@ -35,7 +40,7 @@ test "a demand stings more after a joke, and a punchline needs one" {
 fn shift(tones: List<Tone>) -> (Int, Int) {
   var mood = Mood { temper: 50, suspicion: 50 }
   for at, tone in tones {
-    mood = mood.after_words(Words { text: "…", tone, starts_sentence: at == 0 }, is_old_news: false)
+    mood = mood.after_words(words_at(at, tone), is_old_news: false)
   }
 
   (mood.temper - 50, mood.suspicion - 50)
@@ -98,13 +103,13 @@ test "a sentence with no end is noticed when the next one starts" {
   var dignitary = Listener.new()
   dignitary.hear_sentence([:praise])
   dignitary.hear_sentence([:joke])
-  expect dignitary.mood()
-    == Mood { suspicion: 29, reaction: :left_hanging, buildup: Buildup { flourishes: 1 } }
+  open = OpenSentence { subject: :hat, buildup: Buildup { flourishes: 1 } }
+  expect dignitary.mood() == Mood { suspicion: 29, reaction: :left_hanging, open }
 }
 
 test "so is a sentence with no beginning" {
   var dignitary = Listener.new()
-  dignitary.hear(Words { text: "…", tone: :compliment })
+  dignitary.hear(words_at(1, :compliment))
   expect dignitary.mood() == Mood { temper: 28, suspicion: 22, reaction: :lost }
 }
 
@@ -138,7 +143,7 @@ test "a sentence with no end costs 12, and 7 for each faithful opening" {
 
 test "a sentence with no beginning costs as much if it's only a softened insult" {
   var dignitary = Listener.new()
-  dignitary.hear(Words { text: "…", tone: :platitude })
+  dignitary.hear(words_at(1, :platitude))
   expect dignitary.mood().meters() == (30, 31)
 }
 
@@ -189,7 +194,7 @@ fn fragments(
 ) -> List<Fragment> {
   var given = List<Fragment>(), sentence = 0
   for at, cue in script.deal(seed) {
-    sentence += Int(cue.phrase.original.starts_sentence)
+    sentence += Int(cue.phrase.original.starts_sentence())
     entry = Entry { phrase: cue.phrase_at(other_temper), fate: :chosen(keys[at]) }
     if entry.delivered_to(side) is some(words) { given.push(Fragment { words, sentence }) }
   }
@@ -215,7 +220,7 @@ test "whatever is dropped, words are heard as one sentence just if they were sai
         cost += 12 + 7 * open.count(part => part.words.tone != :sober)
       }
 
-      if not words.starts_sentence { cost += 12 }
+      if not words.starts_sentence() { cost += 12 }
       open.clear()
     }
 

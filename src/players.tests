@@ -33,8 +33,8 @@ pub fn every_habit() -> List<Habit> {
 }
 
 fn Habit.key(self, phrase: Phrase, game: Talks) -> Choice {
-  is_first_opening = phrase.original.starts_sentence and not phrase.original.tone.ends_sentence()
-  is_unfinished = game.mood(phrase.speaker.other()).buildup is not none
+  is_first_opening = phrase.original.starts_sentence() and not phrase.original.tone.ends_sentence()
+  is_unfinished = game.mood(phrase.speaker.other()).open is not none
   if @joins_halves and is_first_opening and is_unfinished { return :drop }
 
   match phrase.original.tone {

@@ -1,7 +1,7 @@
 // Deals the sentences of one quarrel from a seed.
 import random
 import ./lines { Jest, Praise, Wording }
-import ./speech { Phrase, Side, Subject, Tone, Words }
+import ./speech { Phrase, Place, Side, Subject, Tone, Words }
 
 // The quarrel speeds up, until the last round's sentences are a phrase longer than memory. The
 // ticks are for saying one phrase, and for the breath before a sentence.
@@ -42,7 +42,7 @@ pub spec fn Cue.allows(self, phrase: Phrase) -> Bool {
 pub spec fn Cue.is_timed_like(self, other: Cue) -> Bool {
   @round == other.round
     and @phrase.speaker == other.phrase.speaker
-    and @phrase.original.starts_sentence == other.phrase.original.starts_sentence
+    and @phrase.original.starts_sentence() == other.phrase.original.starts_sentence()
 }
 
 spec fn count_demands(side: Side, cues: [Cue]) -> Int {
@@ -73,25 +73,26 @@ fn opening_cues(
   tone: Tone,
 ) -> List<Cue> {
   List.filled_by(round.openings, at => {
-    starts_sentence = at == 0
-    original = Words { text: openings[at].original, tone, starts_sentence, subject }
-    softened = Words { text: openings[at].softened, tone: :sober, starts_sentence, subject }
+    place: Place = if at == 0 { :first(subject) } else { :later(subject) }
+    original = Words { text: openings[at].original, tone, place }
+    softened = Words { text: openings[at].softened, tone: :sober, place }
     Cue { round, phrase: Phrase { speaker, original, softened } }
   })
 }
 
 fn praise_cues(speaker: Side, round: Round, praise: Praise, insult_temper: Int) -> List<Cue> {
   subject = praise.subject
-  softened = Words { text: praise.platitude, tone: :platitude, subject }
+  place = Place.later(subject)
+  softened = Words { text: praise.platitude, tone: :platitude, place }
   kind = Phrase {
     speaker,
-    original: Words { text: praise.compliment, tone: :compliment, subject },
+    original: Words { text: praise.compliment, tone: :compliment, place },
     softened,
   }
 
   cruel = Phrase {
     speaker,
-    original: Words { text: praise.insult, tone: :insult, subject },
+    original: Words { text: praise.insult, tone: :insult, place },
     softened,
   }
 
@@ -101,17 +102,18 @@ fn praise_cues(speaker: Side, round: Round, praise: Praise, insult_temper: Int) 
 
 fn jest_cues(speaker: Side, round: Round, jest: Jest, is_demand: Bool) -> List<Cue> {
   subject = Subject.jest(jest.topic)
+  place = Place.later(subject)
   phrase = if is_demand {
     Phrase {
       speaker,
-      original: Words { text: jest.demand, tone: :demand(jest.topic), subject },
-      softened: Words { text: jest.request, tone: :request(jest.topic), subject },
+      original: Words { text: jest.demand, tone: :demand(jest.topic), place },
+      softened: Words { text: jest.request, tone: :request(jest.topic), place },
     }
   } else {
     Phrase {
       speaker,
-      original: Words { text: jest.punchline, tone: :punchline, subject },
-      softened: Words { text: lines.softened_punchline, tone: :platitude },
+      original: Words { text: jest.punchline, tone: :punchline, place },
+      softened: Words { text: lines.softened_punchline, tone: :platitude, place: :any_ending },
     }
   }
 

@@ -4,11 +4,11 @@ fn phrases(seed: Int, temper: Int) -> List<Phrase> { deal(seed).map(cue => cue.p
 
 test "the sides take turns with sixteen whole sentences" (seed: Int, temper: u8) {
   said = phrases(seed, temper)
-  expect said.count(phrase => phrase.original.starts_sentence) == 16
-  expect said[0].original.starts_sentence and said[said.size - 1].original.tone.ends_sentence()
+  expect said.count(phrase => phrase.original.starts_sentence()) == 16
+  expect said[0].original.starts_sentence() and said[said.size - 1].original.tone.ends_sentence()
   for at in 1..said.size {
     is_new = said[at - 1].original.tone.ends_sentence()
-    expect said[at].original.starts_sentence == is_new
+    expect said[at].original.starts_sentence() == is_new
     expect (said[at].speaker != said[at - 1].speaker) == is_new
   }
 }
@@ -46,7 +46,7 @@ test "no opening gives its ending away" {
     var opening = ""
     for phrase in phrases(seed, 30) {
       words = phrase.original
-      if words.starts_sentence { opening = words.text }
+      if words.starts_sentence() { opening = words.text }
       if words.tone.ends_sentence() { endings.get_or_insert(opening, Set()).add(words.text) }
     }
   }
@@ -58,7 +58,7 @@ test "no opening gives its ending away" {
 fn sentences(seed: Int) -> List<List<Cue>> {
   var found = List<List<Cue>>()
   for cue in deal(seed) {
-    if cue.phrase.original.starts_sentence { found.push([]) }
+    if cue.phrase.original.starts_sentence() { found.push([]) }
     found[found.size - 1].push(cue)
   }
 
@@ -128,7 +128,7 @@ test "a phrase has the tone that its words were written for, softened or not" (
   for phrase in phrases(seed, temper) {
     Phrase { speaker, original, softened } = phrase
     expect written[Int(speaker)].has((original.text, original.tone, softened.text, softened.tone))
-    expect softened.starts_sentence == original.starts_sentence
+    expect softened.starts_sentence() == original.starts_sentence()
   }
 }
 
@@ -148,20 +148,21 @@ test "a number keeps its quarrel from one version to the next" {
   expect checksum == 1_366_466_659
 }
 
-// A listener is given a tone and a subject, so those mustn't tell them more than the text does.
+// A listener is given a tone and a place, so those mustn't tell them more than the text does.
 test "the same text is always the same words, whatever it stands in for" {
   var seen = Map<Text, Words>()
   for seed in 0..100 {
     for phrase in phrases(seed, 0) + phrases(seed, 100) {
       for words in [phrase.original, phrase.softened] {
         expect seen.get_or_insert(words.text, words) == words
-        expect (words.subject is none) == (words.text == "but that is by the way.")
+        expect (words.place is :any_ending) == (words.text == "but that is by the way.")
+        expect words.place is not :whole
       }
     }
   }
 
   // Ten pieces of praise and ten jests, each in all its wordings, and the softened punchline.
   expect seen.size == 20 * 9 + 1
-  starts = seen.values().filter(words => words.starts_sentence and words.tone != :sober)
-  expect Set.of(starts.map(words => words.subject)).size == 20
+  starts = seen.values().filter(words => words.starts_sentence() and words.tone != :sober)
+  expect Set.of(starts.map(words => words.place)).size == 20
 }

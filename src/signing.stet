@@ -36,7 +36,7 @@ pub fn Part.speaker_on(self, demand: Demand) -> Side {
   if self is :insisting { demand.maker } else { demand.maker.other() }
 }
 
-fn sentence(take text: Text, tone: Tone) -> Words { Words { text, tone, starts_sentence: true } }
+fn sentence(take text: Text, tone: Tone) -> Words { Words { text, tone, place: :whole } }
 
 // Every answer on a topic is softened to the same courtesy.
 fn answer(speaker: Side, topic: Topic, take text: Text, tone: Tone) -> Phrase {

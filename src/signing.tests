@@ -3,7 +3,7 @@ import ./helpers { one_liner }
 const goats = Demand { maker: :margravine, topic: :goats }
 
 fn hearing(tones: [Tone]) -> List<Delivery> {
-  tones.map(tone => Delivery { words: Words { text: "…", tone }, silence: 0 })
+  tones.map(tone => Delivery { words: Words { text: "…", tone, place: :whole }, silence: 0 })
 }
 
 // Returns what's said on the goats by someone who has heard these, and made this many
@@ -63,11 +63,11 @@ test "each phrase is a whole sentence, in the words that were written for its to
   cue = part.cue_on(Demand { maker, topic }, hearing([heard])) else panic("nothing was said")
   Phrase { speaker, original, softened } = phrase_for(cue, temper, Interpreter.new())
   expect cue.round == :signing and (speaker == maker) == (part is :insisting)
-  expect original.text == text and original.starts_sentence and original.tone.ends_sentence()
+  expect original.text == text and original.place == :whole and original.tone.ends_sentence()
   expect softened
     == if part is :insisting {
-      Words { text: line.plea, tone: :plea(topic), starts_sentence: true }
+      Words { text: line.plea, tone: :plea(topic), place: :whole }
     } else {
-      Words { text: line.courtesy, tone: :courtesy(topic), starts_sentence: true }
+      Words { text: line.courtesy, tone: :courtesy(topic), place: :whole }
     }
 }

@@ -89,13 +89,23 @@ pub type Subject =
   | son
   | jest(Topic)
 
+// Where some words stand in a sentence.
+pub type Place =
+  // The first phrase of the sentence on this subject, and any later one.
+  | first(Subject)
+  | later(Subject)
+  // These words could end any sentence.
+  | any_ending
+  // These are a sentence by themselves.
+  | whole
+
 // All that a listener can tell from a delivery. It doesn't say what the words stand in for.
-pub data Words {
-  text: Text,
-  tone: Tone,
-  starts_sentence: Bool = false,
-  // This is none for words that could end any sentence, and for a whole one.
-  subject: Subject? = none,
+pub data Words { text: Text, tone: Tone, place: Place }
+
+pub fn Words.starts_sentence(self) -> Bool {
+  claim result == (@place is not (:later(_) | :any_ending))
+
+  @place is :first(_) | :whole
 }
 
 pub fn Words.term(self) -> Term? {

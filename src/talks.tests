@@ -36,11 +36,15 @@ test "an interpreter who does nothing is thrown out" {
 
 // The Admiral says one sentence of two phrases.
 fn one_sentence(ending: speech.Tone) -> List<Cue> {
-  opening = Words { text: "Your cheese is famous,", tone: :praise, starts_sentence: true }
-  softened = Words { text: "and I have seen some.", tone: :platitude }
+  opening = Words { text: "Your cheese is famous,", tone: :praise, place: :first(:cheese) }
+  softened = Words { text: "and I have seen some.", tone: :platitude, place: :later(:cheese) }
   phrases = [
     Phrase { speaker: :admiral, original: opening, softened: opening },
-    Phrase { speaker: :admiral, original: Words { text: "…", tone: ending }, softened },
+    Phrase {
+      speaker: :admiral,
+      original: Words { text: "…", tone: ending, place: :later(:cheese) },
+      softened,
+    },
   ]
   phrases.map(phrase => Cue { round: :pleasantries, phrase })
 }

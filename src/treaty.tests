@@ -7,8 +7,8 @@ const visit = Term { topic: :goose, version: :lesser }
 fn demand(speaker: Side, fate: Fate) -> Entry {
   phrase = Phrase {
     speaker,
-    original: Words { text: "give me the goose.", tone: :demand(:goose) },
-    softened: Words { text: "might she visit?", tone: :request(:goose) },
+    original: Words { text: "give me the goose.", tone: :demand(:goose), place: :whole },
+    softened: Words { text: "might she visit?", tone: :request(:goose), place: :whole },
   }
 
   Entry { phrase, fate }

@@ -6,15 +6,19 @@ part of listener
 // The words so far of the sentence that's open after these deliveries. It's empty if none is.
 spec fn open_sentence(heard: [Delivery]) -> [Words] {
   words = heard.last()?.words else return []
-  if words.tone is not (:praise | :joke | :sober) { return [] }
+  if words.tone is not (:praise | :joke | :sober) or subject_of(words) is none { return [] }
   earlier = open_sentence(heard[..heard.size - 1])
   if belongs_to(earlier, words) { earlier + [words] } else { [words] }
 }
 
-// Whether these words are more of that sentence. Words with no subject fit any.
+spec fn subject_of(words: Words) -> Subject? {
+  if words.place is :first(subject) | :later(subject) { subject } else { none }
+}
+
+// Whether these words are more of that sentence.
 spec fn belongs_to(sentence: [Words], words: Words) -> Bool {
   first = sentence.first() else return false
-  not words.starts_sentence and (words.subject is none or words.subject == first.subject)
+  words.place is :any_ending or (words.place is :later(subject) and subject == subject_of(first))
 }
 
 spec fn flourishes_in(sentence: [Words]) -> Int {
@@ -54,11 +58,11 @@ spec fn stated_shift(tone: speech.Tone, lead_up: [Words], heard: [Delivery]) -> 
 // A mood's running count is always that of the open sentence.
 proof fn buildup_counts_the_open_sentence(heard: [Delivery]) {
   spec open = open_sentence(heard)
-  claim (mood_after(heard).buildup is none) == open.is_empty()
-  claim if mood_after(heard).buildup is some(buildup) {
-    buildup.subject == open.first()?.subject
-      and buildup.flourishes == flourishes_in(open)
-      and buildup.cushions == cushions_in(open)
+  claim (mood_after(heard).open is none) == open.is_empty()
+  claim if mood_after(heard).open is some(sentence) {
+    sentence.subject == subject_of(open[0])
+      and sentence.buildup.flourishes == flourishes_in(open)
+      and sentence.buildup.cushions == cushions_in(open)
   }
 
   if not heard.is_empty() { buildup_counts_the_open_sentence(heard[..heard.size - 1]) }
@@ -75,7 +79,7 @@ pub proof fn words_move_the_meters_as_stated(heard: [Delivery], next: Delivery) 
   spec open = open_sentence(heard)
   spec is_whole = belongs_to(open, next.words)
   spec lacks_end = not is_whole and not open.is_empty()
-  spec lacks_beginning = not is_whole and not next.words.starts_sentence
+  spec lacks_beginning = not is_whole and next.words.place is :later(_) | :any_ending
   spec lead_up = if is_whole { open } else { [] }
   spec shift = stated_shift(next.words.tone, lead_up, heard)
   spec penalty = Int(lacks_end) * (12 + 7 * flourishes_in(open)) + Int(lacks_beginning) * 12
@@ -93,11 +97,11 @@ pub proof fn words_move_the_meters_as_stated(heard: [Delivery], next: Delivery) 
 // need to wait. Whatever part of another sentence comes next, a listener trusts no more for having
 // been left hanging.
 pub proof fn dropping_an_ending_is_never_safer(before: Mood, platitude: Words, next: Words) {
-  require before.buildup is not none
-  require platitude.tone is :platitude and not platitude.starts_sentence
-  require platitude.subject is none or platitude.subject == before.buildup?.subject
-  require next.starts_sentence
-    or (next.subject is not none and next.subject != before.buildup?.subject)
+  require before.open is not none and platitude.tone is :platitude
+  require platitude.place is :any_ending
+    or (platitude.place is :later(subject) and subject == before.open?.subject)
+  require next.starts_sentence()
+    or (next.place is :later(subject) and subject != before.open?.subject)
 
   claim every is_old_news: Bool {
     before.after_words(next, is_old_news).suspicion

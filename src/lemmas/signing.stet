@@ -51,8 +51,8 @@ pub proof fn dignitaries_speak_as_stated(
   claim said?.original.tone == stated_tone(part, demand.topic, heard, temper, counteroffers)
   claim if said is some(phrase) {
     phrase.speaker == part.speaker_on(demand)
-      and phrase.original.starts_sentence
-      and phrase.softened.starts_sentence
+      and phrase.original.place == :whole
+      and phrase.softened.place == :whole
       and phrase.softened.tone
         == if part is :insisting { :plea(demand.topic) } else { :courtesy(demand.topic) }
   }
