@@ -162,34 +162,49 @@ fn Buildup.followed_by(self, words: Words) -> OpenSentence? {
   OpenSentence { subject, buildup }
 }
 
-// Anyone can hear that a sentence has lost its end or its beginning.
+// How some words join on to the last that a listener heard. A case holds the buildup of the
+// sentence that was open, if one was.
+type Join =
+  | new_sentence
+  | same_sentence(Buildup)
+  // In the rest, the open sentence has lost its end, or the words their beginning, or both.
+  | no_end(Buildup)
+  | no_beginning
+  | two_halves(Buildup)
+
+fn Mood.join_to(self, words: Words) -> Join {
+  open = @open else return if words.starts_sentence() { :new_sentence } else { :no_beginning }
+  match words.place {
+    :first(_) | :whole => :no_end(open.buildup)
+    :later(subject) if subject != open.subject => :two_halves(open.buildup)
+    :later(_) | :any_ending => :same_sentence(open.buildup)
+  }
+}
+
+// Anyone can hear that a sentence has lost its end or its beginning. The more it has promised, the
+// more its end is missed.
 const broken_sentence_suspicion = 12
+const suspicion_per_hanging_flourish = 7
 
-// The more a sentence has promised, the more its end is missed.
-fn Buildup.suspicion_if_unfinished(self) -> Int { broken_sentence_suspicion + 7 * @flourishes }
-
-fn OpenSentence.is_continued_by(self, words: Words) -> Bool {
-  words.place is :any_ending or words.place == :later(@subject)
+fn Buildup.suspicion_if_unfinished(self) -> Int {
+  broken_sentence_suspicion + suspicion_per_hanging_flourish * @flourishes
 }
 
 fn Mood.after_words(self, words: Words, is_old_news: Bool) -> Mood {
-  continued = if @open is some(open) and open.is_continued_by(words) { @open } else { none }
-  abandoned = if continued is none { @open } else { none }
-  is_lost = continued is none and not words.starts_sentence()
-  buildup = continued?.buildup else Buildup {}
+  join = @join_to(words)
+  buildup = if join is :same_sentence(so_far) { so_far } else { Buildup {} }
   effect = effect_of(words.tone, buildup, is_old_news)
-  for_no_end = abandoned?.buildup.suspicion_if_unfinished() else 0
-  for_no_beginning = if is_lost { broken_sentence_suspicion } else { 0 }
+  (reaction, for_breaks): (Reaction, Int) = match join {
+    :new_sentence | :same_sentence(_) => (effect.reaction, 0)
+    :no_end(left) => (:left_hanging, left.suspicion_if_unfinished())
+    :no_beginning => (:lost, broken_sentence_suspicion)
+    :two_halves(left) => (:left_hanging, left.suspicion_if_unfinished() + broken_sentence_suspicion)
+  }
+
   Mood {
     temper: moved(@temper, effect.temper),
-    suspicion: moved(@suspicion, effect.suspicion + for_no_end + for_no_beginning),
-    reaction: if abandoned is not none {
-      :left_hanging
-    } else if is_lost {
-      :lost
-    } else {
-      effect.reaction
-    },
+    suspicion: moved(@suspicion, effect.suspicion + for_breaks),
+    reaction,
     open: buildup.followed_by(words),
   }
 }
