@@ -2,7 +2,7 @@
 // has no way to know what was really said.
 part lemmas/listener
 
-import ./speech { Subject, Words }
+import ./speech { Subject, Tone, Topic, Words }
 
 // A dignitary walks out when either meter gets here.
 pub const breaking_point = 100
@@ -59,12 +59,13 @@ pub data Mood {
   reaction: Reaction = :neutral,
   // This is none between sentences.
   open: OpenSentence? = none,
+  // For each topic, whether they've heard it demanded in full.
+  demands_heard: [Bool; Topic.all.size] = [false; Topic.all.size],
 }
 
 data Effect { reaction: Reaction, temper: Int = 0, suspicion: Int = 0 }
 
-// A repeated demand is old news to someone who has heard it in full before.
-fn effect_of(tone: speech.Tone, buildup: Buildup, is_old_news: Bool) -> Effect {
+fn Mood.effect_of(self, tone: Tone, buildup: Buildup) -> Effect {
   Buildup { flourishes, cushions } = buildup
   is_set_up = flourishes > 0
   match tone {
@@ -104,49 +105,11 @@ fn effect_of(tone: speech.Tone, buildup: Buildup, is_old_news: Bool) -> Effect {
     // They asked for the full version, so someone has changed their words.
     :acceptance(_) => Effect { reaction: :shortchanged, temper: 8, suspicion: 12 }
     :courtesy(_) => Effect { reaction: :put_off, suspicion: 9 }
-    :insistence(_) if is_old_news => Effect { reaction: :nagged, temper: 8 }
+    // A repeated demand is old news to someone who has heard it in full before.
+    :insistence(topic) if @demands_heard[Int(topic)] => Effect { reaction: :nagged, temper: 8 }
     :insistence(_) => Effect { reaction: :startled, temper: 18, suspicion: -6 }
     :plea(_) => Effect { reaction: :obliging, temper: 2 }
   }
-}
-
-pub fn has_heard(heard: [Delivery], tone: speech.Tone) -> Bool {
-  heard.any(delivery => delivery.words.tone == tone)
-}
-
-// Each flourish raises the stakes of an ending.
-pub proof fn flourishes_raise_the_stakes(
-  tone: speech.Tone,
-  fewer: Weight,
-  more: Weight,
-  cushions: Weight,
-  is_old_news: Bool,
-) {
-  require fewer < more
-
-  spec low = effect_of(tone, Buildup { flourishes: fewer, cushions }, is_old_news)
-  spec high = effect_of(tone, Buildup { flourishes: more, cushions }, is_old_news)
-  claim if tone is :insult | :demand(_) { high.temper > low.temper }
-  claim if tone is :platitude { high.suspicion > low.suspicion }
-  claim if tone is :compliment | :punchline {
-    high.temper < low.temper and high.suspicion < low.suspicion
-  }
-}
-
-// Each cushion takes some of the sting out of one.
-pub proof fn cushions_lower_the_stakes(
-  tone: speech.Tone,
-  fewer: Weight,
-  more: Weight,
-  flourishes: Weight,
-  is_old_news: Bool,
-) {
-  require fewer < more
-
-  spec bare = effect_of(tone, Buildup { flourishes, cushions: fewer }, is_old_news)
-  spec padded = effect_of(tone, Buildup { flourishes, cushions: more }, is_old_news)
-  claim padded.temper <= bare.temper and padded.suspicion <= bare.suspicion
-  claim if tone is :insult | :demand(_) { padded.temper < bare.temper }
 }
 
 // Returns the sentence that's open once these words have followed the buildup, if one is.
@@ -190,10 +153,10 @@ fn Buildup.suspicion_if_unfinished(self) -> Int {
   broken_sentence_suspicion + suspicion_per_hanging_flourish * @flourishes
 }
 
-fn Mood.after_words(self, words: Words, is_old_news: Bool) -> Mood {
+fn Mood.after_words(self, words: Words) -> Mood {
   join = @join_to(words)
   buildup = if join is :same_sentence(so_far) { so_far } else { Buildup {} }
-  effect = effect_of(words.tone, buildup, is_old_news)
+  effect = @effect_of(words.tone, buildup)
   (reaction, for_breaks): (Reaction, Int) = match join {
     :new_sentence | :same_sentence(_) => (effect.reaction, 0)
     :no_end(left) => (:left_hanging, left.suspicion_if_unfinished())
@@ -201,11 +164,14 @@ fn Mood.after_words(self, words: Words, is_old_news: Bool) -> Mood {
     :two_halves(left) => (:left_hanging, left.suspicion_if_unfinished() + broken_sentence_suspicion)
   }
 
+  var demands_heard = @demands_heard
+  if words.tone is :demand(topic) { demands_heard[Int(topic)] = true }
   Mood {
     temper: moved(@temper, effect.temper),
     suspicion: moved(@suspicion, effect.suspicion + for_breaks),
     reaction,
     open: buildup.followed_by(words),
+    demands_heard,
   }
 }
 
@@ -219,13 +185,14 @@ fn Mood.after_silence(self, ticks: Size) -> Mood {
 // Some words, and how many ticks the listener had been kept waiting for them.
 pub data Delivery { words: Words, silence: Size }
 
+pub fn has_heard(heard: [Delivery], tone: Tone) -> Bool {
+  heard.any(delivery => delivery.words.tone == tone)
+}
+
 // The mood of anyone who has been given these deliveries.
 pub spec fn mood_after(heard: [Delivery]) -> Mood {
   last = heard.last() else return Mood {}
-  earlier = heard[..heard.size - 1]
-  is_old_news = last.words.tone is :insistence(topic)
-    and earlier.any(delivery => delivery.words.tone == :demand(topic))
-  mood_after(earlier).after_silence(last.silence).after_words(last.words, is_old_news)
+  mood_after(heard[..heard.size - 1]).after_silence(last.silence).after_words(last.words)
 }
 
 // The same, once they've been kept waiting for the next one.
@@ -280,8 +247,7 @@ pub fn Listener.hear(edit self, words: Words) {
     @mood().suspicion >= min((old self).mood().suspicion + 1, 100)
   }
 
-  is_old_news = words.tone is :insistence(topic) and has_heard(@heard, :demand(topic))
-  @last_mood = @mood().after_words(words, is_old_news)
+  @last_mood = @mood().after_words(words)
   @heard.push(Delivery { words, silence: @silence })
   @silence = 0
 }

@@ -39,9 +39,7 @@ test "a demand stings more after a joke, and a punchline needs one" {
 // Returns how far a sentence moves temper and suspicion, from the middle of both meters.
 fn shift(tones: List<Tone>) -> (Int, Int) {
   var mood = Mood { temper: 50, suspicion: 50 }
-  for at, tone in tones {
-    mood = mood.after_words(words_at(at, tone), is_old_news: false)
-  }
+  for at, tone in tones { mood = mood.after_words(words_at(at, tone)) }
 
   (mood.temper - 50, mood.suspicion - 50)
 }
@@ -225,7 +223,7 @@ test "whatever is dropped, words are heard as one sentence just if they were sai
     }
 
     // Both meters are put back where no words can take them to either end.
-    mood = Mood { ..mood, temper: 30, suspicion: 30 }.after_words(words, is_old_news: false)
+    mood = Mood { ..mood, temper: 30, suspicion: 30 }.after_words(words)
     lead_up = open.map(part => part.words.tone)
     (with_it, without) = (shift(lead_up + [words.tone]), shift(lead_up))
     expect mood.meters() == (30 + with_it.0 - without.0, 30 + with_it.1 - without.1 + cost)

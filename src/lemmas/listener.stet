@@ -29,13 +29,13 @@ spec fn cushions_in(sentence: [Words]) -> Int {
   min(sentence.count(words => words.tone is :sober), 3)
 }
 
-spec fn was_demanded_in_full(heard: [Delivery], topic: speech.Topic) -> Bool {
+spec fn was_demanded_in_full(heard: [Delivery], topic: Topic) -> Bool {
   any delivery in heard { delivery.words.tone == :demand(topic) }
 }
 
 // How far words move temper and suspicion, after all that was heard, and `lead_up` in the same
 // sentence.
-spec fn stated_shift(tone: speech.Tone, lead_up: [Words], heard: [Delivery]) -> (Int, Int) {
+spec fn stated_shift(tone: Tone, lead_up: [Words], heard: [Delivery]) -> (Int, Int) {
   (flourishes, cushions) = (flourishes_in(lead_up), cushions_in(lead_up))
   match tone {
     :praise | :joke => (0, 0)
@@ -68,6 +68,14 @@ proof fn buildup_counts_the_open_sentence(heard: [Delivery]) {
   if not heard.is_empty() { buildup_counts_the_open_sentence(heard[..heard.size - 1]) }
 }
 
+proof fn mood_remembers_each_demand(heard: [Delivery]) {
+  claim every topic: Topic {
+    mood_after(heard).demands_heard[Int(topic)] == was_demanded_in_full(heard, topic)
+  }
+
+  if not heard.is_empty() { mood_remembers_each_demand(heard[..heard.size - 1]) }
+}
+
 pub proof fn everyone_begins_calm() {
   claim mood_after([]).temper == 30 and mood_after([]).suspicion == 10
 }
@@ -91,6 +99,28 @@ pub proof fn words_move_the_meters_as_stated(heard: [Delivery], next: Delivery) 
   claim (after.reaction == :lost) == (lacks_beginning and not lacks_end)
 
   buildup_counts_the_open_sentence(heard)
+  mood_remembers_each_demand(heard)
+}
+
+// The amounts above may be tuned, and this names none of them, so it says what any tuning has to
+// keep: each flourish raises the stakes of an ending, and each cushion takes some of the sting out.
+pub proof fn openings_set_the_stakes(mood: Mood, tone: Tone, one: Buildup, other: Buildup) {
+  spec fewer = mood.effect_of(tone, one)
+  spec more = mood.effect_of(tone, other)
+  claim if one.flourishes < other.flourishes and one.cushions == other.cushions {
+    match tone {
+      :insult | :demand(_) => more.temper > fewer.temper
+      :platitude => more.suspicion > fewer.suspicion
+      :compliment | :punchline => more.temper < fewer.temper and more.suspicion < fewer.suspicion
+      else => true
+    }
+  }
+
+  claim if one.cushions < other.cushions and one.flourishes == other.flourishes {
+    more.temper <= fewer.temper
+      and more.suspicion <= fewer.suspicion
+      and if tone is :insult | :demand(_) { more.temper < fewer.temper }
+  }
 }
 
 // Dropping an ending is instant, so it mustn't also be safer than softening it, or nobody would
@@ -103,8 +133,6 @@ pub proof fn dropping_an_ending_is_never_safer(before: Mood, platitude: Words, n
   require next.starts_sentence()
     or (next.place is :later(subject) and subject != before.open?.subject)
 
-  claim every is_old_news: Bool {
-    before.after_words(next, is_old_news).suspicion
-      >= before.after_words(platitude, false).after_words(next, is_old_news).suspicion
-  }
+  claim before.after_words(next).suspicion
+    >= before.after_words(platitude).after_words(next).suspicion
 }
