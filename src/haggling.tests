@@ -177,8 +177,8 @@ test "someone whose temper is 92 walks out on a counteroffer" {
   game = player.play_until(game, now => now.floor.finished == 8)
   expect tempers(game) == (92, 48) and game.player.memory[0].original.tone == :counteroffer(:goats)
   game = player.finish(game)
-  expect game.ending() == :stormed_out(:margravine)
-  expect judge(game).verdict == :walkout and judge(game).score == 0
+  expect game.ending() == :walkout(:stormed_out(:margravine))
+  expect judge(game).verdict is :walkout(_) and judge(game).score == 0
   expect clause_on(:goats, game).status() == :refused
 }
 

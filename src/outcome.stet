@@ -1,17 +1,16 @@
 // Judges talks that have ended.
 import ./listener { Mood, breaking_point }
 import ./speech { Side, Topic }
-import ./talks { Talks }
+import ./talks { Talks, Walkout }
 import ./treaty { Clause, Refusal }
 
-pub table Verdict | title: Str {
-  walkout         | "The talks collapse"
-  two_treaties    | "Two different treaties"
-  no_treaty       | "A nice chat"
-  partial_treaty  | "A treaty with holes in it"
-  cold_peace      | "A cold peace"
-  lasting_peace   | "A lasting peace"
-}
+pub type Verdict =
+  | walkout(Walkout)
+  | two_treaties
+  | no_treaty
+  | partial_treaty
+  | cold_peace
+  | lasting_peace
 
 pub data Outcome { verdict: Verdict, clauses: List<Clause>, agreed: Size, score: Size }
 
@@ -98,11 +97,11 @@ pub fn judge(game: Talks) -> Outcome {
         and not has_left_over(game, :admiral, clause.topic))
   }
 
-  claim if game.ending() == :concluded {
+  claim if game.ending() is some(:walkout(walkout)) {
+    result.verdict == :walkout(walkout) and result.score == 0
+  } else {
     result.verdict == verdict_for(result.clauses, game.mood(:margravine), game.mood(:admiral))
       and result.score == score_for(result.clauses, game.mood(:margravine), game.mood(:admiral))
-  } else {
-    result.verdict == :walkout and result.score == 0
   }
 
   // Nobody is told that they've made peace while the two sides believe different things.
@@ -115,8 +114,8 @@ pub fn judge(game: Talks) -> Outcome {
 
   clauses = treaty.clauses(game.player.minutes(), refusals(game))
   agreed = clauses.count(clause => clause.status() == :agreed)
-  if game.ending() != :concluded {
-    return Outcome { verdict: :walkout, clauses, agreed, score: 0 }
+  if game.ending() is some(:walkout(walkout)) {
+    return Outcome { verdict: :walkout(walkout), clauses, agreed, score: 0 }
   }
 
   misunderstood = clauses.count(clause => clause.status() == :misunderstood)

@@ -59,7 +59,7 @@ test "dropping every insult and demand, and never waiting, collapses the talks" 
     Strategy.habitual(Habit { insult: :drop, demand: :drop, joins_halves: each(false, true) })
   for seed in 0..2000 {
     result = judge(play(seed, strategy))
-    expect result.verdict == :walkout and result.score == 0
+    expect result.verdict is :walkout(_) and result.score == 0
   }
 }
 
@@ -81,8 +81,8 @@ test "the advised play of quarrel 31 is a cold peace, whether it settles or insi
 }
 
 test "no one key makes a treaty" {
-  expect outcomes(:always(:faithful)).all(result => result.verdict == :walkout)
-  expect outcomes(:always(:drop)).all(result => result.verdict == :walkout)
+  expect outcomes(:always(:faithful)).all(result => result.verdict is :walkout(_))
+  expect outcomes(:always(:drop)).all(result => result.verdict is :walkout(_))
   expect outcomes(:always(:soften)).all(result => result.verdict == :two_treaties)
 }
 
@@ -147,7 +147,7 @@ test "a term stands if its listener only leaves in the silence after it" {
     game.tick()
   }
 
-  expect game.ending() == :lost_trust(:admiral)
+  expect game.ending() == :walkout(:lost_trust(:admiral))
   expect game.listener(:admiral).heard.last()?.words.term()?.topic == :goats
   expect judge(game).clauses.any(clause => clause.topic == :goats and clause.status() == :agreed)
 }

@@ -23,12 +23,13 @@ pub fn show(game: Talks, result: Outcome) {
   ui.column(height: :fill, gap: 1, padding: (1, 0), () => {
     ui.column(() => {
       ui.row(() => {
-        ui.label(result.verdict.title, style: Style { color: color_of(result.verdict), bold: true })
+        (title, color) = headline(result.verdict)
+        ui.label(title, style: Style { color, bold: true })
         ui.spacer()
         ui.label("{result.agreed.with_noun("term", "terms")} agreed · Score {result.score}")
       })
 
-      ui.text(epilogue(game, result.verdict))
+      ui.text(epilogue(result.verdict))
       for toast in toasts.after(game) { toast_row(toast) }
       meters(game)
     })
@@ -38,21 +39,21 @@ pub fn show(game: Talks, result: Outcome) {
   })
 }
 
-table color_of(verdict: Verdict) -> tui.Color {
-  :walkout or :two_treaties                    => :red
-  :no_treaty or :partial_treaty or :cold_peace => :yellow
-  :lasting_peace                               => :green
+table headline(verdict: Verdict) -> (Str, tui.Color) {
+  :walkout(_)     => ("The talks collapse", :red)
+  :two_treaties   => ("Two different treaties", :red)
+  :no_treaty      => ("A nice chat", :yellow)
+  :partial_treaty => ("A treaty with holes in it", :yellow)
+  :cold_peace     => ("A cold peace", :yellow)
+  :lasting_peace  => ("A lasting peace", :green)
 }
 
 // Each line has to fit any toasts that can follow it, so none says what anyone thinks they've won.
-fn epilogue(game: Talks, verdict: Verdict) -> Text {
+fn epilogue(verdict: Verdict) -> Text {
   match verdict {
-    :walkout => match game.ending() {
-      some(:stormed_out(side)) =>
-        "The {side.title} overturns the table and leaves. Nothing is signed."
-      some(:lost_trust(side)) => "The {side.title} has you arrested as a spy. Nothing is signed."
-      some(:concluded) | none => panic("a walkout has someone who walked out")
-    }
+    :walkout(:stormed_out(side)) =>
+      "The {side.title} overturns the table and leaves. Nothing is signed."
+    :walkout(:lost_trust(side)) => "The {side.title} has you arrested as a spy. Nothing is signed."
     :two_treaties => "Both sign. You have until they compare copies to leave the country."
     :no_treaty => "Neither has heard a single demand, so there is nothing to sign but the menu."
     :partial_treaty => "They sign. Each will be surprised by what the other doesn't do next."

@@ -151,8 +151,8 @@ test "nor do two different treaties call them delighted" {
 
 // A verdict doesn't know what either side has been told, so that's left to the toasts.
 test "no verdict's line says whether anyone has won, or is glad or sorry" {
-  verdict = each(Verdict.all.filter(verdict => verdict != :walkout))
-  line = epilogue(quarrel(0), verdict).lower_ascii()
+  verdict = each(Verdict.two_treaties, :no_treaty, :partial_treaty, :cold_peace, :lasting_peace)
+  line = epilogue(verdict).lower_ascii()
   winning = ["won", "win", "victor", "triumph", "lost", "lose", "defeat"]
   feeling = ["delight", "pleased", "happ", "glad", "satisf", "sorry", "disappoint"]
   expect not line.words().any(word => (winning[..] + feeling).any(stem => word.starts_with(stem)))

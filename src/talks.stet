@@ -8,7 +8,8 @@ import ./script { Cue }
 import ./signing { Signing }
 import ./speech { Phrase, Side, Words }
 
-pub type Ending = concluded | stormed_out(Side) | lost_trust(Side)
+pub type Walkout = stormed_out(Side) | lost_trust(Side)
+pub type Ending = concluded | walkout(Walkout)
 
 spec fn delivered(record: [Entry], side: Side) -> [Words] {
   record.filter_map(entry => entry.delivered_to(side))
@@ -79,9 +80,9 @@ spec fn has_had_enough(mood: Mood) -> Bool { mood.temper >= 100 or mood.suspicio
 // Returns how the talks ended, or none if they're still going.
 pub fn Talks.ending(self) -> Ending? {
   // Someone walks out just if one of their own meters is full.
-  claim if result is some(:stormed_out(side)) { @mood(side).temper == 100 }
-  claim if result is some(:lost_trust(side)) { @mood(side).suspicion == 100 }
-  claim (result is some(:stormed_out(_) | :lost_trust(_)))
+  claim if result is some(:walkout(:stormed_out(side))) { @mood(side).temper == 100 }
+  claim if result is some(:walkout(:lost_trust(side))) { @mood(side).suspicion == 100 }
+  claim (result is some(:walkout(_)))
     == (has_had_enough(@mood(:margravine)) or has_had_enough(@mood(:admiral)))
 
   // Otherwise the talks last until every phrase has been dealt with, and the last has been said.
@@ -94,8 +95,8 @@ pub fn Talks.ending(self) -> Ending? {
 
   for side in Side.all {
     mood = @mood(side)
-    if mood.temper == listener.breaking_point { return :stormed_out(side) }
-    if mood.suspicion == listener.breaking_point { return :lost_trust(side) }
+    if mood.temper == listener.breaking_point { return :walkout(:stormed_out(side)) }
+    if mood.suspicion == listener.breaking_point { return :walkout(:lost_trust(side)) }
   }
 
   // A tick that ends in a lull begins the signing's next part, so one only lasts if none is left.

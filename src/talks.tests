@@ -30,7 +30,7 @@ test "the talks end, and a phrase leaves memory only in its turn" (seed: u8, ste
 test "an interpreter who does nothing is thrown out" {
   var game = quarrel(each(0..3))
   game.run_for(ample_ticks)
-  expect game.ending() is some(:lost_trust(_))
+  expect game.ending() is some(:walkout(:lost_trust(_)))
   expect game.player.record.size > 0 and game.player.record.all(entry => entry.fate == :forgotten)
 }
 
@@ -156,7 +156,7 @@ test "each key lands on the phrase that the player saw, or on none" (
 
 test "a dignitary who is insulted often enough storms out" {
   game = passing_on([one_sentence(:insult); 4].flat_map(sentence => sentence))
-  expect game.ending() == :stormed_out(:margravine) and game.player.record.size == 6
+  expect game.ending() == :walkout(:stormed_out(:margravine)) and game.player.record.size == 6
 }
 
 // The Admiral says three sentences, so that the first is pushed out of memory.

@@ -32,7 +32,7 @@ test "with nothing won, they drink to the end of the meeting" {
 
 test "there are no toasts if no key is pressed" (seed: u32) {
   game = left_alone(quarrel(seed))
-  expect judge(game).verdict == :walkout and judge(game).score == 0 and after(game).is_empty()
+  expect judge(game).verdict is :walkout(_) and judge(game).score == 0 and after(game).is_empty()
 }
 
 test "there are no toasts before the end, or after someone storms out" {
@@ -74,7 +74,7 @@ test "whatever is pressed, the toasts are the model's, so none is to a term that
   keys: [Choice; 15],
 ) {
   game = play_signing(before_signing(seed, for_demands), keys)
-  if judge(game).verdict == :walkout {
+  if judge(game).verdict is :walkout(_) {
     expect after(game).is_empty()
   } else {
     expect_toasts(game, model(:margravine, game), model(:admiral, game))
