@@ -1,4 +1,6 @@
 // Each side's transcript, and what the two of them agree on.
+part lemmas/treaty
+
 import ./interpreter { Entry }
 import ./speech { Side, Term, Topic, Words }
 
@@ -24,7 +26,7 @@ pub fn transcript(side: Side, minutes: [Entry]) -> List<Words> {
 }
 
 // Whether this is the last term on a topic in a transcript, or none if there's no such term.
-spec fn is_latest(lines: [Words], topic: Topic, found: Term?) -> Bool {
+pub spec fn is_latest(lines: [Words], topic: Topic, found: Term?) -> Bool {
   term = found else return every words in lines { words.term()?.topic != topic }
   term.topic == topic and any at, words in lines {
     words.term() == term
@@ -103,53 +105,4 @@ pub fn clauses(minutes: [Entry], refusals: [Refusal]) -> List<Clause> {
   Topic.all
     .map(topic => clause(minutes, refusals, topic))
     .filter(each => each.status() != :never_raised)
-}
-
-// A term is agreed only if it's the latest version in both transcripts.
-pub proof fn agreed_in_both_transcripts(minutes: [Entry], refusals: [Refusal], topic: Topic) {
-  spec found = clause(minutes, refusals, topic)
-  claim if found.status() == :agreed {
-    found.margravine is some(term)
-      and term.topic == topic
-      and found.admiral == term
-      and transcript(:margravine, minutes).any(words => words.term() == term)
-      and transcript(:admiral, minutes).any(words => words.term() == term)
-      and is_latest(transcript(:margravine, minutes), topic, term)
-      and is_latest(transcript(:admiral, minutes), topic, term)
-  }
-}
-
-// Nobody is held to a term unless they really said it, or it was delivered to them.
-pub proof fn nobody_is_bound_unawares(
-  minutes: [Entry],
-  refusals: [Refusal],
-  topic: Topic,
-  side: Side,
-) {
-  spec found = clause(minutes, refusals, topic)
-  claim if found.status() == :agreed {
-    any entry in minutes {
-      if entry.phrase.speaker == side {
-        entry.phrase.original.term() == found.margravine
-      } else {
-        (entry.fate == :chosen(:faithful) and entry.phrase.original.term() == found.margravine)
-          or (entry.fate == :chosen(:soften) and entry.phrase.softened.term() == found.margravine)
-      }
-    }
-  }
-}
-
-// Nor is an agreement ever missed: a term that both transcripts have, with no rival, is agreed
-// unless someone walked out on it.
-pub proof fn shared_term_is_agreed(minutes: [Entry], refusals: [Refusal], term: Term) {
-  require refusals.all(refusal => refusal.topic != term.topic)
-  require has_just(transcript(:margravine, minutes), term)
-  require has_just(transcript(:admiral, minutes), term)
-  claim clause(minutes, refusals, term.topic).status() == :agreed
-}
-
-spec fn has_just(lines: [Words], term: Term) -> Bool {
-  lines.any(words => words.term() == term) and every words in lines {
-    if words.term()?.topic == term.topic { words.term() == term }
-  }
 }
