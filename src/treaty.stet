@@ -48,6 +48,15 @@ pub data Refusal { side: Side, topic: Topic }
 // that it was agreed, unless they refused it.
 pub data Clause { topic: Topic, margravine: Term?, admiral: Term?, refused_by: Side? = none }
 
+fn compare(hers: [Words], his: [Words], refusals: [Refusal], topic: Topic) -> Clause {
+  Clause {
+    topic,
+    margravine: belief(hers, topic),
+    admiral: belief(his, topic),
+    refused_by: refusals.first_where(refusal => refusal.topic == topic)?.side,
+  }
+}
+
 pub fn clause(minutes: [Entry], refusals: [Refusal], topic: Topic) -> Clause {
   claim result.topic == topic
   claim (result.refused_by is none) == refusals.all(refusal => refusal.topic != topic)
@@ -55,12 +64,7 @@ pub fn clause(minutes: [Entry], refusals: [Refusal], topic: Topic) -> Clause {
   claim is_latest(transcript(:margravine, minutes), topic, result.margravine)
   claim is_latest(transcript(:admiral, minutes), topic, result.admiral)
 
-  Clause {
-    topic,
-    margravine: belief(transcript(:margravine, minutes), topic),
-    admiral: belief(transcript(:admiral, minutes), topic),
-    refused_by: refusals.first_where(refusal => refusal.topic == topic)?.side,
-  }
+  compare(transcript(:margravine, minutes), transcript(:admiral, minutes), refusals, topic)
 }
 
 pub type Status = agreed | misunderstood | refused | unheard | never_raised
@@ -102,7 +106,8 @@ pub fn clauses(minutes: [Entry], refusals: [Refusal]) -> List<Clause> {
     every later in at + 1..result.size { result[at].topic != result[later].topic }
   }
 
+  (hers, his) = (transcript(:margravine, minutes), transcript(:admiral, minutes))
   Topic.all
-    .map(topic => clause(minutes, refusals, topic))
+    .map(topic => compare(hers, his, refusals, topic))
     .filter(each => each.status() != :never_raised)
 }
