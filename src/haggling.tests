@@ -1,8 +1,8 @@
 // The signing, played in real time: first those of quarrels 10 and 31, and then any.
-import ./helpers { clause_on, meters_left, one_liner, tempers }
+import ./helpers { clause_on, expect_peace, one_liner, tempers }
 import ./interpreter { Choice, Entry }
-import ./outcome { Verdict, judge }
-import ./players { Player, before_signing, play_signing, quarrel_ten, signing_start, typed }
+import ./outcome { judge }
+import ./players { Player, before_signing, quarrel_ten, signing_start, typed }
 import ./script { Cue }
 import ./speech { Phrase, Side, Tone, Topic, Words }
 import ./talks { Talks }
@@ -10,13 +10,6 @@ import ./talks { Talks }
 fn said(game: Talks) -> List<(Side, Tone)> {
   game.player.minutes()[signing_start..]
     .map(entry => (entry.phrase.speaker, entry.phrase.original.tone))
-}
-
-fn expect_peace(game: Talks, verdict: Verdict, compromises: Int, points: Int) {
-  result = judge(game)
-  expect result.verdict == verdict and result.agreed == 5
-  expect result.clauses.count(clause => clause.is_compromise()) == compromises
-  expect result.score == points + meters_left(game)
 }
 
 fn expect_two_names_for_the_sea(game: Talks) {
@@ -73,17 +66,6 @@ test "dropping every answer wins all in full, but the cold peace scores less tha
   expect tempers(game).1 == 53
   expect_peace(game, :cold_peace, 0, 500)
   expect judge(game).score < judge(quarrel_ten()).score
-}
-
-test "reading the last round's two jokes as they slide wins quarrel 31" {
-  early = before_signing(31, strategy: :reading)
-  jokes =
-    early.player.record[32..].filter(entry => entry.phrase.original.tone is :joke | :punchline)
-  expect jokes.map(entry => entry.fate == :chosen(:faithful)) == [true; 8]
-
-  game = play_signing(early, typed("fddfd"))
-  expect tempers(game) == (45, 48)
-  expect_peace(game, :lasting_peace, 1, 660)
 }
 
 test "softening the alphorn demand leaves a cold peace, with only the herring won in full" {

@@ -1,5 +1,5 @@
 // What several files of tests use to write a short script, and to read how some talks stand.
-import ./outcome { judge }
+import ./outcome { Verdict, judge }
 import ./script { Cue }
 import ./speech { Phrase, Side, Tone, Topic, Words }
 import ./talks { Talks }
@@ -27,4 +27,12 @@ pub fn heard_texts(side: Side, game: Talks) -> List<Text> {
 
 pub fn clause_on(topic: Topic, game: Talks) -> Clause {
   judge(game).clauses.first_where(clause => clause.topic == topic) else panic("it never came up")
+}
+
+// Expects five terms, and these points for them and for the verdict.
+pub fn expect_peace(game: Talks, verdict: Verdict, compromises: Int, points: Int) {
+  result = judge(game)
+  expect result.verdict == verdict and result.agreed == 5
+  expect result.clauses.count(clause => clause.is_compromise()) == compromises
+  expect result.score == points + meters_left(game)
 }

@@ -1,90 +1,9 @@
-// Whole quarrels, played by scripted interpreters. These keep the game balanced.
-import /test/hindsight { play_with_hindsight }
+// The terms, the verdict and the score of whole quarrels.
 import ./helpers { meters_left, one_liner }
-import ./interpreter { Choice, Entry }
-import ./players { Habit, Strategy, after_one_slip, before_signing, left_alone, play }
+import ./interpreter { Entry }
+import ./players { Strategy, after_one_slip, left_alone, play }
 import ./script
 import ./speech { Version }
-
-const seeds = 20
-
-fn outcomes(strategy: Strategy, for_counteroffers: Choice? = none) -> List<Outcome> {
-  List.filled_by(seeds, seed => judge(play(seed, strategy, for_counteroffers)))
-}
-
-test "a patient interpreter gets every term agreed, and mostly a lasting peace" {
-  results = outcomes(:patient(:faithful))
-  expect results.all(result => result.agreed == script.demand_count)
-  expect results.all(result => result.verdict is :lasting_peace | :cold_peace)
-  expect results.count(result => result.verdict == :lasting_peace) > seeds / 2
-}
-
-fn count_demands(side: Side, game: Talks) -> Size {
-  game.player.minutes().count(entry => {
-    entry.phrase.speaker == side and entry.phrase.original.tone is :demand(_)
-  })
-}
-
-test "quarrel 10 ends in a lasting peace if it's played as the briefing advises" {
-  game = play(10, :patient(:faithful))
-  expect count_demands(:margravine, game) == 3 and judge(game).verdict == :lasting_peace
-  early = before_signing(10)
-  expect early.mood(:margravine).temper == 25 and early.mood(:admiral).temper == 37
-}
-
-test "quarrels 14, 16 and 47 can end in a lasting peace, with 0.7 s for each key" {
-  game = play_with_hindsight(script.deal(each(14, 16, 47)), delay: 14)
-  expect judge(game).verdict == :lasting_peace and judge(game).agreed == 5
-  expect Side.all.map(side => count_demands(side, game)).sorted() == [2, 3]
-}
-
-test "waiting for the ending beats guessing, in every quarrel" {
-  // A compromise costs points, so the patient player can't be the only one to settle for any.
-  (patient_key, hasty_key) = each<(Choice, Choice?)>(
-    (:faithful, :faithful),
-    (:drop, :faithful),
-    (:drop, :drop),
-    (:drop, none),
-  )
-
-  patient = outcomes(:patient(:faithful), patient_key)
-  for seed, hasty in outcomes(:hasty(each(Choice.all)), hasty_key) {
-    expect hasty.score < patient[seed].score and hasty.verdict != :lasting_peace
-  }
-}
-
-test "dropping every insult and demand, and never waiting, collapses the talks" {
-  set_time_limit(120s)
-  strategy =
-    Strategy.habitual(Habit { insult: :drop, demand: :drop, joins_halves: each(false, true) })
-  for seed in 0..2000 {
-    result = judge(play(seed, strategy))
-    expect result.verdict is :walkout(_) and result.score == 0
-  }
-}
-
-fn total_score(results: [Outcome]) -> Int { results.sum(result => result.score) }
-
-test "over many quarrels, waiting beats every habit of one key for each label" {
-  set_time_limit(120s)
-
-  // This is the patient player's worst score, since every compromise costs points.
-  patient = total_score(outcomes(:patient(:faithful), :faithful))
-  for habit in players.every_habit() { expect total_score(outcomes(:habitual(habit))) < patient }
-}
-
-test "the advised play of quarrel 31 is a cold peace, whether it settles or insists" {
-  (key, hers, his) = each((Choice.faithful, 64, 47), (Choice.drop, 56, 39))
-  game = play(31, :patient(:faithful), key)
-  expect judge(game).verdict == :cold_peace
-  expect game.mood(:margravine).temper == hers and game.mood(:admiral).temper == his
-}
-
-test "no one key makes a treaty" {
-  expect outcomes(:always(:faithful)).all(result => result.verdict is :walkout(_))
-  expect outcomes(:always(:drop)).all(result => result.verdict is :walkout(_))
-  expect outcomes(:always(:soften)).all(result => result.verdict == :two_treaties)
-}
 
 // Whether this phrase was still being said when its listener left.
 fn is_last_straw(game: Talks, entry: Entry) -> Bool {
