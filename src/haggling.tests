@@ -116,33 +116,6 @@ test "a demand that was dropped gets no answer, and is repeated" {
   expect_peace(game, :lasting_peace, 0, 700)
 }
 
-// Returns a side's temper and suspicion just before and just after they hear something in the
-// signing of quarrel 10, given the keys for its demands.
-fn meters_around(tone: Tone, side: Side, demands: Str) -> ((Int, Int), (Int, Int)) {
-  var game = before_signing(10, typed(demands)), player = Player { strategy: :always(:faithful) }
-  loop {
-    expect game.ending() is none
-    before = game.mood(side)
-    player.step(edit game)
-    after = game.mood(side)
-    if game.listener(side).heard.last()?.words.tone == tone {
-      return ((before.temper, before.suspicion), (after.temper, after.suspicion))
-    }
-  }
-}
-
-test "the barrel that she never asked for costs 8 temper and 12 suspicion" {
-  (before, after) = meters_around(:acceptance(:herring), :margravine, "ffffs")
-  expect after == (before.0 + 8, before.1 + 12)
-}
-
-test "an unfinished sentence is noticed at the first answer, and its demand comes as news" {
-  (before, after) = meters_around(:grant(:alphorns), :admiral, "ffffd")
-  expect after == (before.0 - 4, before.1 - 4 + 12)
-  (calm, roused) = meters_around(:insistence(:herring), :admiral, "ffffd")
-  expect calm.0 == 23 and roused.0 == 41
-}
-
 test "someone whose temper is 92 walks out on a counteroffer" {
   // His lines take her to 92, and her demand takes him to 48.
   var game = Talks.new([

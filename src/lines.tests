@@ -1,3 +1,9 @@
+// That the wording fits the screen, and names just what its listener is meant to learn.
+import ./helpers { heard_texts }
+import ./outcome
+import ./players { Player, after_keys, from_toll_to_mountain, play }
+import ./script
+
 fn fits(text: Str) -> Bool { 0 < text.char_count() <= max_width }
 
 fn all_fit(openings: [Wording]) -> Bool {
@@ -92,6 +98,40 @@ test "an answer names no topic or full version that the one phrase which it answ
   for word in [name, full] {
     expect heard.lower_ascii().contains(word) or not answer.lower_ascii().contains(word)
   }
+}
+
+test "without its opening, the goats' demand still names them and their flagship" {
+  (game, shift) = after_keys(script.deal(1), 0, [:drop, :faithful])
+  heard = heard_texts(:admiral, game).join(" ")
+  expect heard.contains("goats") and heard.contains("flagship") and shift == (18, 6)
+}
+
+test "softened, it names them and a raft, and nothing of the flagship" {
+  (game, _) = after_keys(script.deal(1), 0, [:drop, :soften])
+  heard = heard_texts(:admiral, game).join(" ")
+  expect heard.contains("goats") and heard.contains("raft") and not heard.contains("flagship")
+}
+
+test "on the advised play of quarrel 5, he has heard the sea's new name before he grants it" {
+  game = play(5, :patient(:faithful), :faithful)
+  demand =
+    game.listener(:admiral).heard.first_where(delivery => delivery.words.term()?.topic == :sea)
+  expect demand?.words.text is some(text) and text.contains("sea") and text.contains("Ottilie")
+  expect heard_texts(:margravine, game).has("Aye, the Ottilie Sea, poor thing.")
+
+  result = outcome.judge(game)
+  expect result.verdict == :lasting_peace
+  expect result.clauses.count(clause => clause.is_compromise()) == 2
+  expect game.mood(:margravine).temper == 38 and game.mood(:admiral).temper == 39
+}
+
+test "she answers on the mountain once she has heard of it, even after words on the toll" {
+  (early, _) = from_toll_to_mountain(script.deal(12), :faithful)
+  expect heard_texts(:margravine, early).last() is some(text)
+    and text.contains("mountain's top third")
+  game = Player { for_counteroffers: :faithful }.finish(early)
+  expect game.listener(:admiral).heard
+    .any(delivery => delivery.words.tone.answered_topic() == :mountain)
 }
 
 test "a toast names its topic and its own version, and not the other" {

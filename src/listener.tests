@@ -1,5 +1,7 @@
+// How whole sentences, silence and broken sentences move a listener's meters, in that order.
+import ./helpers { heard_texts }
 import ./interpreter { Choice, Entry }
-import ./players { signing_start }
+import ./players { Player, after_keys, before_signing, from_toll_to_mountain, signing_start, typed }
 import ./script
 import ./speech { Side, Tone }
 
@@ -17,6 +19,8 @@ fn hearing(tones: [Tone]) -> Mood {
   dignitary.hear_sentence(tones)
   dignitary.mood()
 }
+
+fn Mood.meters(self) -> (Int, Int) { (@temper, @suspicion) }
 
 test "praise makes a compliment sweeter and an insult worse" {
   expect hearing([:praise, :compliment]).temper < hearing([:sober, :compliment]).temper
@@ -97,54 +101,6 @@ test "an insult wins back trust" {
   expect hearing([:sober, :insult]).suspicion < Mood {}.suspicion
 }
 
-test "a sentence with no end is noticed when the next one starts" {
-  var dignitary = Listener.new()
-  dignitary.hear_sentence([:praise])
-  dignitary.hear_sentence([:joke])
-  open = OpenSentence { subject: :hat, buildup: Buildup { flourishes: 1 } }
-  expect dignitary.mood() == Mood { suspicion: 29, reaction: :left_hanging, open }
-}
-
-test "so is a sentence with no beginning" {
-  var dignitary = Listener.new()
-  dignitary.hear(words_at(1, :compliment))
-  expect dignitary.mood() == Mood { temper: 28, suspicion: 22, reaction: :lost }
-}
-
-fn Mood.meters(self) -> (Int, Int) { (@temper, @suspicion) }
-
-test "a sentence with no end still costs 12 if it was softened" {
-  var dignitary = Listener.new()
-  dignitary.hear_sentence([:sober])
-  dignitary.hear_sentence([each(Tone.praise, Tone.joke)])
-  expect dignitary.mood().meters() == (30, 25)
-}
-
-test "a sentence with no end costs 12, and 7 for each faithful opening" {
-  (openings, cost) = each<(List<Tone>, Int)>(
-    ([:sober], 15),
-    ([:joke], 22),
-    ([:sober, :praise, :sober], 22),
-    ([:praise, :praise], 29),
-    ([:joke, :joke, :joke], 36),
-  )
-
-  var dignitary = Listener.new()
-  dignitary.hear_sentence(openings)
-  before = dignitary.mood().suspicion
-  expect before == 10 + 3 * openings.count(tone => tone is :sober)
-
-  // The next sentence's softened opening is 3 of the cost.
-  dignitary.hear_sentence([:sober])
-  expect dignitary.mood().meters() == (30, before + cost)
-}
-
-test "a sentence with no beginning costs as much if it's only a softened insult" {
-  var dignitary = Listener.new()
-  dignitary.hear(words_at(1, :platitude))
-  expect dignitary.mood().meters() == (30, 31)
-}
-
 test "a softened demand adds just 2 temper after a softened opening too" {
   expect hearing([:sober, :request(:goose)]).meters() == (32, 13)
 }
@@ -165,6 +121,26 @@ test "a repeated demand stings less only if that same demand was heard in full" 
   expect dignitary.mood().reaction == reaction
 }
 
+// Returns a side's temper and suspicion just before and just after they hear something in the
+// signing of quarrel 10, given the keys for its demands.
+fn meters_around(tone: Tone, side: Side, demands: Str) -> ((Int, Int), (Int, Int)) {
+  var game = before_signing(10, typed(demands)), player = Player { strategy: :always(:faithful) }
+  loop {
+    expect game.ending() is none
+    before = game.mood(side)
+    player.step(edit game)
+    after = game.mood(side)
+    if game.listener(side).heard.last()?.words.tone == tone {
+      return ((before.temper, before.suspicion), (after.temper, after.suspicion))
+    }
+  }
+}
+
+test "the barrel that she never asked for costs 8 temper and 12 suspicion" {
+  (before, after) = meters_around(:acceptance(:herring), :margravine, "ffffs")
+  expect after == (before.0 + 8, before.1 + 12)
+}
+
 test "a short silence is free, and a long one is remembered" {
   var dignitary = Listener.new()
   for _ in 0..patient_ticks { dignitary.wait() }
@@ -178,6 +154,83 @@ test "a short silence is free, and a long one is remembered" {
 
   dignitary.hear_sentence([:praise])
   expect dignitary.mood().suspicion == 15 and not dignitary.is_impatient()
+}
+
+test "a sentence with no end is noticed when the next one starts" {
+  var dignitary = Listener.new()
+  dignitary.hear_sentence([:praise])
+  dignitary.hear_sentence([:joke])
+  open = OpenSentence { subject: :hat, buildup: Buildup { flourishes: 1 } }
+  expect dignitary.mood() == Mood { suspicion: 29, reaction: :left_hanging, open }
+}
+
+test "so is a sentence with no beginning" {
+  var dignitary = Listener.new()
+  dignitary.hear(words_at(1, :compliment))
+  expect dignitary.mood() == Mood { temper: 28, suspicion: 22, reaction: :lost }
+}
+
+test "a sentence with no end costs 12, and 7 for each faithful opening" {
+  (openings, cost) = each<(List<Tone>, Int)>(
+    ([:sober], 12),
+    ([:joke], 19),
+    ([:sober, :praise, :sober], 19),
+    ([:praise, :praise], 26),
+    ([:joke, :joke, :joke], 33),
+  )
+
+  var dignitary = Listener.new()
+  dignitary.hear_sentence(openings)
+  before = dignitary.mood().suspicion
+  expect before == 10 + 3 * openings.count(tone => tone is :sober)
+
+  // A softened opening of the next sentence has its own cost of 3.
+  (next, extra) = each((Tone.praise, 0), (Tone.joke, 0), (Tone.sober, 3))
+  dignitary.hear_sentence([next])
+  expect dignitary.mood().meters() == (30, before + cost + extra)
+}
+
+test "a sentence with no beginning costs as much if it's only a softened insult" {
+  var dignitary = Listener.new()
+  dignitary.hear(words_at(1, :platitude))
+  expect dignitary.mood().meters() == (30, 31)
+}
+
+test "dropping the goats' demand costs 7 more if their opening was faithful" {
+  (opening, cost) = each((Choice.faithful, 22), (Choice.soften, 15))
+  (game, shift) = after_keys(script.deal(1), 0, [opening, :drop, :faithful, :faithful, :soften])
+  expect heard_texts(:admiral, game).last() == "I knew your father," and shift == (0, cost)
+}
+
+test "the toll's opening and the mountain's demand are two broken sentences" {
+  (game, shift) = from_toll_to_mountain(script.deal(12), :faithful)
+  heard = heard_texts(:margravine, game).last_items(2).join(" ")
+  expect heard.starts_with("I turn to the bridge toll, so ") and heard.contains("top third")
+  expect game.mood(:margravine).temper == 39 and shift == (18, 12 + 12 - 6)
+  expect game.mood(:margravine).reaction == :left_hanging
+}
+
+test "but a softened punchline can end the toll's sentence" {
+  var cues = script.deal(12)
+  others = List.filled_by(20, seed => script.deal(seed)).flat_map(dealt => dealt)
+  duel = others.first_where(cue => cue.phrase.original.text == "so I have challenged it to a duel!")
+  cues[22].phrase = duel?.phrase else panic("it wasn't dealt")
+  (game, shift) = from_toll_to_mountain(cues, :soften)
+  expect heard_texts(:margravine, game).last_items(2).join(" ")
+    == "I turn to the bridge toll, but that is by the way."
+  expect shift == (0, 5)
+}
+
+test "a sentence that loses only a middle phrase is still whole" {
+  (game, shift) = after_keys(script.deal(12), 14, [:soften, :drop, :faithful])
+  expect shift == (18 - 4, -6) and game.mood(:margravine).reaction == :grudging
+}
+
+test "an unfinished sentence is noticed at the first answer, and its demand comes as news" {
+  (before, after) = meters_around(:grant(:alphorns), :admiral, "ffffd")
+  expect after == (before.0 - 4, before.1 - 4 + 12)
+  (calm, roused) = meters_around(:insistence(:herring), :admiral, "ffffd")
+  expect calm.0 == 23 and roused.0 == 41
 }
 
 // Some words, and the place in the script of the sentence that they're from.

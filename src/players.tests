@@ -236,3 +236,9 @@ pub fn typed(keys: Str) -> List<Choice> {
 pub fn quarrel_ten(demands: Str = "", signing: Str = "") -> Talks {
   play_signing(before_signing(10, typed(demands)), typed(signing))
 }
+
+// In quarrel 12, these keys soften the Admiral's first words on the toll, and drop all else that he
+// says before his demand on the mountain. The three in the middle are for her praise of his hat.
+pub fn from_toll_to_mountain(cues: List<Cue>, last_key: Choice) -> (Talks, (Int, Int)) {
+  after_keys(cues, 14, typed("sddsssdd") + [last_key])
+}

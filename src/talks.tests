@@ -1,6 +1,4 @@
-import ./helpers { heard_texts }
-import ./outcome
-import ./players { Player, after_keys, passing_on, play, quarrel }
+import ./players { Player, passing_on, quarrel }
 
 // A key, and how many ticks pass before the next one.
 data Step { choice: Choice, wait: u8 }
@@ -217,79 +215,4 @@ fn ending_after_insult(speaker: Side) -> speech.Tone {
 test "a speaker chooses an ending by their own temper, and not the other side's" {
   expect ending_after_insult(:margravine) == :insult
   expect ending_after_insult(:admiral) == :compliment
-}
-
-test "dropping the goats' demand costs 7 more if their opening was faithful" {
-  (opening, cost) = each((Choice.faithful, 22), (Choice.soften, 15))
-  (game, shift) = after_keys(script.deal(1), 0, [opening, :drop, :faithful, :faithful, :soften])
-  expect heard_texts(:admiral, game).last() == "I knew your father," and shift == (0, cost)
-}
-
-// In quarrel 12, these soften the first words on the toll, and drop all else that he says before
-// his demand on the mountain. The three in the middle are for her praise of his hat.
-const up_to_the_mountain: List<Choice> = [
-  :soften,
-  :drop,
-  :drop,
-  :soften,
-  :soften,
-  :soften,
-  :drop,
-  :drop,
-]
-
-test "the toll's opening and the mountain's demand are two broken sentences" {
-  (game, shift) = after_keys(script.deal(12), 14, up_to_the_mountain + [:faithful])
-  heard = heard_texts(:margravine, game).last_items(2).join(" ")
-  expect heard.starts_with("I turn to the bridge toll, so ") and heard.contains("top third")
-  expect game.mood(:margravine).temper == 39 and shift == (18, 12 + 12 - 6)
-  expect game.mood(:margravine).reaction == :left_hanging
-}
-
-test "but a softened punchline can end the toll's sentence" {
-  var cues = script.deal(12)
-  others = List.filled_by(20, seed => script.deal(seed)).flat_map(dealt => dealt)
-  duel = others.first_where(cue => cue.phrase.original.text == "so I have challenged it to a duel!")
-  cues[22].phrase = duel?.phrase else panic("it wasn't dealt")
-  (game, shift) = after_keys(cues, 14, up_to_the_mountain + [:soften])
-  expect heard_texts(:margravine, game).last_items(2).join(" ")
-    == "I turn to the bridge toll, but that is by the way."
-  expect shift == (0, 5)
-}
-
-test "a sentence that loses only a middle phrase is still whole" {
-  (game, shift) = after_keys(script.deal(12), 14, [:soften, :drop, :faithful])
-  expect shift == (18 - 4, -6) and game.mood(:margravine).reaction == :grudging
-}
-
-test "on the advised play of quarrel 5, he has heard the sea's new name before he grants it" {
-  game = play(5, :patient(:faithful), :faithful)
-  demand = game.admiral.heard.first_where(delivery => delivery.words.term()?.topic == :sea)
-  expect demand?.words.text is some(text) and text.contains("sea") and text.contains("Ottilie")
-  expect heard_texts(:margravine, game).has("Aye, the Ottilie Sea, poor thing.")
-
-  result = outcome.judge(game)
-  expect result.verdict == :lasting_peace
-  expect result.clauses.count(clause => clause.is_compromise()) == 2
-  expect game.mood(:margravine).temper == 38 and game.mood(:admiral).temper == 39
-}
-
-test "without its opening, the goats' demand still names them and their flagship" {
-  (game, shift) = after_keys(script.deal(1), 0, [:drop, :faithful])
-  heard = heard_texts(:admiral, game).join(" ")
-  expect heard.contains("goats") and heard.contains("flagship") and shift == (18, 6)
-}
-
-test "softened, it names them and a raft, and nothing of the flagship" {
-  (game, _) = after_keys(script.deal(1), 0, [:drop, :soften])
-  heard = heard_texts(:admiral, game).join(" ")
-  expect heard.contains("goats") and heard.contains("raft") and not heard.contains("flagship")
-}
-
-test "she answers on the mountain once she has heard of it, even after words on the toll" {
-  (early, _) = after_keys(script.deal(12), 14, up_to_the_mountain + [:faithful])
-  expect heard_texts(:margravine, early).last() is some(text)
-    and text.contains("mountain's top third")
-  game = Player { for_counteroffers: :faithful }.finish(early)
-  expect game.admiral.heard.any(delivery => delivery.words.tone.answered_topic() == :mountain)
 }
