@@ -48,8 +48,8 @@ test "a toast doesn't give away whether a softened answer was a yes or a no" {
   expect_toasts(game, lesser(:goats), full(:alphorns))
 }
 
-// A plain model of the ticket's rule, which reads the treaty and the keys. It passes over a term
-// unless an answer on it was passed on faithfully.
+// A plain model of the toasts in NOTES.md, which reads the treaty and the keys. It passes over a
+// term unless an answer on it was passed on faithfully.
 fn model(speaker: Side, game: Talks) -> Term? {
   minutes = game.player.minutes()
   var wins = List<Term>()
