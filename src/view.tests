@@ -117,12 +117,40 @@ test "q quits" {
   expect sitting.session.has_quit()
 }
 
-test "the briefing fits, and nothing happens until Space" {
+test "the rules page is whole at 80×24, before the talks and in a pause" {
   var sitting = Sitting.new()
+  shown = sitting.press(each("", "  "))
+  words = shown.words().list().join(" ")
+  expect ["f  settle", "d  insist", "s  fudge"].all(choice => shown.contains(choice))
+  for part in [
+    "THREE PHRASES BEHIND",
+    "Quarrel 1",
+    "In the last round, sentences are longer than your memory.",
+    "read an ending as it slides, before it has a label.",
+    "the signing",
+    "Get five terms agreed.",
+    "the talks are over.",
+    "Pace",
+    "quit",
+  ] {
+    expect words.contains(part)
+  }
+
+  expect shown.contains(
+    "A lasting peace needs all five, with every meter under 50, and earns 200 more."
+  )
+
+  // Nothing is cut off, so a taller terminal shows no more.
+  expect not shown.contains("…")
+  sitting.session.resize((80, 60))
+  expect sitting.screen().words().list().join(" ") == words
+}
+
+test "nothing happens in the briefing until Space" {
+  var sitting = Sitting.new()
+  before = sitting.screen()
   sitting.wait(10s)
-  shown = sitting.press("f")
-  expect shown.contains("Quarrel 1") and shown.contains("the talks are over.")
-  expect sitting.app.game == App.new(1).game
+  expect sitting.press("f") == before and sitting.app.game == App.new(1).game
   expect sitting.press(" ").contains("Your memory")
 }
 
@@ -202,33 +230,6 @@ test "any keys at any size leave q working" (choices: List<u8>, columns: u8, row
   _ = sitting.screen()
   _ = sitting.press("q")
   expect sitting.session.has_quit()
-}
-
-test "the rules explain the signing and its three choices, before the talks and in a pause" {
-  var sitting = Sitting.new()
-  shown = sitting.press(each("", "  "))
-  expect shown.contains("THREE PHRASES BEHIND") and shown.contains("the signing")
-  expect ["f  settle", "d  insist", "s  fudge"].all(choice => shown.contains(choice))
-  expect shown.contains("the talks are over.") and shown.contains("Pace") and shown.contains("quit")
-}
-
-test "the rules say what a lasting peace needs and earns, and nothing is cut off at 80×24" {
-  var sitting = Sitting.new()
-  shown = sitting.press(each("", "  "))
-  expect shown.contains("Get five terms agreed.") and not shown.contains("…")
-  expect shown.contains(
-    "A lasting peace needs all five, with every meter under 50, and earns 200 more."
-  )
-
-  sitting.session.resize((80, 60))
-  expect sitting.screen().words().list() == shown.words().list()
-}
-
-test "the rules give the hint for the last round, before the talks and in a pause" {
-  var sitting = Sitting.new()
-  shown = sitting.press(each("", "  ")).words().list().join(" ")
-  expect shown.contains("In the last round, sentences are longer than your memory.")
-  expect shown.contains("read an ending as it slides, before it has a label.")
 }
 
 test "at 80×24 the report has room for the toasts, and the transcripts still scroll to their end" {
