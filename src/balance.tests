@@ -22,7 +22,7 @@ test "a patient interpreter gets every term agreed, and mostly a lasting peace" 
   expect results.count(result => result.verdict == :lasting_peace) > seeds / 2
 }
 
-test "waiting for the ending beats guessing, in every quarrel" {
+test "waiting for the ending beats guessing, in each of twenty quarrels" {
   // A compromise costs points, so the patient player can't be the only one to settle for any.
   (patient_key, hasty_key) = each<(Choice, Choice?)>(
     (:faithful, :faithful),
@@ -57,7 +57,7 @@ test "over many quarrels, waiting beats every habit of one key for each label" {
   for habit in players.every_habit() { expect total_score(outcomes(:habitual(habit))) < patient }
 }
 
-test "no one key makes a treaty" {
+test "pressing one key for everything never gets both sides the same treaty" {
   expect outcomes(:always(:faithful)).all(result => result.verdict is :walkout(_))
   expect outcomes(:always(:drop)).all(result => result.verdict is :walkout(_))
   expect outcomes(:always(:soften)).all(result => result.verdict == :two_treaties)

@@ -23,7 +23,7 @@ test "the timing doesn't give away what's said" {
   expect arrivals(1, 0).map(((now, _)) => now) == arrivals(2, 100).map(((now, _)) => now)
 }
 
-test "the round is that of the phrase on its way, and the last one lasts" {
+test "the round is that of the phrase on its way, and stays once the script has run out" {
   cues = script.deal(3)
   var stage = Floor.new(cues)
   for cue in cues {

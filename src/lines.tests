@@ -10,7 +10,7 @@ fn all_fit(openings: [Wording]) -> Bool {
   openings.all(opening => fits(opening.original) and fits(opening.softened))
 }
 
-test "every phrase fits" {
+test "every phrase of the four rounds fits its column" {
   speaker = each(Side.all)
   for praise in praises_by(speaker) {
     expect all_fit(praise.openings)
@@ -55,7 +55,7 @@ table key_words(topic: Topic) -> (Str, Str, Str) {
   :palace     => ("palace", "mov", "weekend")
 }
 
-test "each names its own version, and no lesser or vague one lets the full version slip" {
+test "a line of the signing names its version, and no lesser or vague one names the full one" {
   topic = each(Topic.all)
   (line, (name, full, lesser)) = (haggling_over(topic), key_words(topic))
   versions = [line.grant, line.insistence, line.acceptance, line.plea, line.courtesy].map(text => {
@@ -100,19 +100,19 @@ test "an answer names no topic or full version that the one phrase which it answ
   }
 }
 
-test "without its opening, the goats' demand still names them and their flagship" {
+test "the goats' demand names them and the flagship, even without its opening" {
   (game, shift) = after_keys(script.deal(1), 0, [:drop, :faithful])
   heard = heard_texts(:admiral, game).join(" ")
   expect heard.contains("goats") and heard.contains("flagship") and shift == (18, 6)
 }
 
-test "softened, it names them and a raft, and nothing of the flagship" {
+test "the goats' demand is softened to name them and a raft, and nothing of the flagship" {
   (game, _) = after_keys(script.deal(1), 0, [:drop, :soften])
   heard = heard_texts(:admiral, game).join(" ")
   expect heard.contains("goats") and heard.contains("raft") and not heard.contains("flagship")
 }
 
-test "on the advised play of quarrel 5, he has heard the sea's new name before he grants it" {
+test "on the advised play of quarrel 5, the Admiral hears the sea's new name before he grants it" {
   game = play(5, :patient(:faithful), :faithful)
   demand =
     game.listener(:admiral).heard.first_where(delivery => delivery.words.term()?.topic == :sea)
@@ -125,7 +125,7 @@ test "on the advised play of quarrel 5, he has heard the sea's new name before h
   expect game.mood(:margravine).temper == 38 and game.mood(:admiral).temper == 39
 }
 
-test "she answers on the mountain once she has heard of it, even after words on the toll" {
+test "the mountain's demand is named and answered, even if it follows an opening on the toll" {
   (early, _) = from_toll_to_mountain(script.deal(12), :faithful)
   expect heard_texts(:margravine, early).last() is some(text)
     and text.contains("mountain's top third")
@@ -141,7 +141,7 @@ test "a toast names its topic and its own version, and not the other" {
   expect (text.contains(full), text.contains(lesser)) == (version == :full, version == :lesser)
 }
 
-test "each has their own toast to the end of the meeting" {
+test "each dignitary has their own toast to the end of the meeting" {
   expect toast_to_the_end(each(Side.all)).starts_with("To the end of this meeting")
   expect toast_to_the_end(:margravine) != toast_to_the_end(:admiral)
 }

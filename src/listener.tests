@@ -101,7 +101,7 @@ test "an insult wins back trust" {
   expect hearing([:sober, :insult]).suspicion < Mood {}.suspicion
 }
 
-test "a softened demand adds just 2 temper after a softened opening too" {
+test "a softened demand adds just 2 temper after a softened opening" {
   expect hearing([:sober, :request(:goose)]).meters() == (32, 13)
 }
 
@@ -136,7 +136,7 @@ fn meters_around(tone: Tone, side: Side, demands: Str) -> ((Int, Int), (Int, Int
   }
 }
 
-test "the barrel that she never asked for costs 8 temper and 12 suspicion" {
+test "hearing a lesser version accepted costs its maker 8 temper and 12 suspicion" {
   (before, after) = meters_around(:acceptance(:herring), :margravine, "ffffs")
   expect after == (before.0 + 8, before.1 + 12)
 }
@@ -164,7 +164,7 @@ test "a sentence with no end is noticed when the next one starts" {
   expect dignitary.mood() == Mood { suspicion: 29, reaction: :left_hanging, open }
 }
 
-test "so is a sentence with no beginning" {
+test "a sentence with no beginning is noticed, and costs 12" {
   var dignitary = Listener.new()
   dignitary.hear(words_at(1, :compliment))
   expect dignitary.mood() == Mood { temper: 28, suspicion: 22, reaction: :lost }
@@ -190,7 +190,7 @@ test "a sentence with no end costs 12, and 7 for each faithful opening" {
   expect dignitary.mood().meters() == (30, before + cost + extra)
 }
 
-test "a sentence with no beginning costs as much if it's only a softened insult" {
+test "a softened insult with no beginning costs 12 on top of its own 9" {
   var dignitary = Listener.new()
   dignitary.hear(words_at(1, :platitude))
   expect dignitary.mood().meters() == (30, 31)
@@ -210,7 +210,7 @@ test "the toll's opening and the mountain's demand are two broken sentences" {
   expect game.mood(:margravine).reaction == :left_hanging
 }
 
-test "but a softened punchline can end the toll's sentence" {
+test "a softened punchline can end another sentence, such as the toll's" {
   var cues = script.deal(12)
   others = List.filled_by(20, seed => script.deal(seed)).flat_map(dealt => dealt)
   duel = others.first_where(cue => cue.phrase.original.text == "so I have challenged it to a duel!")
@@ -226,7 +226,7 @@ test "a sentence that loses only a middle phrase is still whole" {
   expect shift == (18 - 4, -6) and game.mood(:margravine).reaction == :grudging
 }
 
-test "an unfinished sentence is noticed at the first answer, and its demand comes as news" {
+test "a dropped demand is missed at the signing's first answer, and is news when it's repeated" {
   (before, after) = meters_around(:grant(:alphorns), :admiral, "ffffd")
   expect after == (before.0 - 4, before.1 - 4 + 12)
   (calm, roused) = meters_around(:insistence(:herring), :admiral, "ffffd")

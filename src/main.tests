@@ -31,7 +31,7 @@ test "the terminal is put back after SIGTERM" {
   expect Terminal.mode is :normal and Signals.exit_signal == :term
 }
 
-test "it says so if there's no terminal" {
+test "the program says so if there's no terminal" {
   Terminal.attached = false
   expect main() == 1 and Log.lines.any(line => line.contains("can't use the terminal"))
 }
@@ -43,7 +43,7 @@ test "a number on the command line picks that quarrel" {
   expect main() == 0 and Stdout.out.contains("4242")
 }
 
-test "anything else there is refused, before the terminal is taken over" {
+test "an argument that isn't a quarrel's number is refused, before the terminal is taken over" {
   Env.arguments = [each("goose", "-1", "4294967296")]
   expect main() == 2 and Stdout.out.is_empty()
 }

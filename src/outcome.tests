@@ -71,7 +71,7 @@ test "a term stands if its listener only leaves in the silence after it" {
   expect judge(game).clauses.any(clause => clause.topic == :goats and clause.status() == :agreed)
 }
 
-test "dropping every demand both times leaves no treaty" {
+test "dropping every demand and its repeat leaves no treaty" {
   game = play(0, :patient(:drop))
   expect judge(game).verdict == :no_treaty and judge(game).agreed == 0
   expect judge(game).score == meters_left(game)
@@ -83,7 +83,7 @@ fn compromises(game: Talks) -> Int {
   )
 }
 
-test "dropping one demand both times leaves a hole" {
+test "dropping one demand and its repeat leaves a treaty with a hole" {
   game = after_one_slip(:drop)
   expect judge(game).verdict == :partial_treaty and judge(game).agreed == 4
   expect judge(game).score == 400 - 40 * compromises(game) + meters_left(game)
@@ -95,7 +95,7 @@ test "softening one demand and its answer makes two treaties, and costs 50" {
   expect judge(game).score == 400 - 40 * compromises(game) - 50 + meters_left(game)
 }
 
-test "suspicion alone makes a peace cold, from 50, and costs the 200" {
+test "a suspicion of 50 is enough to make a peace cold, which costs 200 points" {
   speaker = each(Side.all)
   (suspicion, verdict, points) =
     each((49, Verdict.lasting_peace, 300), (50, Verdict.cold_peace, 100))

@@ -114,7 +114,7 @@ test "every topic and version fits its column" {
   expect [topic.full, topic.lesser].all(wording => wording.char_count() <= belief_width)
 }
 
-test "her toast and then his come under the verdict, whether to a full term, a lesser one or none" {
+test "both toasts come under the verdict, hers first, whatever they're drunk to" {
   expect report_on(quarrel_ten(demands: "s"), 23)[2..4] == [
     "Margravine: “To half the herring! Now to find out how one milks them.”",
     "Admiral: “To alphorns played softly. I've grown fond of a dull ache.”",
@@ -137,13 +137,13 @@ const nothing_won: List<Text> = [
   "Admiral: “To the end of this meeting! I've been on jollier shipwrecks.”",
 ]
 
-test "a nice chat doesn't say that they think they've won, above two toasts to nothing" {
+test "the line for a nice chat doesn't say that anyone has won, above two toasts to nothing" {
   shown = report_on(play(0, :patient(:drop)), 23)
   expect shown[0].starts_with("A nice chat") and shown[2..4] == nothing_won
   expect not shown[1].contains("won")
 }
 
-test "nor do two different treaties call them delighted" {
+test "the line for two treaties doesn't call anyone delighted, above two toasts to nothing" {
   shown = report_on(quarrel_ten(signing: "sssss"), 23)
   expect shown[0].starts_with("Two different treaties") and shown[2..4] == nothing_won
   expect not shown[1].contains("delighted")

@@ -18,7 +18,7 @@ test "five different topics are demanded" (seed: Int) {
   expect topics.size == 5 and Set.of(topics).size == 5
 }
 
-test "either side may make three of them, whoever opens" {
+test "either side may make three of the five demands, whoever opens" {
   var seen = Set<(Side, Side)>()
   for seed in 0..100 {
     said = phrases(seed, 0)
@@ -65,7 +65,7 @@ fn sentences(seed: Int) -> List<List<Cue>> {
   found
 }
 
-test "nor does a sentence's place in the quarrel" {
+test "a sentence's place in the quarrel doesn't give its ending away" {
   var endings = [Set<Text>(); 16]
   for seed in 0..100 {
     for at, sentence in sentences(seed) {

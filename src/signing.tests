@@ -54,7 +54,7 @@ test "a part takes its topics in the order they were demanded, from whoever has 
   ]
 }
 
-test "each phrase is a whole sentence, in the words that were written for its tone" {
+test "each phrase of the signing is a whole sentence, in the words written for its tone" {
   (topic, maker) = (each(Topic.all), each(Side.all))
   line = lines.haggling_over(topic)
   (part, heard, temper, text) = each(
@@ -98,7 +98,7 @@ const haggled: List<(Side, Tone)> = [
   (:admiral, :grant(:herring)),
 ]
 
-test "the signing begins with the tempers that the herring demand left" {
+test "the signing of quarrel 10 begins with the tempers that its last demand left" {
   (demands, his) = each(("fffff", 37), ("ffffs", 33), ("ffffd", 31))
   expect tempers(before_signing(10, typed(demands))) == (25, his)
 }

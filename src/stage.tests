@@ -88,7 +88,7 @@ test "the notice of a forgotten phrase outlasts the next delivery" {
   expect picture(game).contains("You forgot     {opening}")
 }
 
-test "a notice goes once it's stale, and a dropped phrase has its own" {
+test "the notice of a forgotten phrase goes once it's stale, and a dropped phrase has its own" {
   var game = after_phrases(4)
   game.choose(:drop)
   game.choose(:drop)
@@ -266,7 +266,7 @@ test "every answer has the same label, and a reminder of the demand while its ke
   ]
 }
 
-test "the reminder is for the answer that the next key goes to" {
+test "the reminder of a demand is for the answer that the next key goes to" {
   var game = before_signing(10)
   while game.player.memory.size < 2 { game.tick() }
   expect picture(game).contains("He demanded    Alphorns")

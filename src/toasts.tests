@@ -26,7 +26,7 @@ test "with no full win, the first compromise is toasted" {
   expect_toasts(quarrel_ten(demands: "s"), full(:herring), lesser(:alphorns))
 }
 
-test "with nothing won, they drink to the end of the meeting" {
+test "a dignitary who has won nothing drinks to the end of the meeting" {
   expect_toasts(play(0, :patient(:drop)), none, none)
 }
 

@@ -39,7 +39,7 @@ test "a term that's walked out on is refused, in either version" {
   expect clause(minutes, [Refusal { side: :admiral, topic: :sea }], :goose).refused_by is none
 }
 
-test "a later version replaces an earlier one" {
+test "a later version of a term replaces an earlier one" {
   minutes = [demand(:admiral, :chosen(:soften)), demand(:admiral, :chosen(:faithful))]
   expect clause(minutes, [], :goose).status() == :agreed
   expect clause(minutes.reversed(), [], :goose).status() == :misunderstood
