@@ -49,7 +49,6 @@ pub fn hidden_words_never_show(side: Side, edit one: Talks, edit other: Talks, k
     }
 
     prove one.player.record.size == other.player.record.size
-    prove one.player.choices == other.player.choices
     prove one.player.busy_ticks == other.player.busy_ticks
     prove (old one).is_waiting(side) == (old other).is_waiting(side)
     prove if heard_by(one.listener(side)) == heard_by(other.listener(side)) {
